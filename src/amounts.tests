@@ -1,0 +1,15 @@
+expect read_days("2") == 4 and read_days("0.5") == 1 and read_days("१.५") == 3
+expect read_days("1000") == 2000
+
+test "days are whole or half, and within range" {
+  expect read_days(each("", "0.25", "-1", "1000.5", "one", "99999999999999999999")) is none
+}
+
+test "days read back as they are printed" (amount: Amount) {
+  expect read_days(days_number(amount)) == amount
+}
+
+expect days_number(-1) == "-0.5" and days_text(2) == "1 day" and days_text(3) == "1.5 days"
+expect read_whole("२०८३") == 2083 and read_whole("-1") is none
+expect read_rupees("३७.५०") == 37.50 and read_rupees("1.005") is none
+expect rupees_text(500) == "Rs 500" and rupees_text(37.5) == "Rs 37.50"

@@ -1,0 +1,60 @@
+// Dates as a secretary writes them, in Bikram Sambat or in the Gregorian calendar.
+//
+// The lengths of Bikram Sambat's months are published year by year, so nothing here counts days.
+// Dates are only compared, which works the same way in both calendars.
+import ./amounts
+
+pub type Year = Int where 0 <= it <= 9999
+pub type Month = Int where 1 <= it <= 12
+pub type Day = Int where 1 <= it <= 32
+
+pub data MonthDay { month: Month, day: Day }
+pub data Date { year: Year, in_year: MonthDay }
+
+pub MonthDay is Ordered
+pub Date is Ordered
+
+pub MonthDay is Shown {
+  fn text(self) -> Text { "{@month.zero_pad(2)}-{@day.zero_pad(2)}" }
+}
+
+pub Date is Shown {
+  fn text(self) -> Text { "{@year.zero_pad(4)}-{@in_year}" }
+}
+
+// Reads a day of the year, such as 09-01.
+pub fn MonthDay.parse(text: Str) -> MonthDay? {
+  (month, day) = text.cut('-')
+  MonthDay {
+    month: try Month.of(try amounts.read_whole(month)),
+    day: try Day.of(try amounts.read_whole(try day)),
+  }
+}
+
+// Reads a date, such as 2083-09-01. The year has four digits, so that 01-09-27 isn't misread.
+pub fn Date.parse(text: Str) -> Date? {
+  (year, rest) = text.cut('-')
+  if year.char_count() != 4 { return none }
+  Date { year: try Year.of(try amounts.read_whole(year)), in_year: try MonthDay.parse(try rest) }
+}
+
+// Includes both ends. A period with no last day goes on indefinitely.
+pub data Period { first: Date, last: Date? }
+
+pub fn Period.covers(self, date: Date) -> Bool {
+  @first <= date and (if @last is some(last) { date <= last } else { true })
+}
+
+// The part of each year when something may be collected. It includes both ends, and runs over the
+// new year if its last day comes before its first.
+pub type Season = all_year | between(first: MonthDay, last: MonthDay) | closed
+
+pub fn Season.covers(self, date: Date) -> Bool {
+  day = date.in_year
+  match self {
+    :all_year => true
+    :between(first, last) if first <= last => first <= day and day <= last
+    :between(first, last) => first <= day or day <= last
+    :closed => false
+  }
+}
