@@ -1,4 +1,4 @@
-fn date(text: Str) -> Date { Date.parse(text) else panic("the test has a bad date") }
+import ./helpers { date }
 
 expect "{date("२०८३-०३-३२")}" == "2083-03-32"
 expect date("2083-9-1") == date("2083-09-01")

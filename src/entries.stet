@@ -1,0 +1,45 @@
+// What the secretary enters in the group's book. Households are named by exact text.
+import ./amounts { Amount }
+import ./calendar { Date }
+
+pub data Entry { date: Date, event: Event, note: Text = "" }
+
+pub type Event =
+  | set_worth(Duty, Amount)  // What a duty counts for, from now on.
+  | join(Text)
+  | leave(Text)
+  | come_back(Text)
+  | call(Call)
+
+pub type Duty = work | patrol | meeting
+
+// A work day, a patrol or a meeting, with the roll of those who came.
+pub data Call {
+  duty: Duty,
+  called: Called,
+  worth: Amount? = none,  // For a call that is longer or shorter than the rule says.
+  roll: List<Turn> = [],
+}
+
+pub type Called = everyone | only(Set<Text>)
+
+pub fn Called.includes(self, name: Str) -> Bool {
+  match self {
+    :everyone => true
+    :only(names) => names.has(name)
+  }
+}
+
+// Someone's attendance, and the one household that it counts for: a neighbor, for a stand-in.
+pub data Turn { worker: Worker, credited: Text }
+
+// The person only has to be named when a household sends more than one.
+pub data Worker { household: Text, person: Text? = none }
+
+pub Worker is Shown {
+  fn text(self) -> Text {
+    if @person is some(person) { "{@household}/{person}" } else { @household }
+  }
+}
+
+pub fn Turn.is_stand_in(self) -> Bool { @credited != @worker.household }

@@ -1,0 +1,17 @@
+// Short ways to write entries in tests.
+import ./calendar { Date }
+import ./entries { Call, Called, Duty, Event, Turn, Worker }
+
+pub fn date(text: Str) -> Date { Date.parse(text) else panic("the test has a bad date") }
+
+pub fn turn_for(worker: Str, credited: Str) -> Turn {
+  Turn { worker: Worker { household: worker }, credited }
+}
+
+pub fn own_turn(name: Str) -> Turn { turn_for(name, name) }
+
+pub fn call_all(duty: Duty, take roll: List<Turn> = []) -> Event {
+  :call(Call { duty, called: :everyone, roll })
+}
+
+pub fn only(names: [Text]) -> Called { :only(Set.of(names)) }

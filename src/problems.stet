@@ -1,0 +1,30 @@
+// Why an entry is refused.
+import ./calendar { Date }
+import ./entries { Duty, Worker }
+
+pub type Problem =
+  | out_of_order(previous: Date)
+  | unknown_household(Text)
+  | name_taken(Text)
+  | away(Text)
+  | not_away(Text)
+  | no_worth(Duty)
+  | counted_twice(Worker)
+  | stand_in_at_meeting(Worker)
+
+pub Problem is Shown {
+  fn text(self) -> Text {
+    match self {
+      :out_of_order(previous) => "entries go in order of date, and the one above is of {previous}"
+      :unknown_household(name) => "no household named {name} has joined"
+      :name_taken(name) => "there is already a household named {name}"
+      :away(name) => "{name} has left and not returned"
+      :not_away(name) => "{name} can't return, as it hasn't left"
+      :no_worth(duty) => "no rule says yet how many days a {duty.name} call is worth"
+      :counted_twice(worker) =>
+        "{worker} is on the roll twice, but one person's day counts for one household. "
+          + "If two people came, name them, as in {worker.household}/Sita"
+      :stand_in_at_meeting(worker) => "{worker} can't stand in for a neighbor at a meeting"
+    }
+  }
+}

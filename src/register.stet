@@ -1,0 +1,141 @@
+// The group's rules and households at one point in the book, and what each entry does to them.
+import ./amounts { Amount, HalfDays }
+import ./entries { Call, Duty, Entry, Turn, Worker }
+import ./household { Household, Part, Source }
+import ./problems { Problem }
+
+pub type Register {
+  pub readonly households: Map<Text, Household> = Map(),
+  pub readonly worths: Map<Duty, Amount> = Map(),
+}
+
+pub fn Register.new() -> Register { Register {} }
+
+// What a household owes, for claims. One that hasn't joined owes nothing.
+pub spec fn Register.owed_by(self, name: Text) -> Int {
+  if @households.get(name) is some(household) { household.owed } else { 0 }
+}
+
+// Applies the entry that is at this index in the book.
+pub fn Register.apply(edit self, index: Size, entry: Entry) {
+  // Joining, leaving, returning and changing a rule leave every balance as it was.
+  claim if entry.event is :join(_) | :leave(_) | :come_back(_) | :set_worth(_, _) {
+    every name: Text { @owed_by(name) == (old self).owed_by(name) }
+  }
+
+  claim if succeeds and entry.event is :call(call) { follows_call(old self, self, call) }
+
+  source = Source { index, date: entry.date }
+  match entry.event {
+    :set_worth(duty, worth) => @worths[duty] = worth
+    :join(name) => @join(name)
+    :leave(name) => @set_away(name, true)
+    :come_back(name) => @set_away(name, false)
+    :call(call) => @hold_call(source, call)
+  }
+}
+
+// Every turn on the roll is credited to a household that exists, and nobody's day is there twice.
+// At a work day or a patrol, it lowers the balance of that household and of no other: the worker's
+// own household doesn't come into it. A meeting is owed if nobody came for the household.
+spec fn follows_call(before: Register, after: Register, call: Call) -> Bool {
+  worth = (call.worth else before.worths.get(call.duty)) else return false
+  has_no_worker_twice(call.roll)
+    and (every turn in call.roll { before.households.has(turn.credited) })
+    and every name, household in before.households {
+      after.owed_by(name) == household.owed + added_by_call(name, household, call, worth)
+    }
+}
+
+spec fn added_by_call(name: Text, household: Household, call: Call, worth: Int) -> Int {
+  is_called = if call.called is :only(names) { names.has(name) } else { true }
+  due = if is_called and not household.is_away { worth } else { 0 }
+  turns = call.roll.count(turn => turn.credited == name)
+  if call.duty != :meeting { due - turns * worth } else if turns == 0 { due } else { 0 }
+}
+
+spec fn has_no_worker_twice(roll: [Turn]) -> Bool {
+  every i in 0..roll.size {
+    every j in 0..i { roll[i].worker != roll[j].worker }
+  }
+}
+
+fn Register.household(self, name: Str) -> edit Household fails Problem {
+  @households.get(name) else fail Problem.unknown_household(name)
+}
+
+fn Register.join(edit self, name: Str) {
+  if @households.has(name) { fail Problem.name_taken(name) }
+  @households[name] = Household.new()
+}
+
+fn Register.set_away(edit self, name: Str, is_away: Bool) {
+  edit household = @household(name)
+  if household.is_away == is_away {
+    fail if is_away { Problem.away(name) } else { Problem.not_away(name) }
+  }
+
+  household.set_away(is_away)
+}
+
+fn Register.hold_call(edit self, source: Source, call: Call) {
+  claim if succeeds { follows_call(old self, self, call) }
+
+  worth = call.worth else @worths.get(call.duty) else fail Problem.no_worth(call.duty)
+  if call.called is :only(names) {
+    for name in names {
+      if @household(name).is_away { fail Problem.away(name) }
+    }
+  }
+
+  @check_roll(call)
+  turns = count_turns(call.roll)
+  for name, edit household in @households {
+    invariant every other, before in old @households {
+      @households.has(other)
+        and if _rest.has(other) {
+          @households[other] == before
+        } else {
+          @households[other].owed == before.owed + added_by_call(other, before, call, worth)
+        }
+    }
+
+    household.take_part(source, Part {
+      worth,
+      is_meeting: call.duty == :meeting,
+      is_called: call.called.includes(name),
+      turns: turns.get(name) else 0,
+    })
+  }
+}
+
+fn Register.check_roll(self, call: Call) {
+  claim if succeeds { has_no_worker_twice(call.roll) }
+  claim if succeeds {
+    every turn in call.roll { @households.has(turn.credited) }
+  }
+
+  var seen = Set<Worker>()
+  for turn in call.roll {
+    @check_turn(turn)
+    if not seen.add(turn.worker) { fail Problem.counted_twice(turn.worker) }
+    if call.duty == :meeting and turn.is_stand_in() {
+      fail Problem.stand_in_at_meeting(turn.worker)
+    }
+  }
+}
+
+fn Register.check_turn(self, turn: Turn) {
+  _ = @household(turn.worker.household)
+  _ = @household(turn.credited)
+}
+
+fn count_turns(roll: [Turn]) -> Map<Text, Int> {
+  claim every name: Text {
+    (result.get(name) else 0) == roll.count(turn => turn.credited == name)
+  }
+
+  var turns = Map<Text, Int>()
+  for turn in roll { turns.increment(turn.credited) }
+  turns
+}

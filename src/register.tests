@@ -1,0 +1,95 @@
+import ./entries { Event }
+import ./helpers { call_all, date, only, own_turn, turn_for }
+
+fn Register.enter(edit self, take event: Event) {
+  @apply(0, Entry { date: date("2083-05-01"), event })
+}
+
+// What each household owes, in half days, in the order that they joined.
+fn Register.balances(self) -> List<Int> { @households.map((_, household) => household.owed) }
+
+// Work counts for a day, a patrol for two and a meeting for half.
+fn village() -> Register {
+  var register = Register.new()
+  register.enter(:set_worth(:work, 2))
+  register.enter(:set_worth(:patrol, 4))
+  register.enter(:set_worth(:meeting, 1))
+  for name in ["ram", "hari", "maya"] { register.enter(:join(name)) }
+  register
+}
+
+fn named_turn(household: Str, person: Str, credited: Str) -> Turn {
+  Turn { worker: Worker { household, person }, credited }
+}
+
+test "missed work, patrols and meetings add up in one balance" {
+  var register = village()
+  register.enter(call_all(:work, [own_turn("ram")]))
+  register.enter(:call(Call { duty: :patrol, called: only(["hari"]) }))
+  register.enter(call_all(:meeting, [own_turn("ram"), own_turn("maya")]))
+  expect register.balances() == [0, 7, 2]
+}
+
+test "a new worth applies to later calls, and a call can have its own" {
+  var register = village()
+  register.enter(call_all(:work))
+  register.enter(:set_worth(:work, 10))
+  register.enter(:call(Call { duty: :work, called: only(["hari"]) }))
+  register.enter(:call(Call { duty: :work, called: only(["maya"]), worth: 1 }))
+  expect register.balances() == [2, 12, 3]
+}
+
+test "a stand-in credits the neighbor, and leaves the worker's own duty undone" {
+  var register = village()
+  register.enter(call_all(:work, [turn_for("hari", "maya")]))
+  expect register.balances() == [2, 2, 0]
+}
+
+test "one person's day can't count twice" {
+  var register = village()
+  first = each(own_turn("hari"), turn_for("hari", "ram"), turn_for("hari", "maya"))
+  expect register.enter(call_all(:work, [first, turn_for("hari", "maya")])) fails :counted_twice(_)
+  expect register.balances() == [0, 0, 0]
+}
+
+test "a household that sends two people can cover itself and a neighbor" {
+  var register = village()
+  register.enter(call_all(:work, [own_turn("hari"), named_turn("hari", "Sita", "maya")]))
+  expect register.balances() == [2, 0, 0]
+}
+
+test "work beyond the duty stays in hand, but attendance at a meeting doesn't" {
+  var register = village()
+  roll: List<Turn> = [own_turn("hari"), named_turn("hari", "Sita", "hari"), own_turn("ram")]
+  register.enter(:call(Call { duty: :meeting, called: only(["hari"]), roll }))
+  expect register.balances() == [0, 0, 0]
+  register.enter(:call(Call { duty: :work, called: only(["hari"]), roll }))
+  expect register.balances() == [-2, -2, 0]
+}
+
+test "a household that is away isn't called, and returns to what it owed" {
+  var register = village()
+  register.enter(call_all(:work))
+  register.enter(:leave("hari"))
+  register.enter(call_all(:work))
+  register.enter(:come_back("hari"))
+  expect register.balances() == [4, 2, 4]
+  register.enter(call_all(:work))
+  expect register.balances() == [6, 4, 6]
+}
+
+test "entries that make no sense are refused" {
+  var register = village()
+  register.enter(:leave("hari"))
+  expect register.enter(:join("hari")) fails :name_taken("hari")
+  expect register.enter(:leave("hari")) fails :away("hari")
+  expect register.enter(:come_back("ram")) fails :not_away("ram")
+  expect register.enter(:leave("gita")) fails :unknown_household("gita")
+  expect register.enter(:call(Call { duty: :patrol, called: only(["hari"]) })) fails :away("hari")
+  expect register.enter(call_all(:work, [turn_for("ram", "gita")])) fails :unknown_household("gita")
+  expect register.enter(call_all(:work, [turn_for("gita", "ram")])) fails :unknown_household("gita")
+  expect register.enter(call_all(:meeting, [turn_for("ram", "maya")])) fails :stand_in_at_meeting(_)
+
+  var empty = Register.new()
+  expect empty.enter(call_all(:patrol)) fails :no_worth(:patrol)
+}
