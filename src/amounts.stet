@@ -17,6 +17,19 @@ pub type Fee = Int where 1 <= it <= max_fee
 pub type Rupees = Decimal(2)
 type WrittenDays = Decimal(2)
 
+pub fn price(half_days: HalfDays, fee: Fee) -> Rupees { Rupees.units(half_days * fee * 50) }
+
+// Returns none unless the payment is the exact price of some half days, so no money goes uncounted.
+pub fn days_bought(payment: Rupees, fee: Fee) -> Amount? {
+  claim if result is some(half_days) {
+    half_days > 0 and payment.units * 2 == half_days * fee * 100
+  }
+
+  half_day = price(1, fee).units
+  if payment.units <= 0 or payment.units % half_day != 0 { return none }
+  Amount.of(payment.units / half_day)
+}
+
 // Replaces the digits of other scripts, such as Devanagari, with 0 to 9.
 fn with_ascii_digits(text: Str) -> Text {
   var converted = ""

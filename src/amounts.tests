@@ -13,3 +13,13 @@ expect days_number(-1) == "-0.5" and days_text(2) == "1 day" and days_text(3) ==
 expect read_whole("२०८३") == 2083 and read_whole("-1") is none
 expect read_rupees("३७.५०") == 37.50 and read_rupees("1.005") is none
 expect rupees_text(500) == "Rs 500" and rupees_text(37.5) == "Rs 37.50"
+
+expect days_bought(750, 500) == 3 and days_bought(37.5, 75) == 1
+
+test "a payment has to be for whole half days" {
+  expect days_bought(each(0, -250, 300, 250.01, 500_250), 500) is none
+}
+
+test "the price of some days buys just those days" (half_days: Amount, fee: Fee) {
+  if half_days > 0 { expect days_bought(price(half_days, fee), fee) == half_days }
+}

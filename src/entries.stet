@@ -1,15 +1,18 @@
 // What the secretary enters in the group's book. Households are named by exact text.
-import ./amounts { Amount }
+import ./amounts { Amount, Fee, Rupees }
 import ./calendar { Date }
 
 pub data Entry { date: Date, event: Event, note: Text = "" }
 
 pub type Event =
   | set_worth(Duty, Amount)  // What a duty counts for, from now on.
+  | set_fee(Fee?)            // What settles a day from now on, or none if only work does.
   | join(Text)
   | leave(Text)
   | come_back(Text)
   | call(Call)
+  | extra_work(Turn, Amount)
+  | pay(Text, Rupees)
 
 pub type Duty = work | patrol | meeting
 

@@ -31,6 +31,10 @@ fn Household.post(edit self, posting: Posting) {
 
 pub fn Household.set_away(edit self, is_away: Bool) { @is_away = is_away }
 
+pub fn Household.settle(edit self, source: Source, settled: Amount) {
+  @post(Posting { source, settled })
+}
+
 // What one household was asked for at a call, and how many turns on the roll count for it.
 pub data Part { worth: Amount, is_meeting: Bool, is_called: Bool, turns: Size }
 

@@ -1,4 +1,5 @@
 // Why an entry is refused.
+import ./amounts { Fee, max_days, price, rupees_text }
 import ./calendar { Date }
 import ./entries { Duty, Worker }
 
@@ -11,6 +12,8 @@ pub type Problem =
   | no_worth(Duty)
   | counted_twice(Worker)
   | stand_in_at_meeting(Worker)
+  | no_fee
+  | uneven_payment(Fee)
 
 pub Problem is Shown {
   fn text(self) -> Text {
@@ -25,6 +28,10 @@ pub Problem is Shown {
         "{worker} is on the roll twice, but one person's day counts for one household. "
           + "If two people came, name them, as in {worker.household}/Sita"
       :stand_in_at_meeting(worker) => "{worker} can't stand in for a neighbor at a meeting"
+      :no_fee => "the group has no agreed fee, so days can only be settled by work"
+      :uneven_payment(fee) =>
+        "a payment has to be a multiple of {rupees_text(price(1, fee))}, the fee for half a day, "
+          + "and for no more than {max_days} days"
     }
   }
 }

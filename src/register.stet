@@ -1,5 +1,5 @@
 // The group's rules and households at one point in the book, and what each entry does to them.
-import ./amounts { Amount, HalfDays }
+import ./amounts { Amount, Fee, Rupees, days_bought }
 import ./entries { Call, Duty, Entry, Turn, Worker }
 import ./household { Household, Part, Source }
 import ./problems { Problem }
@@ -7,6 +7,7 @@ import ./problems { Problem }
 pub type Register {
   pub readonly households: Map<Text, Household> = Map(),
   pub readonly worths: Map<Duty, Amount> = Map(),
+  pub readonly fee: Fee? = none,
 }
 
 pub fn Register.new() -> Register { Register {} }
@@ -19,19 +20,36 @@ pub spec fn Register.owed_by(self, name: Text) -> Int {
 // Applies the entry that is at this index in the book.
 pub fn Register.apply(edit self, index: Size, entry: Entry) {
   // Joining, leaving, returning and changing a rule leave every balance as it was.
-  claim if entry.event is :join(_) | :leave(_) | :come_back(_) | :set_worth(_, _) {
+  claim if entry.event is :join(_) | :leave(_) | :come_back(_) | :set_worth(_, _) | :set_fee(_) {
     every name: Text { @owed_by(name) == (old self).owed_by(name) }
   }
 
   claim if succeeds and entry.event is :call(call) { follows_call(old self, self, call) }
 
+  // Extra work credits the one household that it was done for.
+  claim if succeeds and entry.event is :extra_work(turn, amount) {
+    @owed_by(turn.credited) == (old self).owed_by(turn.credited) - amount and every name: Text {
+      name == turn.credited or @owed_by(name) == (old self).owed_by(name)
+    }
+  }
+
+  // A payment settles exactly what it is worth at the fee of the day, for the payer alone.
+  claim if succeeds and entry.event is :pay(payer, payment) {
+    @fee is some(fee)
+      and ((old self).owed_by(payer) - @owed_by(payer)) * fee * 50 == payment.units
+      and every name: Text { name == payer or @owed_by(name) == (old self).owed_by(name) }
+  }
+
   source = Source { index, date: entry.date }
   match entry.event {
     :set_worth(duty, worth) => @worths[duty] = worth
+    :set_fee(fee) => @fee = fee
     :join(name) => @join(name)
     :leave(name) => @set_away(name, true)
     :come_back(name) => @set_away(name, false)
     :call(call) => @hold_call(source, call)
+    :extra_work(turn, amount) => @credit_work(source, turn, amount)
+    :pay(name, payment) => @take_payment(source, name, payment)
   }
 }
 
@@ -138,4 +156,15 @@ fn count_turns(roll: [Turn]) -> Map<Text, Int> {
   var turns = Map<Text, Int>()
   for turn in roll { turns.increment(turn.credited) }
   turns
+}
+
+fn Register.credit_work(edit self, source: Source, turn: Turn, amount: Amount) {
+  @check_turn(turn)
+  @household(turn.credited).settle(source, amount)
+}
+
+fn Register.take_payment(edit self, source: Source, name: Str, payment: Rupees) {
+  fee = @fee else fail Problem.no_fee
+  amount = days_bought(payment, fee) else fail Problem.uneven_payment(fee)
+  @household(name).settle(source, amount)
 }

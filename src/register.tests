@@ -93,3 +93,29 @@ test "entries that make no sense are refused" {
   var empty = Register.new()
   expect empty.enter(call_all(:patrol)) fails :no_worth(:patrol)
 }
+
+test "extra work settles days for the worker or for a neighbor, and the rest stays in hand" {
+  var register = village()
+  register.enter(call_all(:work))
+  register.enter(:extra_work(own_turn("ram"), 3))
+  register.enter(:extra_work(turn_for("hari", "maya"), 1))
+  expect register.balances() == [-1, 2, 1]
+  register.enter(call_all(:work))
+  expect register.balances() == [1, 4, 3]
+  expect register.enter(:extra_work(turn_for("gita", "ram"), 1)) fails :unknown_household("gita")
+}
+
+test "a payment settles days at the fee that is agreed when it's paid" {
+  var register = village()
+  register.enter(call_all(:patrol))
+  expect register.enter(:pay("ram", 500)) fails :no_fee
+  register.enter(:set_fee(500))
+  register.enter(:pay("ram", 750))
+  expect register.enter(:pay("hari", 300)) fails :uneven_payment(500)
+  register.enter(:set_fee(750))
+  register.enter(:leave("hari"))
+  register.enter(:pay("hari", 750))
+  register.enter(:set_fee(none))
+  expect register.enter(:pay("maya", 750)) fails :no_fee
+  expect register.balances() == [1, 2, 4]
+}
