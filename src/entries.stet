@@ -1,6 +1,7 @@
 // What the secretary enters in the group's book. Households are named by exact text.
 import ./amounts { Amount, Fee, Rupees }
 import ./calendar { Date }
+import ./shares { Weight }
 
 pub data Entry { date: Date, event: Event, note: Text = "" }
 
@@ -10,9 +11,14 @@ pub type Event =
   | join(Text)
   | leave(Text)
   | come_back(Text)
+  | divide(Division)
   | call(Call)
   | extra_work(Turn, Amount)
   | pay(Text, Rupees)
+
+// The original household carries on under its own name, and new ones branch off from it.
+pub data Division { original: Share, branches: List<Share> }
+pub data Share { name: Text, weight: Weight = 1 }
 
 pub type Duty = work | patrol | meeting
 

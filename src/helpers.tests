@@ -1,6 +1,6 @@
 // Short ways to write entries in tests.
 import ./calendar { Date }
-import ./entries { Call, Called, Duty, Event, Turn, Worker }
+import ./entries { Call, Called, Division, Duty, Event, Share, Turn, Worker }
 
 pub fn date(text: Str) -> Date { Date.parse(text) else panic("the test has a bad date") }
 
@@ -15,3 +15,10 @@ pub fn call_all(duty: Duty, take roll: List<Turn> = []) -> Event {
 }
 
 pub fn only(names: [Text]) -> Called { :only(Set.of(names)) }
+
+pub fn divide_equally(original: Str, names: [Text]) -> Event {
+  :divide(Division {
+    original: Share { name: original },
+    branches: names.map(name => Share { name }),
+  })
+}

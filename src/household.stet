@@ -10,9 +10,10 @@ pub data Posting {
   source: Source,
   due: HalfDays = 0,  // For a duty that it was called to.
   settled: HalfDays = 0,
+  shared: HalfDays = 0,  // Taken on in a division, or if negative, handed over.
 }
 
-pub fn Posting.change(self) -> HalfDays { @due - @settled }
+pub fn Posting.change(self) -> HalfDays { @due - @settled + @shared }
 
 pub type Household {
   pub readonly is_away: Bool = false,
@@ -20,7 +21,7 @@ pub type Household {
   pub readonly history: List<Posting> = [],
 }
   // The history accounts for every day that is owed.
-  claim @owed == @history.sum(posting => posting.due - posting.settled)
+  claim @owed == @history.sum(posting => posting.due - posting.settled + posting.shared)
 
 pub fn Household.new() -> Household { Household {} }
 
@@ -33,6 +34,10 @@ pub fn Household.set_away(edit self, is_away: Bool) { @is_away = is_away }
 
 pub fn Household.settle(edit self, source: Source, settled: Amount) {
   @post(Posting { source, settled })
+}
+
+pub fn Household.add_share(edit self, source: Source, shared: HalfDays) {
+  @post(Posting { source, shared })
 }
 
 // What one household was asked for at a call, and how many turns on the roll count for it.

@@ -9,6 +9,7 @@ pub type Problem =
   | name_taken(Text)
   | away(Text)
   | not_away(Text)
+  | no_shares
   | no_worth(Duty)
   | counted_twice(Worker)
   | stand_in_at_meeting(Worker)
@@ -23,6 +24,7 @@ pub Problem is Shown {
       :name_taken(name) => "there is already a household named {name}"
       :away(name) => "{name} has left and not returned"
       :not_away(name) => "{name} can't return, as it hasn't left"
+      :no_shares => "a division needs a new household, and at least one share that isn't 0"
       :no_worth(duty) => "no rule says yet how many days a {duty.name} call is worth"
       :counted_twice(worker) =>
         "{worker} is on the roll twice, but one person's day counts for one household. "

@@ -1,8 +1,9 @@
 // The group's rules and households at one point in the book, and what each entry does to them.
 import ./amounts { Amount, Fee, Rupees, days_bought }
-import ./entries { Call, Duty, Entry, Turn, Worker }
+import ./entries { Call, Division, Duty, Entry, Turn, Worker }
 import ./household { Household, Part, Source }
 import ./problems { Problem }
+import ./shares { share_out }
 
 pub type Register {
   pub readonly households: Map<Text, Household> = Map(),
@@ -17,7 +18,8 @@ pub spec fn Register.owed_by(self, name: Text) -> Int {
   if @households.get(name) is some(household) { household.owed } else { 0 }
 }
 
-// Applies the entry that is at this index in the book.
+// Applies the entry that is at this index in the book. If it fails, the entry may be partly
+// applied, and the register has to be dropped.
 pub fn Register.apply(edit self, index: Size, entry: Entry) {
   // Joining, leaving, returning and changing a rule leave every balance as it was.
   claim if entry.event is :join(_) | :leave(_) | :come_back(_) | :set_worth(_, _) | :set_fee(_) {
@@ -25,6 +27,10 @@ pub fn Register.apply(edit self, index: Size, entry: Entry) {
   }
 
   claim if succeeds and entry.event is :call(call) { follows_call(old self, self, call) }
+
+  claim if succeeds and entry.event is :divide(division) {
+    follows_division(old self, self, division)
+  }
 
   // Extra work credits the one household that it was done for.
   claim if succeeds and entry.event is :extra_work(turn, amount) {
@@ -47,6 +53,7 @@ pub fn Register.apply(edit self, index: Size, entry: Entry) {
     :join(name) => @join(name)
     :leave(name) => @set_away(name, true)
     :come_back(name) => @set_away(name, false)
+    :divide(division) => @divide(source, division)
     :call(call) => @hold_call(source, call)
     :extra_work(turn, amount) => @credit_work(source, turn, amount)
     :pay(name, payment) => @take_payment(source, name, payment)
@@ -72,6 +79,22 @@ spec fn added_by_call(name: Text, household: Household, call: Call, worth: Int) 
   if call.duty != :meeting { due - turns * worth } else if turns == 0 { due } else { 0 }
 }
 
+// The resulting households owe together just what the original did, and nobody else's balance
+// moves.
+spec fn follows_division(before: Register, after: Register, division: Division) -> Bool {
+  original = division.original.name
+  branches = division.branches
+  after.owed_by(original) + branches.sum(branch => after.owed_by(branch.name))
+      == before.owed_by(original)
+    and after.total_owed() == before.total_owed()
+    and (every branch in branches { not before.households.has(branch.name) })
+    and every name, household in before.households {
+      name == original or after.owed_by(name) == household.owed
+    }
+}
+
+spec fn Register.total_owed(self) -> Int { @households.values().sum(household => household.owed) }
+
 spec fn has_no_worker_twice(roll: [Turn]) -> Bool {
   every i in 0..roll.size {
     every j in 0..i { roll[i].worker != roll[j].worker }
@@ -94,6 +117,42 @@ fn Register.set_away(edit self, name: Str, is_away: Bool) {
   }
 
   household.set_away(is_away)
+}
+
+fn Register.divide(edit self, source: Source, division: Division) {
+  claim if succeeds { follows_division(old self, self, division) }
+
+  original = division.original
+  weights = division.branches.map(branch => branch.weight)
+  if weights.is_empty() or (original.weight == 0 and weights.all(weight => weight == 0)) {
+    fail Problem.no_shares
+  }
+
+  edit household = @household(original.name)
+  is_away = household.is_away
+  shares = share_out(household.owed, original.weight, weights)
+  household.add_share(source, shares.kept - household.owed)
+  for at, branch in division.branches {
+    invariant @households.has(original.name) and @owed_by(original.name) == shares.kept
+    invariant @total_owed() == (old self).total_owed() - shares.given[at..].sum()
+    invariant every name, before in old @households {
+      @households.has(name) and (name == original.name or @owed_by(name) == before.owed)
+    }
+
+    invariant every i in 0..at {
+      name = division.branches[i].name
+      @households.has(name)
+        and not (old @households).has(name)
+        and @owed_by(name) == shares.given[i]
+    }
+
+    @join(branch.name)
+    edit added = @household(branch.name)
+    added.set_away(is_away)
+    added.add_share(source, shares.given[at])
+  }
+
+  prove division.branches.map(branch => @owed_by(branch.name)) == shares.given
 }
 
 fn Register.hold_call(edit self, source: Source, call: Call) {

@@ -1,5 +1,5 @@
-import ./entries { Event }
-import ./helpers { call_all, date, only, own_turn, turn_for }
+import ./entries { Event, Share }
+import ./helpers { call_all, date, divide_equally, only, own_turn, turn_for }
 
 fn Register.enter(edit self, take event: Event) {
   @apply(0, Entry { date: date("2083-05-01"), event })
@@ -118,4 +118,48 @@ test "a payment settles days at the fee that is agreed when it's paid" {
   register.enter(:set_fee(none))
   expect register.enter(:pay("maya", 750)) fails :no_fee
   expect register.balances() == [1, 2, 4]
+}
+
+test "a division shares what is owed, and then each household is called by itself" {
+  var register = village()
+  register.enter(:call(Call { duty: :work, called: only(["ram"]), worth: 9 }))
+  register.enter(:divide(Division {
+    original: Share { name: "ram", weight: 2 },
+    branches: [Share { name: "shyam" }, Share { name: "gita" }],
+  }))
+
+  expect register.balances() == [5, 0, 0, 2, 2]
+  register.enter(call_all(:work, [own_turn("ram")]))
+  expect register.balances() == [5, 2, 2, 4, 4]
+}
+
+test "days in hand are shared too, and a branch can divide again" {
+  var register = village()
+  register.enter(:extra_work(own_turn("ram"), 9))
+  register.enter(divide_equally("ram", ["shyam"]))
+  register.enter(divide_equally("shyam", ["gita"]))
+  expect register.balances() == [-5, 0, 0, -2, -2]
+}
+
+test "a branch of a household that is away returns with its share" {
+  var register = village()
+  register.enter(call_all(:patrol))
+  register.enter(:leave("ram"))
+  register.enter(divide_equally("ram", ["shyam"]))
+  register.enter(:come_back("shyam"))
+  register.enter(call_all(:work))
+  expect register.balances() == [2, 6, 6, 4]
+}
+
+test "a division needs new names and something to share by" {
+  var register = village()
+  expect register.enter(divide_equally("ram", [])) fails :no_shares
+  expect register.enter(:divide(Division {
+    original: Share { name: "ram", weight: 0 },
+    branches: [Share { name: "shyam", weight: 0 }],
+  })) fails :no_shares
+
+  expect register.enter(divide_equally("gita", ["shyam"])) fails :unknown_household("gita")
+  expect register.enter(divide_equally("ram", [each("ram", "hari")])) fails :name_taken(_)
+  expect register.enter(divide_equally("ram", ["shyam", "shyam"])) fails :name_taken("shyam")
 }
