@@ -1,6 +1,6 @@
 // Short ways to write entries in tests.
 import ./calendar { Date }
-import ./entries { Call, Called, Division, Duty, Event, Share, Turn, Worker }
+import ./entries { Call, Called, Division, Duty, Entry, Event, Share, Turn, Worker }
 
 pub fn date(text: Str) -> Date { Date.parse(text) else panic("the test has a bad date") }
 
@@ -22,3 +22,5 @@ pub fn divide_equally(original: Str, names: [Text]) -> Event {
     branches: names.map(name => Share { name }),
   })
 }
+
+pub fn on(day: Str, take event: Event) -> Entry { Entry { date: date(day), event } }

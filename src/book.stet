@@ -1,0 +1,42 @@
+// The library's way in: a checked list of entries, and the register that it gives on any date.
+import ./calendar { Date }
+import ./entries { Entry }
+import ./problems { Problem }
+import ./register { Register }
+
+pub type Book { pub readonly entries: List<Entry> }
+
+// The first entry that was refused, counting from 0.
+pub data Refused { index: Size, problem: Problem }
+
+pub Refused is Shown {
+  fn text(self) -> Text { "entry {@index + 1}: {@problem}" }
+}
+
+// Entries go in order of date, which catches most mistyped dates. Those of one day take effect in
+// the order that they are given.
+pub fn Book.new(take entries: List<Entry>) -> Book {
+  book = Book { entries }
+  _ = book.replay(book.entries.size)
+  book
+}
+
+// Returns the register as it stands at the end of this day.
+pub fn Book.register_on(self, date: Date) -> Register {
+  count = @entries.count(entry => entry.date <= date)
+  @replay(count) catch _ { panic("Book.new accepted every entry") }
+}
+
+// Applies the book's first entries to an empty register.
+fn Book.replay(self, count: Size) -> Register {
+  var register = Register.new()
+  for index, entry in @entries[..count] {
+    if index > 0 and entry.date < @entries[index - 1].date {
+      fail Refused { index, problem: :out_of_order(@entries[index - 1].date) }
+    }
+
+    register.apply(index, entry) catch problem { fail Refused { index, problem } }
+  }
+
+  register
+}
