@@ -23,14 +23,39 @@ pub fn Book.new(take entries: List<Entry>) -> Book {
 
 // Returns the register as it stands at the end of this day.
 pub fn Book.register_on(self, date: Date) -> Register {
+  claim charges_nothing_while_exempt(@entries, result)
+
   count = @entries.count(entry => entry.date <= date)
   @replay(count) catch _ { panic("Book.new accepted every entry") }
 }
 
+// No household has had anything due on a day for which the book approves its exemption, wherever in
+// the book that approval is.
+spec fn charges_nothing_while_exempt(entries: [Entry], register: Register) -> Bool {
+  every entry in entries {
+    if entry.event is :hardship(hardship)
+        and hardship.decision == :approved
+        and register.households.get(hardship.name) is some(household) {
+      every posting in household.history {
+        posting.due == 0 or not hardship.period.covers(posting.source.date)
+      }
+    }
+  }
+}
+
 // Applies the book's first entries to an empty register.
 fn Book.replay(self, count: Size) -> Register {
-  var register = Register.new()
+  claim if succeeds { charges_nothing_while_exempt(@entries, result) }
+
+  var register = Register.new(@entries)
   for index, entry in @entries[..count] {
+    invariant register.honors_exemptions()
+    invariant every other in @entries {
+      if other.event is :hardship(hardship) and hardship.decision == :approved {
+        register.approves(hardship)
+      }
+    }
+
     if index > 0 and entry.date < @entries[index - 1].date {
       fail Refused { index, problem: :out_of_order(@entries[index - 1].date) }
     }

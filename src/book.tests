@@ -1,4 +1,6 @@
-import ./helpers { call_all, date, on }
+import ./calendar { Period }
+import ./entries { Decision, Event, Hardship }
+import ./helpers { call_all, date, divide_equally, on, own_turn }
 
 // What each household owes on that day, in half days, in the order that they joined.
 fn Book.balances(self, day: Str) -> List<Int> {
@@ -36,3 +38,93 @@ test "a book with a bad entry is refused, and says which" {
 }
 
 expect Book.new([]).balances("2083-01-01") == []
+
+fn hardship(name: Str, first: Str, last: Str?, decision: Decision = :approved) -> Event {
+  period = Period { first: date(first), last: last.map(day => date(day)) }
+  :hardship(Hardship { name, period, decision })
+}
+
+fn missed_work(days: [Text]) -> List<Entry> { days.map(day => on(day, call_all(:work))) }
+
+test "an exemption covers its first and last days, and only once it's approved" {
+  decision = each(Decision.all)
+  book = Book.new(
+    founding()
+      + [on("2083-01-01", hardship("ram", "2083-02-02", "2083-02-04", decision))]
+      + missed_work(["2083-02-01", "2083-02-02", "2083-02-04", "2083-02-05"])
+  )
+  expect book.balances("2083-03-01") == [if decision == :approved { 4 } else { 8 }]
+}
+
+test "a late approval covers the past, and frees what was paid for it to settle other duties" {
+  book = Book.new(
+    founding()
+      + [on("2083-01-01", :set_fee(500))]
+      + missed_work(["2083-02-01"])
+      + [on("2083-02-10", :pay("ram", 500))]
+      + missed_work(["2083-03-01"])
+      + [on("2083-04-01", hardship("ram", "2083-02-01", "2083-02-01"))]
+  )
+  expect book.balances("2083-02-01") == [0]
+  expect book.balances("2083-02-10") == [-2]
+  expect book.balances("2083-04-01") == [0]
+}
+
+test "work that is done while exempt is extra, and overlapping exemptions excuse a duty once" {
+  book = Book.new(
+    founding() + [
+      on("2083-01-01", hardship("ram", "2083-01-01", none)),
+      on("2083-01-01", hardship("ram", "2083-01-15", "2083-03-01")),
+      on("2083-02-01", call_all(:work, [own_turn("ram")])),
+      on("2099-02-01", call_all(:work)),
+    ]
+  )
+  expect book.balances("2099-02-01") == [-2]
+}
+
+test "an approval after a division reaches the shares of every branch" {
+  book = Book.new(
+    founding() + missed_work(["2083-02-01", "2083-02-02", "2083-02-03", "2083-02-04"]) + [
+      on("2083-03-01", divide_equally("ram", ["shyam"])),
+      on("2083-03-02", divide_equally("shyam", ["gita"])),
+      on("2083-04-01", hardship("ram", "2083-02-01", "2083-02-02")),
+    ]
+  )
+  expect book.balances("2083-04-01") == [2, 1, 1]
+}
+
+test "a branch keeps an exemption that is in force, but not one that begins later" {
+  book = Book.new(
+    founding()
+      + [
+        on("2083-01-01", hardship("ram", "2083-02-01", "2083-03-10")),
+        on("2083-01-01", hardship("ram", "2083-04-01", none)),
+        on("2083-03-01", divide_equally("ram", ["shyam"])),
+      ]
+      + missed_work(["2083-03-10", "2083-04-01"])
+  )
+  expect book.balances("2083-03-10") == [0, 0]
+  expect book.balances("2083-04-01") == [0, 2]
+}
+
+test "a branch's own exemption can't begin before the division" {
+  divided = founding() + [on("2083-03-01", divide_equally("ram", ["shyam"]))]
+  expect Book.new(
+    divided + [on("2083-04-01", hardship("shyam", "2083-02-30", none))]
+  ) fails Refused { problem: :before_branching("shyam", _), .. }
+  book = Book.new(
+    divided
+      + missed_work(["2083-03-01"])
+      + [on("2083-04-01", hardship("shyam", "2083-03-01", none))]
+  )
+  expect book.balances("2083-04-01") == [2, 0]
+}
+
+test "an exemption needs a household and some days" {
+  expect Book.new(
+    founding() + [on("2083-01-01", hardship("hari", "2083-01-01", none))]
+  ) fails Refused { problem: :unknown_household("hari"), .. }
+  expect Book.new(
+    founding() + [on("2083-01-01", hardship("ram", "2083-01-02", "2083-01-01"))]
+  ) fails Refused { problem: :backward_period, .. }
+}

@@ -38,10 +38,17 @@ pub fn Date.parse(text: Str) -> Date? {
   Date { year: try Year.of(try amounts.read_whole(year)), in_year: try MonthDay.parse(try rest) }
 }
 
+// A date as its digits read, such as 20830901.
+spec fn Date.number(self) -> Int { @year * 10_000 + @in_year.month * 100 + @in_year.day }
+
 // Includes both ends. A period with no last day goes on indefinitely.
 pub data Period { first: Date, last: Date? }
 
 pub fn Period.covers(self, date: Date) -> Bool {
+  claim result
+    == (@first.number() <= date.number()
+      and not (@last is some(last) and last.number() < date.number()))
+
   @first <= date and (if @last is some(last) { date <= last } else { true })
 }
 

@@ -1,6 +1,6 @@
 // What the secretary enters in the group's book. Households are named by exact text.
 import ./amounts { Amount, Fee, Rupees }
-import ./calendar { Date }
+import ./calendar { Date, Period }
 import ./shares { Weight }
 
 pub data Entry { date: Date, event: Event, note: Text = "" }
@@ -15,10 +15,15 @@ pub type Event =
   | call(Call)
   | extra_work(Turn, Amount)
   | pay(Text, Rupees)
+  | hardship(Hardship)
 
 // The original household carries on under its own name, and new ones branch off from it.
 pub data Division { original: Share, branches: List<Share> }
 pub data Share { name: Text, weight: Weight = 1 }
+
+// A household's request to be exempt from its duties. Only one that is approved has any effect.
+pub data Hardship { name: Text, period: Period, decision: Decision }
+pub type Decision = approved | pending | declined
 
 pub type Duty = work | patrol | meeting
 

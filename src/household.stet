@@ -1,6 +1,6 @@
 // One household's account. Its balance can only change by a posting to its history.
 import ./amounts { Amount, HalfDays }
-import ./calendar { Date }
+import ./calendar { Date, Period }
 
 // Where an entry stands in the book, and its date.
 pub data Source { index: Size, date: Date }
@@ -8,14 +8,18 @@ pub data Source { index: Size, date: Date }
 // What one entry did to one household.
 pub data Posting {
   source: Source,
-  due: HalfDays = 0,  // For a duty that it was called to.
-  settled: HalfDays = 0,
+  due: Amount = 0,           // For a duty that it was called to.
+  is_excused: Bool = false,  // It was called, but is exempt.
+  settled: Size = 0,
   shared: HalfDays = 0,  // Taken on in a division, or if negative, handed over.
 }
 
 pub fn Posting.change(self) -> HalfDays { @due - @settled + @shared }
 
 pub type Household {
+  // All of them are known from the start, even those that the committee approves later.
+  pub readonly exemptions: List<Period>,
+  pub readonly branched_on: Date? = none,
   pub readonly is_away: Bool = false,
   pub readonly owed: HalfDays = 0,  // Negative when the household has days in hand.
   pub readonly history: List<Posting> = [],
@@ -23,9 +27,27 @@ pub type Household {
   // The history accounts for every day that is owed.
   claim @owed == @history.sum(posting => posting.due - posting.settled + posting.shared)
 
-pub fn Household.new() -> Household { Household {} }
+  // Nothing is ever due for a day that an exemption covers.
+  claim every posting in @history {
+    every period in @exemptions { posting.due == 0 or not period.covers(posting.source.date) }
+  }
+
+pub fn Household.new(take exemptions: List<Period>) -> Household { Household { exemptions } }
+
+// Returns a household that branches off from this one, with nothing posted to it yet. Besides its
+// own exemptions, it has those that are in force for this one on the day.
+pub fn Household.branch(self, date: Date, take exemptions: List<Period>) -> Household {
+  inherited = @exemptions.filter(period => period.covers(date))
+  Household { exemptions: exemptions + inherited, branched_on: date, is_away: @is_away }
+}
+
+pub fn Household.is_exempt(self, date: Date) -> Bool {
+  @exemptions.any(period => period.covers(date))
+}
 
 fn Household.post(edit self, posting: Posting) {
+  proved require posting.due == 0 or not @is_exempt(posting.source.date)
+
   @owed += posting.change()
   @history.push(posting)
 }
@@ -46,9 +68,10 @@ pub data Part { worth: Amount, is_meeting: Bool, is_called: Bool, turns: Size }
 pub fn Household.take_part(edit self, source: Source, part: Part) {
   is_expected = part.is_called and not @is_away
   if not is_expected and part.turns == 0 { return }
-  due: HalfDays = if is_expected { part.worth } else { 0 }
+  is_excused = is_expected and @is_exempt(source.date)
+  due: Amount = if is_expected and not is_excused { part.worth } else { 0 }
 
   // Every turn of work counts, but coming to a meeting only settles that meeting.
   settled = if part.is_meeting { min(part.turns, 1) * due } else { part.turns * part.worth }
-  @post(Posting { source, due, settled })
+  @post(Posting { source, due, is_excused, settled })
 }

@@ -15,6 +15,8 @@ pub type Problem =
   | stand_in_at_meeting(Worker)
   | no_fee
   | uneven_payment(Fee)
+  | backward_period
+  | before_branching(name: Text, date: Date)
 
 pub Problem is Shown {
   fn text(self) -> Text {
@@ -34,6 +36,9 @@ pub Problem is Shown {
       :uneven_payment(fee) =>
         "a payment has to be a multiple of {rupees_text(price(1, fee))}, the fee for half a day, "
           + "and for no more than {max_days} days"
+      :backward_period => "the exemption ends before it begins"
+      :before_branching(name, date) => "{name} has only been a household since {date}. "
+        + "Enter the days before that for the household that it came from"
     }
   }
 }

@@ -1,17 +1,48 @@
 // The group's rules and households at one point in the book, and what each entry does to them.
 import ./amounts { Amount, Fee, Rupees, days_bought }
-import ./entries { Call, Division, Duty, Entry, Turn, Worker }
+import ./calendar { Date, Period }
+import ./entries { Call, Division, Duty, Entry, Hardship, Turn, Worker }
 import ./household { Household, Part, Source }
 import ./problems { Problem }
 import ./shares { share_out }
 
 pub type Register {
+  approved: List<Hardship>,
   pub readonly households: Map<Text, Household> = Map(),
   pub readonly worths: Map<Duty, Amount> = Map(),
   pub readonly fee: Fee? = none,
 }
 
-pub fn Register.new() -> Register { Register {} }
+// Returns an empty register for a book. It takes the approved exemptions from the whole book at
+// once, so that one that was approved late counts just as if it had been approved beforehand.
+pub fn Register.new(entries: [Entry]) -> Register {
+  claim result.honors_exemptions()
+  claim every entry in entries {
+    if entry.event is :hardship(hardship) and hardship.decision == :approved {
+      result.approves(hardship)
+    }
+  }
+
+  hardships =
+    entries.filter_map(entry => if entry.event is :hardship(hardship) { hardship } else { none })
+  Register { approved: hardships.filter(hardship => hardship.decision == :approved) }
+}
+
+pub spec fn Register.approves(self, hardship: Hardship) -> Bool { @approved.has(hardship) }
+
+// Every household has each exemption that was approved for it.
+pub spec fn Register.honors_exemptions(self) -> Bool {
+  every name, household in @households {
+    every hardship in @approved {
+      hardship.name != name or household.exemptions.has(hardship.period)
+    }
+  }
+}
+
+spec fn keeps_exemptions(before: Register, after: Register) -> Bool {
+  after.approved == before.approved
+    and (after.honors_exemptions() or not before.honors_exemptions())
+}
 
 // What a household owes, for claims. One that hasn't joined owes nothing.
 pub spec fn Register.owed_by(self, name: Text) -> Int {
@@ -21,12 +52,16 @@ pub spec fn Register.owed_by(self, name: Text) -> Int {
 // Applies the entry that is at this index in the book. If it fails, the entry may be partly
 // applied, and the register has to be dropped.
 pub fn Register.apply(edit self, index: Size, entry: Entry) {
+  claim if succeeds { keeps_exemptions(old self, self) }
+
   // Joining, leaving, returning and changing a rule leave every balance as it was.
   claim if entry.event is :join(_) | :leave(_) | :come_back(_) | :set_worth(_, _) | :set_fee(_) {
     every name: Text { @owed_by(name) == (old self).owed_by(name) }
   }
 
-  claim if succeeds and entry.event is :call(call) { follows_call(old self, self, call) }
+  claim if succeeds and entry.event is :call(call) {
+    follows_call(old self, self, entry.date, call)
+  }
 
   claim if succeeds and entry.event is :divide(division) {
     follows_division(old self, self, division)
@@ -50,31 +85,33 @@ pub fn Register.apply(edit self, index: Size, entry: Entry) {
   match entry.event {
     :set_worth(duty, worth) => @worths[duty] = worth
     :set_fee(fee) => @fee = fee
-    :join(name) => @join(name)
+    :join(name) => @admit(name, Household.new(@exemptions_of(name)))
     :leave(name) => @set_away(name, true)
     :come_back(name) => @set_away(name, false)
     :divide(division) => @divide(source, division)
     :call(call) => @hold_call(source, call)
     :extra_work(turn, amount) => @credit_work(source, turn, amount)
     :pay(name, payment) => @take_payment(source, name, payment)
+    :hardship(hardship) => @check_hardship(hardship)
   }
 }
 
 // Every turn on the roll is credited to a household that exists, and nobody's day is there twice.
 // At a work day or a patrol, it lowers the balance of that household and of no other: the worker's
 // own household doesn't come into it. A meeting is owed if nobody came for the household.
-spec fn follows_call(before: Register, after: Register, call: Call) -> Bool {
+spec fn follows_call(before: Register, after: Register, date: Date, call: Call) -> Bool {
   worth = (call.worth else before.worths.get(call.duty)) else return false
   has_no_worker_twice(call.roll)
     and (every turn in call.roll { before.households.has(turn.credited) })
     and every name, household in before.households {
-      after.owed_by(name) == household.owed + added_by_call(name, household, call, worth)
+      after.owed_by(name) == household.owed + added_by_call(name, household, date, call, worth)
     }
 }
 
-spec fn added_by_call(name: Text, household: Household, call: Call, worth: Int) -> Int {
+spec fn added_by_call(name: Text, household: Household, date: Date, call: Call, worth: Int) -> Int {
   is_called = if call.called is :only(names) { names.has(name) } else { true }
-  due = if is_called and not household.is_away { worth } else { 0 }
+  is_exempt = any period in household.exemptions { period.covers(date) }
+  due = if is_called and not household.is_away and not is_exempt { worth } else { 0 }
   turns = call.roll.count(turn => turn.credited == name)
   if call.duty != :meeting { due - turns * worth } else if turns == 0 { due } else { 0 }
 }
@@ -105,9 +142,15 @@ fn Register.household(self, name: Str) -> edit Household fails Problem {
   @households.get(name) else fail Problem.unknown_household(name)
 }
 
-fn Register.join(edit self, name: Str) {
+fn Register.exemptions_of(self, name: Str) -> List<Period> {
+  claim every hardship in @approved { hardship.name != name or result.has(hardship.period) }
+
+  @approved.filter(hardship => hardship.name == name).map(hardship => hardship.period)
+}
+
+fn Register.admit(edit self, name: Str, take household: Household) {
   if @households.has(name) { fail Problem.name_taken(name) }
-  @households[name] = Household.new()
+  @households[name] = household
 }
 
 fn Register.set_away(edit self, name: Str, is_away: Bool) {
@@ -120,7 +163,9 @@ fn Register.set_away(edit self, name: Str, is_away: Bool) {
 }
 
 fn Register.divide(edit self, source: Source, division: Division) {
-  claim if succeeds { follows_division(old self, self, division) }
+  claim if succeeds {
+    follows_division(old self, self, division) and keeps_exemptions(old self, self)
+  }
 
   original = division.original
   weights = division.branches.map(branch => branch.weight)
@@ -129,11 +174,11 @@ fn Register.divide(edit self, source: Source, division: Division) {
   }
 
   edit household = @household(original.name)
-  is_away = household.is_away
   shares = share_out(household.owed, original.weight, weights)
   household.add_share(source, shares.kept - household.owed)
   for at, branch in division.branches {
     invariant @households.has(original.name) and @owed_by(original.name) == shares.kept
+    invariant keeps_exemptions(old self, self)
     invariant @total_owed() == (old self).total_owed() - shares.given[at..].sum()
     invariant every name, before in old @households {
       @households.has(name) and (name == original.name or @owed_by(name) == before.owed)
@@ -146,17 +191,18 @@ fn Register.divide(edit self, source: Source, division: Division) {
         and @owed_by(name) == shares.given[i]
     }
 
-    @join(branch.name)
-    edit added = @household(branch.name)
-    added.set_away(is_away)
+    var added = @household(original.name).branch(source.date, @exemptions_of(branch.name))
     added.add_share(source, shares.given[at])
+    @admit(branch.name, added)
   }
 
   prove division.branches.map(branch => @owed_by(branch.name)) == shares.given
 }
 
 fn Register.hold_call(edit self, source: Source, call: Call) {
-  claim if succeeds { follows_call(old self, self, call) }
+  claim if succeeds {
+    follows_call(old self, self, source.date, call) and keeps_exemptions(old self, self)
+  }
 
   worth = call.worth else @worths.get(call.duty) else fail Problem.no_worth(call.duty)
   if call.called is :only(names) {
@@ -173,7 +219,9 @@ fn Register.hold_call(edit self, source: Source, call: Call) {
         and if _rest.has(other) {
           @households[other] == before
         } else {
-          @households[other].owed == before.owed + added_by_call(other, before, call, worth)
+          @households[other].owed
+              == before.owed + added_by_call(other, before, source.date, call, worth)
+            and @households[other].exemptions == before.exemptions
         }
     }
 
@@ -226,4 +274,14 @@ fn Register.take_payment(edit self, source: Source, name: Str, payment: Rupees) 
   fee = @fee else fail Problem.no_fee
   amount = days_bought(payment, fee) else fail Problem.uneven_payment(fee)
   @household(name).settle(source, amount)
+}
+
+fn Register.check_hardship(self, hardship: Hardship) {
+  period = hardship.period
+  if period.last is some(last) and last < period.first { fail Problem.backward_period }
+
+  // The duties of those days were another household's, and this exemption wouldn't reach them.
+  if @household(hardship.name).branched_on is some(date) and period.first < date {
+    fail Problem.before_branching(hardship.name, date)
+  }
 }

@@ -10,7 +10,7 @@ fn Register.balances(self) -> List<Int> { @households.map((_, household) => hous
 
 // Work counts for a day, a patrol for two and a meeting for half.
 fn village() -> Register {
-  var register = Register.new()
+  var register = Register.new([])
   register.enter(:set_worth(:work, 2))
   register.enter(:set_worth(:patrol, 4))
   register.enter(:set_worth(:meeting, 1))
@@ -90,7 +90,7 @@ test "entries that make no sense are refused" {
   expect register.enter(call_all(:work, [turn_for("gita", "ram")])) fails :unknown_household("gita")
   expect register.enter(call_all(:meeting, [turn_for("ram", "maya")])) fails :stand_in_at_meeting(_)
 
-  var empty = Register.new()
+  var empty = Register.new([])
   expect empty.enter(call_all(:patrol)) fails :no_worth(:patrol)
 }
 
