@@ -1,6 +1,6 @@
 // What the secretary enters in the group's book. Households are named by exact text.
 import ./amounts { Amount, Fee, Rupees }
-import ./calendar { Date, Period }
+import ./calendar { Date, Period, Season }
 import ./shares { Weight }
 
 pub data Entry { date: Date, event: Event, note: Text = "" }
@@ -8,6 +8,7 @@ pub data Entry { date: Date, event: Event, note: Text = "" }
 pub type Event =
   | set_worth(Duty, Amount)  // What a duty counts for, from now on.
   | set_fee(Fee?)            // What settles a day from now on, or none if only work does.
+  | set_product(Text, Product)
   | join(Text)
   | leave(Text)
   | come_back(Text)
@@ -16,6 +17,13 @@ pub type Event =
   | extra_work(Turn, Amount)
   | pay(Text, Rupees)
   | hardship(Hardship)
+
+// The group's rule for something that members collect, such as firewood.
+pub data Product {
+  limit: Amount?,  // The most that a household may owe and still collect, if there's a limit.
+  season: Season = :all_year,
+  allowance: Text = "",  // How much may be taken, in the group's own words.
+}
 
 // The original household carries on under its own name, and new ones branch off from it.
 pub data Division { original: Share, branches: List<Share> }

@@ -1,7 +1,7 @@
 // The group's rules and households at one point in the book, and what each entry does to them.
 import ./amounts { Amount, Fee, Rupees, days_bought }
 import ./calendar { Date, Period }
-import ./entries { Call, Division, Duty, Entry, Hardship, Turn, Worker }
+import ./entries { Call, Division, Duty, Entry, Hardship, Product, Turn, Worker }
 import ./household { Household, Part, Source }
 import ./problems { Problem }
 import ./shares { share_out }
@@ -11,6 +11,7 @@ pub type Register {
   pub readonly households: Map<Text, Household> = Map(),
   pub readonly worths: Map<Duty, Amount> = Map(),
   pub readonly fee: Fee? = none,
+  pub readonly products: Map<Text, Product> = Map(),
 }
 
 // Returns an empty register for a book. It takes the approved exemptions from the whole book at
@@ -54,8 +55,8 @@ pub spec fn Register.owed_by(self, name: Text) -> Int {
 pub fn Register.apply(edit self, index: Size, entry: Entry) {
   claim if succeeds { keeps_exemptions(old self, self) }
 
-  // Joining, leaving, returning and changing a rule leave every balance as it was.
-  claim if entry.event is :join(_) | :leave(_) | :come_back(_) | :set_worth(_, _) | :set_fee(_) {
+  // Joining, leaving, returning and all the other entries leave every balance as it was.
+  claim if entry.event is not :call(_) | :divide(_) | :extra_work(_, _) | :pay(_, _) {
     every name: Text { @owed_by(name) == (old self).owed_by(name) }
   }
 
@@ -85,6 +86,7 @@ pub fn Register.apply(edit self, index: Size, entry: Entry) {
   match entry.event {
     :set_worth(duty, worth) => @worths[duty] = worth
     :set_fee(fee) => @fee = fee
+    :set_product(name, product) => @products[name] = product
     :join(name) => @admit(name, Household.new(@exemptions_of(name)))
     :leave(name) => @set_away(name, true)
     :come_back(name) => @set_away(name, false)

@@ -163,3 +163,12 @@ test "a division needs new names and something to share by" {
   expect register.enter(divide_equally("ram", [each("ram", "hari")])) fails :name_taken(_)
   expect register.enter(divide_equally("ram", ["shyam", "shyam"])) fails :name_taken("shyam")
 }
+
+test "a new rule for a product replaces the old one" {
+  var register = village()
+  register.enter(:set_product("firewood", Product { limit: 4 }))
+  register.enter(:set_product("fodder", Product { limit: none }))
+  register.enter(:set_product("firewood", Product { limit: 0 }))
+  expect register.products.map((name, product) => (name, product.limit else -1))
+    == [("firewood", 0), ("fodder", -1)]
+}
