@@ -1,4 +1,6 @@
 // The group's rules and households at one point in the book, and what each entry does to them.
+part register_claims
+
 import ./amounts { Amount, Fee, Rupees, days_bought }
 import ./calendar { Date, Period }
 import ./entries { Call, Division, Duty, Entry, Hardship, Product, Turn, Worker }
@@ -27,27 +29,6 @@ pub fn Register.new(entries: [Entry]) -> Register {
   hardships =
     entries.filter_map(entry => if entry.event is :hardship(hardship) { hardship } else { none })
   Register { approved: hardships.filter(hardship => hardship.decision == :approved) }
-}
-
-pub spec fn Register.approves(self, hardship: Hardship) -> Bool { @approved.has(hardship) }
-
-// Every household has each exemption that was approved for it.
-pub spec fn Register.honors_exemptions(self) -> Bool {
-  every name, household in @households {
-    every hardship in @approved {
-      hardship.name != name or household.exemptions.has(hardship.period)
-    }
-  }
-}
-
-spec fn keeps_exemptions(before: Register, after: Register) -> Bool {
-  after.approved == before.approved
-    and (after.honors_exemptions() or not before.honors_exemptions())
-}
-
-// What a household owes, for claims. One that hasn't joined owes nothing.
-pub spec fn Register.owed_by(self, name: Text) -> Int {
-  if @households.get(name) is some(household) { household.owed } else { 0 }
 }
 
 // Applies the entry that is at this index in the book. If it fails, the entry may be partly
@@ -95,48 +76,6 @@ pub fn Register.apply(edit self, index: Size, entry: Entry) {
     :extra_work(turn, amount) => @credit_work(source, turn, amount)
     :pay(name, payment) => @take_payment(source, name, payment)
     :hardship(hardship) => @check_hardship(hardship)
-  }
-}
-
-// Every turn on the roll is credited to a household that exists, and nobody's day is there twice.
-// At a work day or a patrol, it lowers the balance of that household and of no other: the worker's
-// own household doesn't come into it. A meeting is owed if nobody came for the household.
-spec fn follows_call(before: Register, after: Register, date: Date, call: Call) -> Bool {
-  worth = (call.worth else before.worths.get(call.duty)) else return false
-  has_no_worker_twice(call.roll)
-    and (every turn in call.roll { before.households.has(turn.credited) })
-    and every name, household in before.households {
-      after.owed_by(name) == household.owed + added_by_call(name, household, date, call, worth)
-    }
-}
-
-spec fn added_by_call(name: Text, household: Household, date: Date, call: Call, worth: Int) -> Int {
-  is_called = if call.called is :only(names) { names.has(name) } else { true }
-  is_exempt = any period in household.exemptions { period.covers(date) }
-  due = if is_called and not household.is_away and not is_exempt { worth } else { 0 }
-  turns = call.roll.count(turn => turn.credited == name)
-  if call.duty != :meeting { due - turns * worth } else if turns == 0 { due } else { 0 }
-}
-
-// The resulting households owe together just what the original did, and nobody else's balance
-// moves.
-spec fn follows_division(before: Register, after: Register, division: Division) -> Bool {
-  original = division.original.name
-  branches = division.branches
-  after.owed_by(original) + branches.sum(branch => after.owed_by(branch.name))
-      == before.owed_by(original)
-    and after.total_owed() == before.total_owed()
-    and (every branch in branches { not before.households.has(branch.name) })
-    and every name, household in before.households {
-      name == original or after.owed_by(name) == household.owed
-    }
-}
-
-spec fn Register.total_owed(self) -> Int { @households.values().sum(household => household.owed) }
-
-spec fn has_no_worker_twice(roll: [Turn]) -> Bool {
-  every i in 0..roll.size {
-    every j in 0..i { roll[i].worker != roll[j].worker }
   }
 }
 
