@@ -1,0 +1,215 @@
+// Reads a book from the text that the secretary types. README.md describes the lines.
+import unicode
+import ./amounts { Amount, Fee, max_days, max_fee }
+import ./book { Book }
+import ./calendar { Date, MonthDay, Period, Season }
+import ./entries {
+  Call, Called, Decision, Division, Duty, Entry, Event, Hardship, Product, Share, Turn, Worker,
+}
+import ./shares { Weight, max_weight }
+
+// The first thing that is wrong with a book. A fault in a roll as a whole has its call's line.
+pub data Mistake { line: Int, message: Text }
+
+pub Mistake is Shown {
+  fn text(self) -> Text { "line {@line}: {@message}" }
+}
+
+type Unreadable { message: Text }
+
+table Keyword | word: Str  | form: Str {
+  worth       | "worth"    | "worth work|patrol|meeting DAYS"
+  fee         | "fee"      | "fee RUPEES|none"
+  product     | "product"  | "product NAME limit DAYS|none [season MM-DD MM-DD|closed]"
+  join        | "join"     | "join HOUSEHOLD..."
+  leave       | "leave"    | "leave HOUSEHOLD"
+  come_back   | "return"   | "return HOUSEHOLD"
+  divide      | "divide"   | "divide HOUSEHOLD[=SHARE] NEW[=SHARE]..."
+  call        | "call"     | "call work|patrol|meeting all|HOUSEHOLD..."
+  extra       | "extra"    | "extra WORKER DAYS [for HOUSEHOLD]"
+  pay         | "pay"      | "pay HOUSEHOLD RUPEES"
+  hardship    | "hardship" | "hardship HOUSEHOLD FIRST-DAY LAST-DAY|onward approved|pending|declined"
+}
+
+pub fn read_book(text: Str) -> Book fails Mistake {
+  var reader = Reader {}
+  for index, line in text.lines() {
+    reader.read_line(index + 1, line) catch e {
+      fail Mistake { line: index + 1, message: e.message }
+    }
+  }
+
+  Reader { entries, line_numbers, .. } = take reader
+  Book.new(entries) catch e {
+    fail Mistake { line: line_numbers[e.index], message: "{e.problem}" }
+  }
+}
+
+// Names match whatever their case, the way their accents were typed, or their invisible joiners,
+// which Devanagari keyboards differ on.
+pub fn name_key(name: Str) -> Text {
+  var visible = ""
+  for char in name.chars {
+    if not unicode.is_default_ignorable(char) { visible.push_char(char) }
+  }
+
+  unicode.name_key(visible)
+}
+
+type Reader {
+  entries: List<Entry> = [],
+  line_numbers: List<Int> = [],
+  spellings: Map<Text, Text> = Map(),  // The first spelling of each name, by its key.
+}
+
+fn Reader.read_line(edit self, number: Int, line: Str) {
+  trimmed = unicode.trim(line)
+  if trimmed.is_empty() or trimmed.starts_with("#") { return }
+  if trimmed.chars.any(char => char != '\t' and char.is_unsafe_to_print()) {
+    fail Unreadable { message: "the line has a control character" }
+  }
+
+  (fields, after_colon) = trimmed.cut(':')
+  note = unicode.words(after_colon else "").join(" ")
+  words = unicode.words(fields)
+  if words is ["present" | "stand-in" | "worth", ..] { return @read_call_detail(words) }
+  if words.size < 2 {
+    fail Unreadable { message: "expected a date and an entry, as in 2083-04-01 join thapa" }
+  }
+
+  date = read_date(words[0])
+  for event in @read_events(read_keyword(words[1]), words[2..], note) {
+    @entries.push(Entry { date, event, note })
+    @line_numbers.push(number)
+  }
+}
+
+// A line is one event, except that it may have several households join.
+fn Reader.read_events(edit self, keyword: Keyword, words: [Str], note: Str) -> List<Event> {
+  if keyword == :join and not words.is_empty() { return words.map(word => Event.join(@name(word))) }
+  event = @read_event(keyword, words, note)
+    else fail Unreadable { message: "expected DATE {keyword.form}" }
+  [event]
+}
+
+// Returns none if the words don't have the keyword's form.
+fn Reader.read_event(edit self, keyword: Keyword, words: [Str], note: Str) -> Event? {
+  match (keyword, words) {
+    (:worth, [duty, days]) => :set_worth(try Duty.from_name(duty), read_days(days))
+    (:fee, ["none"]) => :set_fee(none)
+    (:fee, [rupees]) => :set_fee(read_fee(rupees))
+    (:product, [name, "limit", days, ..]) => :set_product(@name(name), Product {
+      limit: if days == "none" { none } else { read_days(days) },
+      season: try read_season(words[3..]),
+      allowance: note,
+    })
+    (:leave, [name]) => :leave(@name(name))
+    (:come_back, [name]) => :come_back(@name(name))
+    (:divide, [original, _, ..]) => :divide(Division {
+      original: @share(original),
+      branches: words[1..].map(word => @share(word)),
+    })
+    (:call, [duty, _, ..]) =>
+      :call(Call { duty: try Duty.from_name(duty), called: @called(words[1..]) })
+    (:extra, [worker, days]) => :extra_work(@turn(worker, none), read_days(days))
+    (:extra, [worker, days, "for", name]) => :extra_work(@turn(worker, name), read_days(days))
+    (:pay, [name, rupees]) => :pay(@name(name), try amounts.read_rupees(rupees))
+    (:hardship, [name, first, last, decision]) => :hardship(Hardship {
+      name: @name(name),
+      period: Period {
+        first: read_date(first),
+        last: if last == "onward" { none } else { read_date(last) },
+      },
+      decision: try Decision.from_name(decision),
+    })
+    else => none
+  }
+}
+
+// Reads a line with no date, which adds to the call above it.
+fn Reader.read_call_detail(edit self, words: [Str]) {
+  match words {
+    ["present", ..] => for word in words[1..] {
+      turn = @turn(word, none)
+      @last_call().roll.push(turn)
+    }
+    ["stand-in", worker, "for", name] => {
+      turn = @turn(worker, name)
+      @last_call().roll.push(turn)
+    }
+    ["worth", days] => @last_call().worth = read_days(days)
+    else => fail Unreadable {
+      message: "expected a date, or under a call: present WORKER..., stand-in WORKER for HOUSEHOLD or worth DAYS",
+    }
+  }
+}
+
+fn Reader.last_call(self) -> edit Call fails Unreadable {
+  if edit @entries.last() is some(Entry { event: :call(call), .. }) { return call }
+  fail Unreadable { message: "a line with no date has to be right under its call" }
+}
+
+fn Reader.name(edit self, word: Str) -> Text {
+  key = name_key(word)
+  if key.is_empty()
+      or key is "all" | "for"
+      or word.chars.any(char => char is '/' | '=' | ',' | '#') {
+    fail Unreadable {
+      message: "\"{word}\" can't be a name, which is one word other than all and for, with no / = , or #",
+    }
+  }
+
+  @spellings.get_or_insert(key, word)
+}
+
+fn Reader.called(edit self, words: [Str]) -> Called {
+  if words is ["all"] { :everyone } else { :only(Set.of(words.map(word => @name(word)))) }
+}
+
+// Reads a worker such as thapa or thapa/Sita, whose day is their own household's or a neighbor's.
+fn Reader.turn(edit self, word: Str, neighbor: Str?) -> Turn {
+  (household, person) = word.cut('/')
+  worker = Worker { household: @name(household), person: person.map(name => @name(name)) }
+  credited = if neighbor is some(name) { @name(name) } else { worker.household }
+  Turn { worker, credited }
+}
+
+fn Reader.share(edit self, word: Str) -> Share {
+  (name, some(digits)) = word.cut('=') else return Share { name: @name(word) }
+  if amounts.read_whole(digits) is some(number) and Weight.of(number) is some(weight) {
+    return Share { name: @name(name), weight }
+  }
+
+  fail expected("a share from 0 to {max_weight}", digits)
+}
+
+fn expected(what: Str, word: Str) -> Unreadable {
+  Unreadable { message: "expected {what}, but found \"{word}\"" }
+}
+
+fn read_keyword(word: Str) -> Keyword {
+  Keyword.all.first_where(keyword => keyword.word == word)
+    else fail expected("one of {Keyword.all.map(keyword => keyword.word).join(", ")}", word)
+}
+
+fn read_date(word: Str) -> Date {
+  Date.parse(word) else fail expected("a date such as 2083-04-01", word)
+}
+
+fn read_days(word: Str) -> Amount {
+  amounts.read_days(word) else fail expected("whole or half days from 0 to {max_days}", word)
+}
+
+fn read_fee(word: Str) -> Fee {
+  if amounts.read_whole(word) is some(number) and Fee.of(number) is some(fee) { return fee }
+  fail expected("whole rupees from 1 to {max_fee}, or none", word)
+}
+
+fn read_season(words: [Str]) -> Season? {
+  match words {
+    [] => :all_year
+    ["closed"] => :closed
+    ["season", first, last] => :between(try MonthDay.parse(first), try MonthDay.parse(last))
+    else => none
+  }
+}

@@ -1,0 +1,102 @@
+import ./helpers { date, only, own_turn, turn_for }
+
+const founding = "2083-01-01 worth work 1\n2083-01-01 fee 500\n2083-01-01 join ram hari\n"
+
+// Reads an entry of 2083-02-01, on line 4 of a book.
+fn read_entry(lines: Str) -> Entry {
+  read_book("{founding}2083-02-01 {lines}").entries.last() else panic("the book has entries")
+}
+
+fn event(lines: Str) -> Event { read_entry(lines).event }
+
+fn mistake(lines: Str) -> Text {
+  _ = read_entry(lines) catch e { return "{e}" }
+  "no mistake"
+}
+
+test "rules are read" {
+  expect event("worth meeting 0.5") == :set_worth(:meeting, 1)
+  expect event("fee ७५") == :set_fee(75) and event("fee none") == :set_fee(none)
+  expect event("product fodder limit none") == :set_product("fodder", Product { limit: none })
+  expect event("product timber limit 0 closed")
+    == :set_product("timber", Product { limit: 0, season: :closed })
+  expect event("product firewood limit 2 season 11-01 02-32: 4 bhari a month")
+    == :set_product("firewood", Product {
+      limit: 4,
+      season: :between(MonthDay { month: 11, day: 1 }, MonthDay { month: 2, day: 32 }),
+      allowance: "4 bhari a month",
+    })
+}
+
+test "household changes are read" {
+  expect event("join थापा") == :join("थापा") and event("leave ram") == :leave("ram")
+  expect event("leave ram\n2083-02-02 return ram") == :come_back("ram")
+  expect event("divide ram=2 shyam gita=0") == :divide(Division {
+    original: Share { name: "ram", weight: 2 },
+    branches: [Share { name: "shyam" }, Share { name: "gita", weight: 0 }],
+  })
+}
+
+test "a call is read with the lines under it" {
+  sita = Turn { worker: Worker { household: "hari", person: "Sita" }, credited: "hari" }
+  expect event(
+    "call work ram hari\n  worth 2\n  present ram hari/Sita\n\n# late\n  stand-in hari for ram"
+  )
+    == :call(Call {
+      duty: :work,
+      called: only(["ram", "hari"]),
+      worth: 4,
+      roll: [own_turn("ram"), sita, turn_for("hari", "ram")],
+    })
+
+  expect event("call work all") == :call(Call { duty: :work, called: :everyone })
+}
+
+test "settlements and hardships are read" {
+  expect event("extra ram 1.5") == :extra_work(own_turn("ram"), 3)
+  expect event("extra ram 1 for hari") == :extra_work(turn_for("ram", "hari"), 2)
+  expect event("pay ram 750") == :pay("ram", 750)
+  period = Period { first: date("2083-01-05"), last: date("2083-03-01") }
+  expect event("hardship ram 2083-01-05 2083-03-01 pending")
+    == :hardship(Hardship { name: "ram", period, decision: :pending })
+  expect event("hardship ram 2083-01-05 onward approved") == :hardship(Hardship {
+    name: "ram",
+    period: Period { ..period, last: none },
+    decision: :approved,
+  })
+}
+
+expect read_entry("pay\tram 500 :\treceipt #12: paid  in cash\r\n").note
+  == "receipt #12: paid in cash"
+
+test "another spelling of a name is the same name" {
+  expect event("leave RAM") == :leave("ram")
+  expect mistake("join Hari") == "line 4: there is already a household named hari"
+  expect event("join आचार्य\n2083-02-01 leave आचार्\u{200d}य") == :leave("आचार्य")
+  expect mistake("call work all\npresent hari/Sita\nstand-in Hari/sita for ram")
+    .starts_with("line 4: hari/Sita is on the roll twice")
+}
+
+test "a mistake has its line, and says what was expected" {
+  expect mistake("leave") == "line 4: expected DATE leave HOUSEHOLD"
+  expect mistake("join") == "line 4: expected DATE join HOUSEHOLD..."
+  expect mistake("call work") == "line 4: expected DATE call work|patrol|meeting all|HOUSEHOLD..."
+  expect mistake("hardship ram 2083-01-01 onward").starts_with("line 4: expected DATE hardship")
+  expect mistake("dance").starts_with("line 4: expected one of worth, fee, product, join,")
+  expect mistake("").starts_with("line 4: expected a date and an entry")
+  expect mistake("extra ram 0.25")
+    == `line 4: expected whole or half days from 0 to 1000, but found "0.25"`
+  expect mistake("fee 0").starts_with("line 4: expected whole rupees from 1 to 1000000")
+  expect mistake("divide ram shyam=-1").starts_with("line 4: expected a share from 0 to 1000")
+  expect mistake("join gita, maya").starts_with(`line 4: "gita," can't be a name`)
+  expect mistake("call work all ram").starts_with(`line 4: "all" can't be a name`)
+  expect mistake("join gita: \u{1b}[2J") == "line 4: the line has a control character"
+  expect mistake("call work all\nstand-in ram hari")
+    .starts_with("line 5: expected a date, or under a call")
+  expect mistake("call work all\n2083-02-01 fee 100\npresent ram")
+    == "line 6: a line with no date has to be right under its call"
+  expect mistake("join gita\n\n2083-02-40 leave ram")
+    == `line 6: expected a date such as 2083-04-01, but found "2083-02-40"`
+  expect mistake("join gita maya\n\n2083-02-02 leave sita")
+    == "line 6: no household named sita has joined"
+}
