@@ -22,6 +22,11 @@ pub Date is Shown {
   fn text(self) -> Text { "{@year.zero_pad(4)}-{@in_year}" }
 }
 
+pub Date is FromText {
+  misfit = "isn't a date such as 2083-04-01"
+  fn read(text: Str) -> Date? { Date.parse(text) }
+}
+
 // Reads a day of the year, such as 09-01.
 pub fn MonthDay.parse(text: Str) -> MonthDay? {
   (month, day) = text.cut('-')
