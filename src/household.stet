@@ -52,7 +52,11 @@ fn Household.post(edit self, posting: Posting) {
   @history.push(posting)
 }
 
-pub fn Household.set_away(edit self, is_away: Bool) { @is_away = is_away }
+// The posting is empty, and is there to explain the gap in the history.
+pub fn Household.set_away(edit self, source: Source, is_away: Bool) {
+  @is_away = is_away
+  @post(Posting { source })
+}
 
 pub fn Household.settle(edit self, source: Source, settled: Amount) {
   @post(Posting { source, settled })

@@ -2,24 +2,30 @@
 import cli
 import io
 import system
+import ./book { Book }
 import ./calendar { Date }
 import ./notation
 import ./report
+import ./statement { NotAMember, statement }
 
 // Works out each household's standing from a community forest group's book.
 type Command =
-  | check(book: cli.File)                 // look for mistakes in the book
-  | standing(book: cli.File, date: Date)  // print who may collect what at the end of that day
+  | check(book: cli.File)  // look for mistakes in the book
+  | standing(book: cli.File, date: Date)  // print who may collect what on that day
+  | statement(book: cli.File, date: Date, household: Text)  // explain one household's balance
 
 Command is cli.Cli
+
+fn read_book(file: cli.File) -> Book { notation.read_book(io.read_text(file.path())) }
 
 fn output_of(command: Command) -> Text {
   match command {
     :check(file) => {
-      book = notation.read_book(io.read_text(file.path()))
-      "The book is in order, with {book.entries.size.with_noun("entry", "entries")}.\n"
+      count = read_book(file).entries.size
+      "The book is in order, with {count.with_noun("entry", "entries")}.\n"
     }
-    :standing(file, date) => report.standing(notation.read_book(io.read_text(file.path())), date)
+    :standing(file, date) => report.standing(read_book(file), date)
+    :statement(file, date, name) => statement(read_book(file), date, name)
   }
 }
 
@@ -32,6 +38,7 @@ fn main() -> u8 {
   output = output_of(command) catch e {
     return match e {
       notation.Mistake(mistake) => report_error(1, "{mistake}")
+      NotAMember(failure) => report_error(2, "{failure}")
       io.Error(failure) => report_error(2, "{failure}")
     }
   }

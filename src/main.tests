@@ -3,6 +3,7 @@ import server/scenarios { CommandResult, run_command, write_file }
 
 const example: Str = embed "../example/book.txt"
 const example_standing: Str = embed "../example/standing.txt"
+const example_statement: Str = embed "../example/statement.txt"
 
 fn with_example(scene: fn()) {
   scenarios.run(main, autostart: false, () => {
@@ -16,6 +17,17 @@ test "the example's standing is printed" with scenarios {
     expect run_command("standing book 2083-09-05") == CommandResult { stdout: example_standing }
     expect run_command("check book")
       == CommandResult { stdout: "The book is in order, with 24 entries.\n" }
+  })
+}
+
+test "a member's statement is printed, and a stranger's exits with 2" with scenarios {
+  with_example(() => {
+    expect run_command("statement book 2083-09-05 Magar")
+      == CommandResult { stdout: example_statement }
+    expect run_command("statement book 2083-09-05 Rai") == CommandResult {
+      exit_code: 2,
+      stderr: "forest: no household named Rai had joined by 2083-09-05\n",
+    }
   })
 }
 

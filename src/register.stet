@@ -69,8 +69,8 @@ pub fn Register.apply(edit self, index: Size, entry: Entry) {
     :set_fee(fee) => @fee = fee
     :set_product(name, product) => @products[name] = product
     :join(name) => @admit(name, Household.new(@exemptions_of(name)))
-    :leave(name) => @set_away(name, true)
-    :come_back(name) => @set_away(name, false)
+    :leave(name) => @set_away(source, name, true)
+    :come_back(name) => @set_away(source, name, false)
     :divide(division) => @divide(source, division)
     :call(call) => @hold_call(source, call)
     :extra_work(turn, amount) => @credit_work(source, turn, amount)
@@ -94,13 +94,13 @@ fn Register.admit(edit self, name: Str, take household: Household) {
   @households[name] = household
 }
 
-fn Register.set_away(edit self, name: Str, is_away: Bool) {
+fn Register.set_away(edit self, source: Source, name: Str, is_away: Bool) {
   edit household = @household(name)
   if household.is_away == is_away {
     fail if is_away { Problem.away(name) } else { Problem.not_away(name) }
   }
 
-  household.set_away(is_away)
+  household.set_away(source, is_away)
 }
 
 fn Register.divide(edit self, source: Source, division: Division) {

@@ -29,6 +29,6 @@ test "a product with no limit is never suspended, and a closed one is never coll
 
 test "a household that is away collects nothing" {
   var household = owing(each(0, 9))
-  household.set_away(true)
+  household.set_away(Source { index: 1, date: date("2083-01-02") }, true)
   expect right_to(firewood, household, date("2083-09-01")) == :away
 }

@@ -1,0 +1,36 @@
+import ./helpers { date }
+import ./notation { read_book }
+
+const example: Str = embed "../example/book.txt"
+
+fn statement_of(name: Str, more: Str = "") -> Text {
+  statement(read_book(example + more), date("2083-09-05"), name)
+}
+
+test "a stand-in shows on both statements, and is settled on one" {
+  expect statement_of("Pariyar")
+    .contains("2083-05-02  2    2                0     work (Gurung/Sita stood in)")
+  expect statement_of("Gurung").contains(
+    "2083-05-02  2    2                0     work (Dil came, Gurung/Sita stood in for Pariyar)"
+  )
+}
+
+test "exemptions, absences from the village and settlements are explained" {
+  expect statement_of("Pariyar")
+    .contains("2083-07-08                        0     work (exempt): Thinning\n")
+  expect statement_of("Tamang")
+    .contains("1     left: Working in Pokhara\n2083-09-01                        1     returned\n")
+  expect statement_of("Gurung")
+    .contains("2083-08-22       1                0     paid Rs 500: Receipt 14\n")
+  expect statement_of("Thapa")
+    .contains("2083-08-20       1.5              -1.5  extra work: Nursery\n")
+  expect statement_of("Magar", "2083-09-05 extra Thapa 1 for Magar")
+    .contains("3     extra work by Thapa\n")
+  expect statement_of("Magar-Kanchha")
+    .contains("2083-08-01                1.5     1.5   divided from Magar:")
+}
+
+test "a household is found in any spelling, once it has joined" {
+  expect statement_of("THAPA").starts_with("At the end of 2083-09-05, Thapa: 1.5 days in hand\n")
+  expect statement_of("Rai", "2083-09-06 join Rai") fails NotAMember { name: "Rai", .. }
+}
