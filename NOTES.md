@@ -11,6 +11,9 @@ SPEC.md is a brief, so these are decisions that the owner may want to reverse.
 - **Does an exemption lift a suspension for duties from before it began?** No.
 - **Who keeps an exemption when a household divides?** One that is in force on that day carries on
   for all the resulting households, since the book doesn't say whose hardship it was.
+- **Can the book tell that one person's day was entered twice?** Only on one roll, and by name. It
+  takes `Gurung` and `Gurung/Sita` for two people, and doesn't compare rolls with each other or with
+  extra work, since one day can hold both a work call and a night patrol.
 - **Which calendar?** Either Bikram Sambat or Gregorian. Dates are only compared, never counted, so
   any month may have up to 32 days, and a date such as 2027-02-31 is not caught.
 
@@ -22,3 +25,21 @@ SPEC.md is a brief, so these are decisions that the owner may want to reverse.
    gets it back.
 5. Leaving and returning neither wipes what we owe nor adds to it.
 6. Our statement accounts for every day that we are said to owe.
+
+## Other rules
+- Entries of one day take effect in the book's order. A mistake anywhere in the book stops every report.
+- A duty is owed from the day of its call, with no grace period, even if no roll has been entered yet.
+- Work beyond what is owed, and fees paid ahead, stay in hand for later duties. They never expire.
+- At a work day or a patrol every turn counts, even for a household that is exempt, away or not called.
+- Coming to a meeting only settles that meeting, and nobody can stand in at one.
+- A change of worth or fee leaves past entries alone. A new limit applies at once to what is owed.
+- A payment that isn't the exact fee for some half days is refused.
+- A household that is away can pay, work, be worked for and divide, but can't be named in a call. Its
+  branches are away too, until each returns.
+- A division shares days in hand as it does days owed. Each new household in turn takes its share of
+  what is left, to the nearest half day with a tie toward zero, and the original keeps the rest.
+- A branch's own exemption can't begin before the day of the division.
+- A suspension is shown even out of season. The notice leaves out the reason for a hardship.
+- In the text, names match whatever their case or invisible joiners, and print as first spelled.
+- To keep sums from overflowing, one entry is for at most 1,000 days, a share is at most 1,000, and
+  the fee is at most Rs 1,000,000.
