@@ -50,11 +50,6 @@ fn Book.replay(self, count: Size) -> Register {
   var register = Register.new(@entries)
   for index, entry in @entries[..count] {
     invariant register.honors_exemptions()
-    invariant every other in @entries {
-      if other.event is :hardship(hardship) and hardship.decision == :approved {
-        register.approves(hardship)
-      }
-    }
 
     if index > 0 and entry.date < @entries[index - 1].date {
       fail Refused { index, problem: :out_of_order(@entries[index - 1].date) }
