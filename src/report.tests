@@ -34,3 +34,90 @@ test "the notice has only the hardships that are current or waiting, without the
   expect notice(example)
     .ends_with("Hardship\nMagar  2083-08-10 to 2083-08-30  waiting for a decision\n")
 }
+
+const village = """
+  2083-04-01 worth work 2
+  2083-04-01 product firewood limit 1
+  2083-04-01 join Thapa Magar
+
+  """
+
+// Magar asks to be exempt, and then misses a work day.
+const asked = """
+  {village}2083-05-01 hardship Magar 2083-05-01 2083-06-30 pending
+  2083-05-05 call work all
+    present Thapa: came late
+
+  """
+
+// The village's notice as far as its hardships.
+fn rights(day: Str, is_magar_suspended: Bool) -> Text {
+  magar = if is_magar_suspended {
+    "owes 2 days   SUSPENDED\n\nHow to regain a right\nMagar  firewood  do 1 day of extra work"
+  } else {
+    "owes nothing  yes"
+  }
+
+  """
+    Standing at the end of {day}
+
+    The group's rules
+    firewood  open all year  suspended above 1 day owed
+
+    Who may collect what
+    household  balance       firewood
+    Thapa      owes nothing  yes
+    Magar      {magar}
+
+    """
+}
+
+test "an approved request is shown only as exempt" {
+  book = "{asked}2083-05-10 hardship Magar 2083-05-01 2083-06-30 approved\n"
+  expect notice(book, "2083-05-20")
+    == rights("2083-05-20", is_magar_suspended: false)
+      + "\nHardship\nMagar  2083-05-01 to 2083-06-30  exempt\n"
+  expect notice(book, "2090-01-01") == rights("2090-01-01", is_magar_suspended: false)
+}
+
+test "a declined request isn't shown" {
+  book = "{asked}2083-05-10 hardship Magar 2083-05-01 2083-06-30 declined\n"
+  day = each("2083-05-20", "2090-01-01")
+  expect notice(book, day) == rights(day, is_magar_suspended: true)
+}
+
+test "one shared day answers a request, even on a notice from before the decision" {
+  period = each("2083-06-30 2083-07-15", "2083-06-30 onward", "2083-04-20 2083-05-01")
+  expect notice("{asked}2083-05-10 hardship Magar {period} approved\n", "2083-05-07")
+    == rights("2083-05-07", is_magar_suspended: true)
+}
+
+test "a decision leaves waiting the requests for other days, of other households, and below it" {
+  book = """
+    {asked}2083-05-06 hardship Thapa 2083-05-06 2083-05-30 pending
+    2083-05-10 hardship Magar 2083-07-01 onward declined
+    2083-05-10 hardship Thapa 2083-05-06 2083-05-30 declined
+    2083-05-10 hardship Thapa 2083-05-20 2083-05-25 pending
+    """
+  expect notice(book, "2083-05-20") == rights("2083-05-20", is_magar_suspended: true) + """
+
+    Hardship
+    Magar  2083-05-01 to 2083-06-30  waiting for a decision
+    Thapa  2083-05-20 to 2083-05-25  waiting for a decision
+
+    """
+}
+
+test "one refusal answers several requests, and takes back nothing that was approved" {
+  book = """
+    {village}2083-05-01 hardship Magar 2083-05-01 2083-05-30 approved
+    2083-05-05 call work all
+      present Thapa
+    2083-05-08 hardship Magar 2083-05-01 onward pending
+    2083-05-09 hardship Magar 2083-08-01 2083-08-30 pending
+    2083-05-10 hardship magar 2083-05-01 onward declined
+    """
+  expect notice(book, "2083-05-20")
+    == rights("2083-05-20", is_magar_suspended: false)
+      + "\nHardship\nMagar  2083-05-01 to 2083-05-30  exempt\n"
+}
