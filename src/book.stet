@@ -1,6 +1,6 @@
 // The library's way in: a checked list of entries, and the register that it gives on any date.
 import ./calendar { Date }
-import ./entries { Entry }
+import ./entries { Entry, Hardship }
 import ./problems { Problem }
 import ./register { Register }
 
@@ -41,6 +41,38 @@ spec fn charges_nothing_while_exempt(entries: [Entry], register: Register) -> Bo
       }
     }
   }
+}
+
+// Returns the hardship requests that are waiting for a decision on this day, in the book's order.
+pub fn Book.waiting_on(self, date: Date) -> List<Hardship> {
+  claim every request: Hardship {
+    result.has(request) == any at in 0..@entries.size { is_waiting(@entries, at, request, date) }
+  }
+
+  var waiting = List<Hardship>()
+  for entry in @entries {
+    if entry.date <= date and entry.event is :hardship(hardship) and hardship.decision == :pending {
+      waiting.push(hardship)
+    }
+  }
+
+  waiting
+}
+
+// This entry is the request, it was made by that day, and no entry below it answers it.
+spec fn is_waiting(entries: [Entry], at: Int, request: Hardship, date: Date) -> Bool {
+  0 <= at < entries.size
+    and entries[at].event == :hardship(request)
+    and request.decision == :pending
+    and entries[at].date <= date
+    and every below in at + 1..entries.size { not answers(entries[below], request) }
+}
+
+spec fn answers(entry: Entry, request: Hardship) -> Bool {
+  entry.event is :hardship(answer)
+    and answer.decision is :approved | :declined
+    and answer.name == request.name
+    and any day: Date { answer.period.covers(day) and request.period.covers(day) }
 }
 
 // Applies the book's first entries to an empty register.

@@ -20,7 +20,7 @@ type Step =
   | missed_work
   | extra(worker: Pick, credited: Pick, half_days: Small)
   | pay(Pick, half_days: Share)
-  | hardship(Pick, days_before: Small, length: Small, Decision)
+  | hardship(Pick, days_before: Small, length: Small?, Decision)  // With no length, it's onward.
 
 // Every history starts with two households that owe something.
 const opening: List<Step> = [:join, :join, :missed_work, :missed_work]
@@ -45,12 +45,17 @@ fn day_text(day: Int) -> Text { "{2083 + day / 360}-{day / 30 % 12 + 1}-{day % 3
 
 fn half_days_text(half_days: Int) -> Text { "{half_days / 2}.{half_days % 2 * 5}" }
 
+// Stands for the end of an onward period. No history is this long.
+const far_day = 100_000
+
 data Exemption { house: Int, first: Int, last: Int }
+data Request { entered: Int, asked: Exemption, words: Text }
 data House { owed: Int = 0, is_away: Bool = false, founded: Int = 0, parent: Int? = none }
 
 type Model {
   exemptions: List<Exemption>,     // Those of the whole history, from an earlier run.
   approved: List<Exemption> = [],  // Those that this run has met.
+  unanswered: List<Request> = [],
   houses: List<House> = [],
   text: Text = rules,
   balances: List<List<Int>> = [],  // At the end of each day.
@@ -106,10 +111,26 @@ fn Model.take_step(edit self, day: Int, step: Step) {
     :hardship(pick, days_before, length, decision) => {
       house = pick % count
       first = max(day - days_before * 2, @houses[house].founded)
-      last = first + length * 3
-      @text.add("hardship h{house} {day_text(first)} {day_text(last)} {decision.name}\n")
-      if decision == :approved { @approved.push(Exemption { house, first, last }) }
+      last = if length is some(days) { first + days * 3 } else { far_day }
+      @hardship(day, Exemption { house, first, last }, decision)
     }
+  }
+}
+
+fn Model.hardship(edit self, day: Int, exemption: Exemption, decision: Decision) {
+  Exemption { house, first, last } = exemption
+  end = if last == far_day { "onward" } else { day_text(last) }
+  @text.add("hardship h{house} {day_text(first)} {end} {decision.name}\n")
+  if decision == :approved { @approved.push(exemption) }
+  if decision == :pending {
+    until = if last == far_day { "onward" } else { "to {date(end)}" }
+    words = "h{house} {date(day_text(first))} {until} waiting for a decision"
+    @unanswered.push(Request { entered: day, asked: exemption, words })
+  } else {
+    @unanswered.retain(request => {
+      shared_days = min(request.asked.last, last) - max(request.asked.first, first) + 1
+      request.asked.house != house or shared_days <= 0
+    })
   }
 }
 
@@ -190,6 +211,32 @@ test "every day's balances are the model's, and so are the rights at the end" (s
 
   expect notice.count("SUSPENDED")
     == model.houses.count(house => not house.is_away and house.owed > 2)
+}
+
+fn check_waiting(model: Model) {
+  book = read_book(model.text)
+  for day in 0..=model.balances.size {
+    notice = standing(book, date(day_text(day)))
+    shown = notice.lines().filter(line => line.contains("waiting"))
+    expect shown.map(line => line.words().list().join(" "))
+      == model.unanswered.filter(request => request.entered <= day).map(request => request.words)
+  }
+}
+
+test "every day's notice shows as waiting just the requests that the model does" (
+  steps: List<Step>,
+) {
+  check_waiting(run_model(opening + steps))
+}
+
+// With only hardships, and only a household, its neighbor and its branch, most entries meet others.
+test "so does the notice of a book that is full of hardships" (
+  hardships: List<(Pick, Small, Small?, Decision)>,
+) {
+  steps = hardships.map(
+    ((pick, days_before, length, decision)) => Step.hardship(pick, days_before, length, decision)
+  )
+  check_waiting(run_model(opening + [Step.divide(0, 1, 1, none)] + steps))
 }
 
 test "approving a hardship never leaves any household owing more" (

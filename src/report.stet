@@ -101,10 +101,8 @@ fn hardship_rows(book: Book, register: Register, date: Date) -> List<List<Text>>
     }
   }
 
-  for entry in book.entries {
-    if entry.date <= date and entry.event is :hardship(hardship) and hardship.decision == :pending {
-      rows.push([hardship.name, period_text(hardship.period), "waiting for a decision"])
-    }
+  for request in book.waiting_on(date) {
+    rows.push([request.name, period_text(request.period), "waiting for a decision"])
   }
 
   rows
