@@ -31,7 +31,7 @@ with # is a comment. Names are single words in any script, and digits may be Dev
 | `call work all`, `call patrol Magar Tamang` | A duty for everyone, or for those named |
 | `extra Thapa 1.5`, `extra Thapa 1 for Magar` | Extra work, for one's own household or a neighbor's |
 | `pay Gurung 750` | A payment for whole or half days, at the current fee |
-| `hardship Pariyar 2083-07-01 2083-09-30 approved` | An exemption, which has no effect while it's `pending` or `declined`. Its last day may be `onward` |
+| `hardship Pariyar 2083-07-01 2083-09-30 approved` | A request that is `pending`, or a decision, `approved` or `declined`. Its last day may be `onward` |
 
 A call's roll goes on the lines under it, with no date. Whoever was called and isn't covered by the
 roll owes the duty. If a household sends two people, name at least one of them.
@@ -40,6 +40,17 @@ roll owes the duty. If a household sends two people, name at least one of them.
       worth 2
       present Thapa Gurung/Dil Tamang
       stand-in Gurung/Sita for Pariyar
+
+To enter the committee's decision on a hardship, leave the request as it is, and add an entry below it
+with the days that were approved or declined.
+
+    2083-05-01 hardship Magar 2083-05-01 2083-06-30 pending: In hospital
+    2083-05-10 hardship Magar 2083-05-01 2083-05-30 approved
+
+A decision answers each of that household's requests above it that shares at least one day with it.
+Both ends of a period count, and `onward` has no end. An answered request is never shown as waiting,
+even on a notice for a date before the decision. Only approved days are exempt, and a `declined` or
+`pending` entry takes back nothing that was approved.
 
 ## The library
 Everything in src/ but main.stet is the library, and does no input or output. Make a `Book` from text
@@ -64,6 +75,8 @@ These hold for every entry that the library accepts.
   in the book. Nobody is suspended without a duty from outside their exemptions, or a share from a
   division. That a branch inherits an exemption, and that a late approval reaches its share, are only
   tested.
+- **A hardship request is waiting exactly when it had been entered by that day, and no decision in
+  the book answers it.** That the notice prints each of them once, in the book's order, is only tested.
 - **A household that isn't away is suspended exactly when it owes more than the limit,** and the days
   that it's asked to settle are just enough. A payment settles exactly what it's worth at the fee.
 - **Leaving and returning change no balance,** and nothing falls due while a household is away.

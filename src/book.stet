@@ -1,5 +1,5 @@
 // The library's way in: a checked list of entries, and the register that it gives on any date.
-import ./calendar { Date }
+import ./calendar { Date, Period }
 import ./entries { Entry, Hardship }
 import ./problems { Problem }
 import ./register { Register }
@@ -49,14 +49,29 @@ pub fn Book.waiting_on(self, date: Date) -> List<Hardship> {
     result.has(request) == any at in 0..@entries.size { is_waiting(@entries, at, request, date) }
   }
 
-  var waiting = List<Hardship>()
-  for entry in @entries {
-    if entry.date <= date and entry.event is :hardship(hardship) and hardship.decision == :pending {
+  // Reading upward meets each decision before the requests that it answers.
+  var decided = Map<Text, List<Period>>(), waiting = List<Hardship>()
+  for at, entry in reverse @entries {
+    invariant every request: Hardship {
+      (decided.get(request.name) is some(periods)
+          and periods.any(period => period.overlaps(request.period)))
+        == any below in at..@entries.size { answers(@entries[below], request) }
+    }
+
+    invariant every request: Hardship {
+      waiting.has(request) == any i in at..@entries.size { is_waiting(@entries, i, request, date) }
+    }
+
+    :hardship(hardship) = entry.event else continue
+    edit periods = decided.get_or_insert(hardship.name, [])
+    if hardship.decision != :pending {
+      periods.push(hardship.period)
+    } else if entry.date <= date and not periods.any(period => period.overlaps(hardship.period)) {
       waiting.push(hardship)
     }
   }
 
-  waiting
+  waiting.reversed()
 }
 
 // This entry is the request, it was made by that day, and no entry below it answers it.

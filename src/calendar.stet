@@ -57,6 +57,13 @@ pub fn Period.covers(self, date: Date) -> Bool {
   @first <= date and (if @last is some(last) { date <= last } else { true })
 }
 
+pub fn Period.overlaps(self, other: Period) -> Bool {
+  claim result == any day: Date { @covers(day) and other.covers(day) }
+
+  start = if @first < other.first { other.first } else { @first }
+  @covers(start) and other.covers(start)
+}
+
 // The part of each year when something may be collected. It includes both ends, and runs over the
 // new year if its last day comes before its first.
 pub type Season = all_year | between(first: MonthDay, last: MonthDay) | closed

@@ -18,6 +18,16 @@ test "a period includes both its ends" {
   expect Period { ..period, last: none }.covers(date("9999-12-32"))
 }
 
+test "periods overlap if they share even one day" {
+  period = Period { first: date("2083-05-10"), last: date("2083-06-10") }
+  expect period.overlaps(Period { first: date("2083-06-10"), last: none })
+  expect period.overlaps(Period { first: date("2082-01-01"), last: date("2083-05-10") })
+  expect period.overlaps(Period { first: date("2083-05-20"), last: date("2083-05-20") })
+  expect not period.overlaps(Period { first: date("2083-06-11"), last: none })
+  expect not period.overlaps(Period { first: date("2082-01-01"), last: date("2083-05-09") })
+  expect Period { ..period, last: none }.overlaps(Period { first: date("9999-12-32"), last: none })
+}
+
 test "a season comes back each year, and may run over the new year" {
   early = MonthDay { month: 2, day: 15 }
   late = MonthDay { month: 11, day: 1 }
