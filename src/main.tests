@@ -41,6 +41,26 @@ test "a mistake anywhere in the book stops the report, and exits with 1" with sc
   })
 }
 
+test "a present line that names nobody is a mistake, on its own line" with scenarios {
+  call = """
+    2083-04-01 worth work 2
+    2083-04-01 product firewood limit 1
+    2083-04-01 join Thapa Magar
+    2083-05-02 call work all
+
+    """
+  message =
+    "present names nobody. The names go before any colon. If nobody came, leave the line out"
+  with_example(() => {
+    write_file("colon", "{call}  present: Thapa Magar\n")
+    expect run_command("standing colon 2083-05-02")
+      == CommandResult { exit_code: 1, stderr: "forest: line 5: {message}\n" }
+    write_file("bare", "{call}  present Thapa\n  present\n")
+    expect run_command("check bare")
+      == CommandResult { exit_code: 1, stderr: "forest: line 6: {message}\n" }
+  })
+}
+
 test "a missing book or a bad date exits with 2" with scenarios {
   with_example(() => {
     expect run_command("check x")
