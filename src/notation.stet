@@ -128,6 +128,9 @@ fn Reader.read_event(edit self, keyword: Keyword, words: [Str], note: Str) -> Ev
 
 // Reads a line with no date, which adds to the call above it.
 fn Reader.read_call_detail(edit self, words: [Str]) {
+  // Every line that is accepted here, but for the call's worth, counts somebody's attendance.
+  claim if succeeds and words is not ["worth", ..] { @roll_size() > (old self).roll_size() }
+
   match words {
     ["present", ..] => for word in words[1..] {
       turn = @turn(word, none)
@@ -142,6 +145,10 @@ fn Reader.read_call_detail(edit self, words: [Str]) {
       message: "expected a date, or under a call: present WORKER..., stand-in WORKER for HOUSEHOLD or worth DAYS",
     }
   }
+}
+
+spec fn Reader.roll_size(self) -> Int {
+  if @entries.last() is some(Entry { event: :call(call), .. }) { call.roll.size } else { 0 }
 }
 
 fn Reader.last_call(self) -> edit Call fails Unreadable {

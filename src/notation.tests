@@ -52,6 +52,34 @@ test "a call is read with the lines under it" {
   expect event("call work all") == :call(Call { duty: :work, called: :everyone })
 }
 
+table Piece | text: Str {
+  ram       | " ram"
+  hari      | "\thari"
+  for_ram   | " for ram"
+  colon     | ":"
+  blank     | " \u{a0}"
+}
+
+test "a roll line counts the workers before its colon, or is a mistake" (pieces: List<Piece>) {
+  keyword = each("present", "stand-in")
+  lines = "call work all\n  {keyword}{pieces.map(piece => piece.text).join("")}"
+  named = pieces[..pieces.find(:colon) else pieces.size].filter(piece => piece != :blank)
+  roll: List<Turn>? = match (keyword, named[..]) {
+    ("present", [:ram] | [:hari] | [:ram, :hari] | [:hari, :ram]) =>
+      named.map(piece => own_turn(piece.name))
+    ("stand-in", [:ram | :hari, :for_ram]) => [turn_for(named[0].name, "ram")]
+    else => none
+  }
+
+  if roll is some(turns) {
+    expect event(lines) == :call(Call { duty: :work, called: :everyone, roll: turns })
+  } else if keyword == "present" and named.size > 1 and not named.has(:for_ram) {
+    expect mistake(lines).starts_with("line 4: ") and mistake(lines).contains("on the roll twice")
+  } else {
+    expect mistake(lines).starts_with("line 5: ")
+  }
+}
+
 test "settlements and hardships are read" {
   expect event("extra ram 1.5") == :extra_work(own_turn("ram"), 3)
   expect event("extra ram 1 for hari") == :extra_work(turn_for("ram", "hari"), 2)
