@@ -27,6 +27,7 @@ SPEC.md is a brief, so these are decisions that the owner may want to reverse.
 6. Our statement accounts for every day that we are said to owe.
 7. The notice shows a request as waiting exactly when it had been entered by that day, and no decision
    in the book answers it.
+8. A roll line that the book accepts counts somebody's attendance.
 
 ## Other rules
 - Entries of one day take effect in the book's order. A mistake anywhere in the book stops every report.

@@ -34,7 +34,8 @@ with # is a comment. Names are single words in any script, and digits may be Dev
 | `hardship Pariyar 2083-07-01 2083-09-30 approved` | A request that is `pending`, or a decision, `approved` or `declined`. Its last day may be `onward` |
 
 A call's roll goes on the lines under it, with no date. Whoever was called and isn't covered by the
-roll owes the duty. If a household sends two people, name at least one of them.
+roll owes the duty. If a household sends two people, name at least one of them. The names go before any
+colon, and a `present` line that names nobody is a mistake. When nobody came, leave the line out.
 
     2083-05-02 call work all: Planting the landslide
       worth 2
@@ -69,6 +70,8 @@ These hold for every entry that the library accepts.
 - **A day worked for a neighbor credits exactly one household.** A turn at a work day or a patrol,
   or a piece of extra work, lowers the balance of the household that it was done for and of no other.
   The same worker is never on one roll twice.
+- **A roll line that is accepted adds somebody to its call's roll.** Splitting the line into its words
+  and its note, and that the right people are added, are only tested.
 - **A division gains and loses no days.** The resulting households together owe what the original
   did, and nobody else's balance changes. That the shares follow the weights is only tested.
 - **Nothing is ever due for a day in a household's approved exemption,** wherever the approval is
@@ -82,7 +85,7 @@ These hold for every entry that the library accepts.
 - **Leaving and returning change no balance,** and nothing falls due while a household is away.
 - **A balance is always the sum of the household's history.**
 
-Also only tested: reading the text, that good entries are accepted, which entries count on a given
+Also only tested: the rest of reading the text, that good entries are accepted, which entries count on a given
 date, the seasons, and the printed reports with their prices. The tests compare generated histories
 with a plain model, and check that approving a hardship never leaves anyone owing more. Overflow is
 checked at run time. Thirty years of 2,000 households take about a second and 330 MB.

@@ -132,6 +132,9 @@ fn Reader.read_call_detail(edit self, words: [Str]) {
   claim if succeeds and words is not ["worth", ..] { @roll_size() > (old self).roll_size() }
 
   match words {
+    ["present"] => fail Unreadable {
+      message: "present names nobody. The names go before any colon. If nobody came, leave the line out",
+    }
     ["present", ..] => for word in words[1..] {
       turn = @turn(word, none)
       @last_call().roll.push(turn)
