@@ -20,7 +20,8 @@ SPEC.md is a brief, so these are decisions that the owner may want to reverse.
 ## Rules that must always hold
 1. A day worked for a neighbor credits exactly one household: the neighbor's.
 2. When a household divides, the days owed are shared without any being gained or lost.
-3. Duties that fell during an approved exemption never lead to a suspension.
+3. Duties that fell during an approved exemption never lead to a suspension, whatever is entered about
+   that hardship afterwards.
 4. We lose a right only when we owe more than the group's own limit, and doing what the notice says
    gets it back.
 5. Leaving and returning neither wipes what we owe nor adds to it.

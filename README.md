@@ -75,9 +75,9 @@ These hold for every entry that the library accepts.
 - **A division gains and loses no days.** The resulting households together owe what the original
   did, and nobody else's balance changes. That the shares follow the weights is only tested.
 - **Nothing is ever due for a day in a household's approved exemption,** wherever the approval is
-  in the book. Nobody is suspended without a duty from outside their exemptions, or a share from a
-  division. That a branch inherits an exemption, and that a late approval reaches its share, are only
-  tested.
+  in the book, and whatever is entered afterwards. Nobody is suspended without a duty from outside
+  their exemptions, or a share from a division. That a branch inherits an exemption, and that a late
+  approval reaches its share, are only tested.
 - **A hardship request is waiting exactly when it had been entered by that day, and no decision in
   the book answers it.** That the notice prints each of them once, in the book's order, is only tested.
 - **A household that isn't away is suspended exactly when it owes more than the limit,** and the days

@@ -254,6 +254,18 @@ test "approving a hardship never leaves any household owing more" (
   for at, owed in balances_on(approved, history.size) { expect owed <= before[at] }
 }
 
+test "a later request or refusal changes no balance on any day" (steps: List<Step>) {
+  model = run_model(opening + steps)
+  decision = each("pending", "declined")
+  var text = copy model.text
+  for at, house in model.houses {
+    text.add("2099-01-01 hardship h{at} {day_text(house.founded)} onward {decision}\n")
+  }
+
+  book = read_book(text)
+  for day, balances in model.balances { expect balances_on(book, day) == balances }
+}
+
 test "if everyone was exempt throughout, nobody is ever suspended" (steps: List<Step>) {
   model = run_model(opening + steps)
   var text = copy model.text
