@@ -88,4 +88,4 @@ These hold for every entry that the library accepts.
 Also only tested: the rest of reading the text, that good entries are accepted, which entries count on a given
 date, the seasons, and the printed reports with their prices. The tests compare generated histories
 with a plain model, and check that approving a hardship never leaves anyone owing more. Overflow is
-checked at run time. Thirty years of 2,000 households take about a second and 330 MB.
+checked at run time. Thirty years of 2,000 households take a second or two, and 330 MB.

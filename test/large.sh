@@ -1,6 +1,6 @@
 #!/bin/sh
-# Runs each command on thirty years of a very large group: 2,000 households, with a patrol every
-# day, and a work day, a meeting, a division and a hardship every month.
+# Runs each command on thirty years of a very large group: 2,000 households, with a patrol and a
+# hardship request every day, and a work day, a meeting, a division and an exemption every month.
 set -eu
 
 awk 'BEGIN {
@@ -20,6 +20,10 @@ awk 'BEGIN {
     }
     if (day % 30 == 1) print date " divide " guard " शाखा" day
     if (day % 30 == 2) print date " hardship " guard " " date " " date " approved"
+
+    # Every request is declined but the first of each year.
+    print date " hardship " guard " " date " " date " pending"
+    if (day % 360 != 0) print date " hardship " guard " " date " onward declined"
   }
 }' > book.txt
 
@@ -30,6 +34,9 @@ awk 'BEGIN {
 grep -q '^घर0  *owes 540 days  *SUSPENDED$' out
 grep -q '^घर0  *firewood  *do 538 days of extra work, or pay Rs 269000$' out
 grep -q '^घर1  *owes nothing  *yes$' out
+
+# A refusal from a later day onward doesn't answer a request for an earlier one.
+test "$(grep -c 'waiting for a decision$' out)" = 30
 
 "$PROGRAM" statement book.txt 2083-01-01 घर0 > out
 test "$(grep -c '(missed)' out)" = 720
