@@ -1,21 +1,7 @@
 # Notes
 
 ## Open questions
-SPEC.md is a brief, so these are decisions that the owner may want to reverse.
-
-- **Are work days, patrol turns and meetings owed separately?** No. The group says how many days each
-  is worth, and a household has one balance, counted in half days.
-- **Does an exemption that is approved late cover the past?** Yes. Every standing, even one for an
-  earlier date, is worked out as if the household had not been called during the exemption. Work and
-  fees that it gave meanwhile settle other duties, or stay in hand.
-- **Does an exemption lift a suspension for duties from before it began?** No.
-- **Who keeps an exemption when a household divides?** One that is in force on that day carries on
-  for all the resulting households, since the book doesn't say whose hardship it was.
-- **Can the book tell that one person's day was entered twice?** Only on one roll, and by name. It
-  takes `Gurung` and `Gurung/Sita` for two people, and doesn't compare rolls with each other or with
-  extra work, since one day can hold both a work call and a night patrol.
-- **Which calendar?** Either Bikram Sambat or Gregorian. Dates are only compared, never counted, so
-  any month may have up to 32 days, and a date such as 2027-02-31 is not caught.
+None.
 
 ## Rules that must always hold
 1. A day worked for a neighbor credits exactly one household: the neighbor's.
@@ -31,6 +17,19 @@ SPEC.md is a brief, so these are decisions that the owner may want to reverse.
 8. A roll line that the book accepts counts somebody's attendance.
 
 ## Other rules
+- Work days, patrol turns and meetings aren't owed separately. The group says how many days each is
+  worth, and a household has one balance, counted in half days.
+- An exemption that is approved late covers the past. Every standing, even one for an earlier date, is
+  worked out as if the household had not been called during the exemption. Work and fees that it gave
+  meanwhile settle other duties, or stay in hand.
+- An exemption doesn't lift a suspension for duties from before it began.
+- An exemption that is in force on the day of a division carries on for all the resulting households,
+  since the book doesn't say whose hardship it was.
+- One person's day that was entered twice is caught only on one roll, and by name. The book takes
+  `Gurung` and `Gurung/Sita` for two people, and doesn't compare rolls with each other or with extra
+  work, since one day can hold both a work call and a night patrol.
+- Dates are in either Bikram Sambat or Gregorian. They are only compared, never counted, so any month
+  may have up to 32 days, and a date such as 2027-02-31 is not caught.
 - Entries of one day take effect in the book's order. A mistake anywhere in the book stops every report.
 - A duty is owed from the day of its call, with no grace period, even if no roll has been entered yet.
 - Work beyond what is owed, and fees paid ahead, stay in hand for later duties. They never expire.
@@ -43,6 +42,7 @@ SPEC.md is a brief, so these are decisions that the owner may want to reverse.
 - A division shares days in hand as it does days owed. Each new household in turn takes its share of
   what is left, to the nearest half day with a tie toward zero, and the original keeps the rest.
 - A branch's own exemption can't begin before the day of the division.
+- A request stays with the household that it names, so a decision for a branch doesn't answer it.
 - A suspension is shown even out of season. The notice leaves out the reason for a hardship.
 - In the text, names match whatever their case or invisible joiners, and print as first spelled.
 - To keep sums from overflowing, one entry is for at most 1,000 days, a share is at most 1,000, and
