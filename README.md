@@ -79,13 +79,15 @@ These hold for every entry that the library accepts.
   their exemptions, or a share from a division. That a branch inherits an exemption, and that a late
   approval reaches its share, are only tested.
 - **A hardship request is waiting exactly when it had been entered by that day, and no decision in
-  the book answers it.** That the notice prints each of them once, in the book's order, is only tested.
+  the book answers it.** That the notice prints just those, once each and in the book's order, is only
+  tested.
 - **A household that isn't away is suspended exactly when it owes more than the limit,** and the days
   that it's asked to settle are just enough. A payment settles exactly what it's worth at the fee.
 - **Leaving and returning change no balance,** and nothing falls due while a household is away.
 - **A balance is always the sum of the household's history.**
 
-Also only tested: the rest of reading the text, that good entries are accepted, which entries count on a given
-date, the seasons, and the printed reports with their prices. The tests compare generated histories
-with a plain model, and check that approving a hardship never leaves anyone owing more. Overflow is
-checked at run time. Thirty years of 2,000 households take a second or two, and 330 MB.
+Also only tested: the rest of reading the text, that good entries are accepted, which entries count
+toward a balance on a given date, the seasons, and the printed reports with their prices. The tests
+compare generated histories with a plain model, and check that approving a hardship never leaves anyone
+owing more. Overflow is checked at run time. Thirty years of 2,000 households take a second or two, and
+330 MB.
