@@ -1,5 +1,7 @@
 // Compares the library with a plain model, on generated histories that go through the book's text.
+import ./amounts { Fee }
 import ./book { Book }
+import ./calendar { Date }
 import ./entries { Decision, Duty }
 import ./helpers { date }
 import ./notation { read_book }
@@ -11,36 +13,39 @@ import ./statement { statement }
 type Pick = Int where 0 <= it <= 5
 type Small = Int where 0 <= it <= 4
 type Share = Int where 1 <= it <= 3
+type Good = firewood | fodder
 
 type Step =
+  | set_worth(Duty, half_days: Small)
+  | set_fee(Fee?)
+  | set_limit(Good, half_days: Small?)
   | join
   | leave_or_return(Pick)
   | divide(Pick, kept: Small, first: Share, second: Share?)
-  | call(Duty, only: Pick?, roll: List<(Pick, Pick)>)
+  | call(Duty, only: Pick?, own_worth: Small?, roll: List<(Pick, Pick)>)
   | missed_work
   | extra(worker: Pick, credited: Pick, half_days: Small)
   | pay(Pick, half_days: Share)
   | hardship(Pick, days_before: Small, length: Small?, Decision)  // With no length, it's onward.
 
-// Every history starts with two households that owe something.
-const opening: List<Step> = [:join, :join, :missed_work, :missed_work]
+// A step, on the day of the one above it or on the next.
+data Line { step: Step, is_same_day: Bool = false }
 
-const rules = """
-  2083-01-01 worth work 1
-  2083-01-01 worth patrol 1.5
-  2083-01-01 worth meeting 0.5
-  2083-01-01 fee 300
-  2083-01-01 product firewood limit 1
+fn daily(steps: [Step]) -> List<Line> { steps.map(step => Line { step }) }
 
-  """
+const rules: List<Step> = [
+  :set_worth(:work, 2),
+  :set_worth(:patrol, 3),
+  :set_worth(:meeting, 1),
+  :set_fee(300),
+  :set_limit(:firewood, 2),
+]
 
-table worth(duty: Duty) -> Int {
-  :work    => 2
-  :patrol  => 3
-  :meeting => 1
-}
+// Every history starts with the group's rules, and two households that owe something.
+const opening: List<Line> = rules.map(step => Line { step, is_same_day: true })
+  + daily([:join, :join, :missed_work, :missed_work])
 
-// Each step has a day of its own. The model counts days, and only the book has dates.
+// The model counts days, and only the book has dates.
 fn day_text(day: Int) -> Text { "{2083 + day / 360}-{day / 30 % 12 + 1}-{day % 30 + 1}" }
 
 fn half_days_text(half_days: Int) -> Text { "{half_days / 2}.{half_days % 2 * 5}" }
@@ -52,27 +57,41 @@ data Exemption { house: Int, first: Int, last: Int }
 data Request { entered: Int, asked: Exemption, words: Text }
 data House { owed: Int = 0, is_away: Bool = false, founded: Int = 0, parent: Int? = none }
 
+// How things stand at the end of a day.
+data Evening { houses: List<House>, fee: Int?, limits: Map<Good, Int?> }
+
+fn Evening.balances(self) -> List<Int> { @houses.map(house => house.owed) }
+
 type Model {
   exemptions: List<Exemption>,     // Those of the whole history, from an earlier run.
   approved: List<Exemption> = [],  // Those that this run has met.
   unanswered: List<Request> = [],
   houses: List<House> = [],
-  text: Text = rules,
-  balances: List<List<Int>> = [],  // At the end of each day.
+  worths: Map<Duty, Int> = Map(),
+  fee: Int? = none,
+  limits: Map<Good, Int?> = Map(),
+  text: Text = "",
+  evenings: List<Evening> = [],
 }
 
-fn run_model(steps: [Step]) -> Model {
-  Model { exemptions: Model { exemptions: [] }.run(steps).approved }.run(steps)
+fn run_model(lines: [Line]) -> Model {
+  Model { exemptions: Model { exemptions: [] }.run(lines).approved }.run(lines)
 }
 
-fn Model.run(take self, steps: [Step]) -> Model {
-  for day, step in steps {
+fn Model.run(take self, lines: [Line]) -> Model {
+  for line in lines {
+    if not line.is_same_day { @end_day() }
+    day = @evenings.size
     @text.add("{day_text(day)} ")
-    @take_step(day, step)
-    @balances.push(@houses.map(house => house.owed))
+    @take_step(day, line.step)
   }
 
+  @end_day()
   self
+}
+
+fn Model.end_day(edit self) {
+  @evenings.push(Evening { houses: @houses, fee: @fee, limits: @limits })
 }
 
 // Whether one exemption of this household, or handed down to it, covers all these days.
@@ -87,6 +106,18 @@ fn Model.is_exempt(self, house: Int, days: [Int]) -> Bool {
 fn Model.take_step(edit self, day: Int, step: Step) {
   count = @houses.size
   match step {
+    :set_worth(duty, half_days) => {
+      @text.add("worth {duty.name} {half_days_text(half_days)}\n")
+      @worths[duty] = half_days
+    }
+    :set_fee(fee) => {
+      @text.add("fee {fee.map(rupees => "{rupees}") else "none"}\n")
+      @fee = fee.map(rupees => Int(rupees))
+    }
+    :set_limit(good, limit) => {
+      @text.add("product {good.name} limit {limit.map(days => half_days_text(days)) else "none"}\n")
+      @limits[good] = limit.map(days => Int(days))
+    }
     :join => {
       @text.add("join h{count}\n")
       @houses.push(House {})
@@ -98,14 +129,22 @@ fn Model.take_step(edit self, day: Int, step: Step) {
     }
     :divide(pick, kept, first, second) =>
       @divide(day, pick % count, kept, if second is some(share) { [first, share] } else { [first] })
-    :call(duty, only, roll) => @call(day, duty, only.map(pick => pick % count), roll)
-    :missed_work => @call(day, :work, none, [])
+    :call(duty, only, own_worth, roll) =>
+      @call(day, duty, only.map(pick => pick % count), own_worth, roll)
+    :missed_work => @call(day, :work, none, none, [])
     :extra(worker, credited, half_days) => {
       @text.add("extra h{worker % count} {half_days_text(half_days)} for h{credited % count}\n")
       @houses[credited % count].owed -= half_days
     }
     :pay(pick, half_days) => {
-      @text.add("pay h{pick % count} {half_days * 150}\n")
+      // While the group has no fee, the household works instead.
+      @text.add(
+        if @fee is some(fee) {
+          "pay h{pick % count} {half_days_text(half_days * fee)}\n"
+        } else {
+          "extra h{pick % count} {half_days_text(half_days)}\n"
+        }
+      )
       @houses[pick % count].owed -= half_days
     }
     :hardship(pick, days_before, length, decision) => {
@@ -156,9 +195,18 @@ fn Model.divide(edit self, day: Int, parent: Int, kept: Int, shares: [Int]) {
   @text.add("\n")
 }
 
-fn Model.call(edit self, day: Int, duty: Duty, named: Int?, roll: [(Pick, Pick)]) {
+fn Model.call(
+  edit self,
+  day: Int,
+  duty: Duty,
+  named: Int?,
+  own_worth: Small?,
+  roll: [(Pick, Pick)],
+) {
   only = if named is some(house) and not @houses[house].is_away { named } else { none }
   @text.add("call {duty.name} {if only is some(house) { "h{house}" } else { "all" }}\n")
+  if own_worth is some(half_days) { @text.add("worth {half_days_text(half_days)}\n") }
+  worth: Int = own_worth else @worths[duty]
   var came = List<Int>()
   for person, (worker_pick, credited_pick) in roll {
     worker = worker_pick % @houses.size
@@ -171,7 +219,7 @@ fn Model.call(edit self, day: Int, duty: Duty, named: Int?, roll: [(Pick, Pick)]
       }
     )
     came.push(credited)
-    if duty != :meeting { @houses[credited].owed -= worth(duty) }
+    if duty != :meeting { @houses[credited].owed -= worth }
   }
 
   for house in 0..@houses.size {
@@ -179,7 +227,7 @@ fn Model.call(edit self, day: Int, duty: Duty, named: Int?, roll: [(Pick, Pick)]
       continue
     }
 
-    if duty != :meeting or not came.has(house) { @houses[house].owed += worth(duty) }
+    if duty != :meeting or not came.has(house) { @houses[house].owed += worth }
   }
 }
 
@@ -187,35 +235,44 @@ fn balances_on(book: Book, day: Int) -> List<Int> {
   book.register_on(date(day_text(day))).households.map((_, household) => household.owed)
 }
 
-test "every day's balances are the model's, and so are the rights at the end" (steps: List<Step>) {
-  model = run_model(opening + steps)
+test "every day's balances and rights are the model's" (lines: List<Line>) {
+  model = run_model(opening + lines)
   book = read_book(model.text)
-  for day, balances in model.balances { expect balances_on(book, day) == balances }
+  for day, evening in model.evenings {
+    expect balances_on(book, day) == evening.balances()
+    check_rights(book, date(day_text(day)), evening)
+  }
+}
 
-  today = date(day_text(model.balances.size))
+fn check_rights(book: Book, today: Date, evening: Evening) {
   register = book.register_on(today)
-  notice = standing(book, today)
-  for at, house in model.houses {
-    right = right_to(register.products["firewood"], register.households["h{at}"], today)
-    expect right
-      == if house.is_away {
-        :away
-      } else if house.owed > 2 {
-        :suspended(house.owed - 2)
-      } else {
-        :allowed
-      }
+  var suspensions = 0
+  for at, house in evening.houses {
+    var own_suspensions = 0
+    for good, limit in evening.limits {
+      right = right_to(register.products[good.name], register.households["h{at}"], today)
+      expect right
+        == if house.is_away {
+          :away
+        } else if limit is some(most) and house.owed > most {
+          :suspended(house.owed - most)
+        } else {
+          :allowed
+        }
 
-    expect statement(book, today, "h{at}").contains("SUSPENDED") == (right is :suspended(_))
+      if right is :suspended(_) { own_suspensions += 1 }
+    }
+
+    expect statement(book, today, "h{at}").count("SUSPENDED") == own_suspensions
+    suspensions += own_suspensions
   }
 
-  expect notice.count("SUSPENDED")
-    == model.houses.count(house => not house.is_away and house.owed > 2)
+  expect standing(book, today).count("SUSPENDED") == suspensions
 }
 
 fn check_waiting(model: Model) {
   book = read_book(model.text)
-  for day in 0..=model.balances.size {
+  for day in 0..=model.evenings.size {
     notice = standing(book, date(day_text(day)))
     shown = notice.lines().filter(line => line.contains("waiting"))
     expect shown.map(line => line.words().list().join(" "))
@@ -224,9 +281,9 @@ fn check_waiting(model: Model) {
 }
 
 test "every day's notice shows as waiting just the requests that the model does" (
-  steps: List<Step>,
+  lines: List<Line>,
 ) {
-  check_waiting(run_model(opening + steps))
+  check_waiting(run_model(opening + lines))
 }
 
 // With only hardships, and only a household, its neighbor and its branch, most entries meet others.
@@ -236,26 +293,25 @@ test "so does the notice of a book that is full of hardships" (
   steps = hardships.map(
     ((pick, days_before, length, decision)) => Step.hardship(pick, days_before, length, decision)
   )
-  check_waiting(run_model(opening + [Step.divide(0, 1, 1, none)] + steps))
+  check_waiting(run_model(opening + daily([Step.divide(0, 1, 1, none)] + steps)))
 }
 
 test "approving a hardship never leaves any household owing more" (
-  steps: List<Step>,
+  lines: List<Line>,
   pick: Pick,
   days_before: Small,
   length: Small,
 ) {
-  history = opening + steps
-  declined =
-    read_book(run_model(history + [Step.hardship(pick, days_before, length, :declined)]).text)
-  approved =
-    read_book(run_model(history + [Step.hardship(pick, days_before, length, :approved)]).text)
-  before = balances_on(declined, history.size)
-  for at, owed in balances_on(approved, history.size) { expect owed <= before[at] }
+  history = opening + lines
+  declined = run_model(history + daily([:hardship(pick, days_before, length, :declined)]))
+  approved = run_model(history + daily([:hardship(pick, days_before, length, :approved)]))
+  last_day = approved.evenings.size - 1
+  before = balances_on(read_book(declined.text), last_day)
+  for at, owed in balances_on(read_book(approved.text), last_day) { expect owed <= before[at] }
 }
 
-test "a later request or refusal changes no balance on any day" (steps: List<Step>) {
-  model = run_model(opening + steps)
+test "a later request or refusal changes no balance on any day" (lines: List<Line>) {
+  model = run_model(opening + lines)
   decision = each("pending", "declined")
   var text = copy model.text
   for at, house in model.houses {
@@ -263,11 +319,11 @@ test "a later request or refusal changes no balance on any day" (steps: List<Ste
   }
 
   book = read_book(text)
-  for day, balances in model.balances { expect balances_on(book, day) == balances }
+  for day, evening in model.evenings { expect balances_on(book, day) == evening.balances() }
 }
 
-test "if everyone was exempt throughout, nobody is ever suspended" (steps: List<Step>) {
-  model = run_model(opening + steps)
+test "if everyone was exempt throughout, nobody is ever suspended" (lines: List<Line>) {
+  model = run_model(opening + lines)
   var text = copy model.text
   for at, house in model.houses {
     if house.parent is none {
@@ -276,5 +332,5 @@ test "if everyone was exempt throughout, nobody is ever suspended" (steps: List<
   }
 
   book = read_book(text)
-  for day in 0..model.balances.size { expect balances_on(book, day).all(owed => owed <= 0) }
+  for day in 0..model.evenings.size { expect balances_on(book, day).all(owed => owed <= 0) }
 }
