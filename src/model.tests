@@ -270,6 +270,124 @@ fn check_rights(book: Book, today: Date, evening: Evening) {
   expect standing(book, today).count("SUSPENDED") == suspensions
 }
 
+// The rows under a title, with one space between their words.
+fn rows_under(title: Str, report: Str) -> List<Text> {
+  (_, some(below)) = report.cut_text("\n{title}\n") else return []
+  below.cut_text("\n\n").0.lines().map(line => line.words().list().join(" "))
+}
+
+fn number_words(half_days: Int) -> Text { half_days_text(half_days).trim_suffix(".0") }
+
+fn days_words(half_days: Int) -> Text {
+  if half_days == 2 { "1 day" } else { "{number_words(half_days)} days" }
+}
+
+fn Evening.balance_rows(self) -> List<Text> {
+  var rows: List<Text> = ["household balance{@limits.map((good, _) => " {good.name}").join("")}"]
+  for at, house in @houses {
+    var row = match house.owed.sign() {
+      1 => "h{at} owes {days_words(house.owed)}"
+      0 => "h{at} owes nothing"
+      else => "h{at} {days_words(-house.owed)} in hand"
+    }
+
+    for _, limit in @limits {
+      is_over = limit is some(most) and house.owed > most
+      row.add(if house.is_away { " away" } else if is_over { " SUSPENDED" } else { " yes" })
+    }
+
+    rows.push(row)
+  }
+
+  rows
+}
+
+fn Evening.remedy_rows(self) -> List<Text> {
+  var rows = List<Text>()
+  for at, house in @houses {
+    for good, limit in @limits {
+      if not house.is_away and limit is some(most) and house.owed > most {
+        var row = "h{at} {good.name} do {days_words(house.owed - most)} of extra work"
+        if @fee is some(fee) {
+          doubled = (house.owed - most) * fee
+          row.add(", or pay Rs {doubled / 2}{if doubled % 2 == 1 { ".50" } else { "" }}")
+        }
+
+        rows.push(row)
+      }
+    }
+  }
+
+  rows
+}
+
+test "every day's notice has the model's balances, remedies and exempt households" (
+  lines: List<Line>,
+) {
+  model = run_model(opening + lines)
+  book = read_book(model.text)
+  for day in 1..model.evenings.size {
+    evening = model.evenings[day]
+    notice = standing(book, date(day_text(day)))
+    expect rows_under("Who may collect what", notice) == evening.balance_rows()
+    expect rows_under("How to regain a right", notice) == evening.remedy_rows()
+    exempt = rows_under("Hardship", notice).filter(row => row.ends_with(" exempt"))
+    for at in 0..evening.houses.size {
+      expect exempt.any(row => row.starts_with("h{at} ")) == model.is_exempt(at, [day])
+    }
+  }
+}
+
+test "copying a remedy from the notice into the book regains the right" (lines: List<Line>) {
+  model = run_model(opening + lines)
+  day = day_text(model.evenings.size - 1)
+  for row in rows_under("How to regain a right", standing(read_book(model.text), date(day))) {
+    words = row.words().list()
+    [name, good, "do", days, ..] = words else panic("a remedy begins with its days")
+    var remedies: List<Text> = ["extra {name} {days}"]
+    if row.cut_text("pay Rs ").1 is some(rupees) { remedies.push("pay {name} {rupees}") }
+    for remedy in remedies {
+      register = read_book("{model.text}{day} {remedy}").register_on(date(day))
+      product = register.products[good]
+      expect right_to(product, register.households[name], date(day)) == :allowed
+      expect product.limit == register.households[name].owed
+    }
+  }
+}
+
+// Reads the half days in a column of a statement's history, where a blank is 0.
+fn column(header: Str, title: Str, row: Str) -> Int {
+  start = header.find_bytes(title) else panic("the history has this column")
+  cell = row[start..].cut(' ').0
+  if cell.is_empty() { return 0 }
+  ((cell.to_float() else panic("a cell is a number")) * 2).to_int() else panic("a cell is finite")
+}
+
+test "each row of a statement adds up, and its rows give the model's balance on every day" (
+  lines: List<Line>,
+) {
+  model = run_model(opening + lines)
+  book = read_book(model.text)
+  for at in 0..model.houses.size {
+    text = statement(book, date("2099-01-01"), "h{at}")
+    table_lines = (text.cut_text("History, in days\n").1 else "").cut_text("\n\n").0.lines()
+    header = table_lines.first() else ""
+    rows = table_lines[min(1, table_lines.size)..]
+    var owed = 0
+    for row in rows {
+      owed += column(header, "due", row) - column(header, "settled", row)
+      owed += column(header, "shared", row)
+      expect column(header, "owed", row) == owed
+    }
+
+    for day, evening in model.evenings {
+      latest = rows.last_where(row => date(row[..10]) <= date(day_text(day)))
+      expect (latest.map(row => column(header, "owed", row)) else 0)
+        == (evening.houses.get(at)?.owed else 0)
+    }
+  }
+}
+
 fn check_waiting(model: Model) {
   book = read_book(model.text)
   for day in 0..=model.evenings.size {
