@@ -17,17 +17,33 @@ pub type Fee = Int where 1 <= it <= max_fee
 pub type Rupees = Decimal(2)
 type WrittenDays = Decimal(2)
 
-pub fn price(half_days: HalfDays, fee: Fee) -> Rupees { Rupees.units(half_days * fee * 50) }
+// The payment is just what these half days cost, at so many rupees a day. Its units are paisa.
+pub spec fn is_price_of(payment: Rupees, half_days: Int, fee: Int) -> Bool {
+  payment.units * 2 == half_days * fee * 100
+}
+
+pub fn price(half_days: HalfDays, fee: Fee) -> Rupees {
+  claim is_price_of(result, half_days, fee)
+
+  Rupees.units(half_days * fee * 50)
+}
 
 // Returns none unless the payment is the exact price of some half days, so no money goes uncounted.
 pub fn days_bought(payment: Rupees, fee: Fee) -> Amount? {
-  claim if result is some(half_days) {
-    half_days > 0 and payment.units * 2 == half_days * fee * 100
+  claim if result is some(half_days) { half_days > 0 and is_price_of(payment, half_days, fee) }
+  claim every half_days: Amount {
+    if half_days > 0 and is_price_of(payment, half_days, fee) { result == half_days }
   }
 
   half_day = price(1, fee).units
   if payment.units <= 0 or payment.units % half_day != 0 { return none }
   Amount.of(payment.units / half_day)
+}
+
+// The price of some days buys just those days, unless they are more than one entry may name.
+pub proof fn price_buys_its_days(half_days: HalfDays, fee: Fee) {
+  require half_days > 0
+  claim days_bought(price(half_days, fee), fee) == Amount.of(half_days)
 }
 
 // Replaces the digits of other scripts, such as Devanagari, with 0 to 9.

@@ -23,3 +23,8 @@ test "a payment has to be for whole half days" {
 test "the price of some days buys just those days" (half_days: Amount, fee: Fee) {
   if half_days > 0 { expect days_bought(price(half_days, fee), fee) == half_days }
 }
+
+test "a price reads back as it is printed" (half_days: Amount, fee: Fee) {
+  rupees = price(half_days, fee)
+  expect read_rupees(rupees_text(rupees).trim_prefix("Rs ")) == rupees
+}

@@ -20,6 +20,15 @@ test "doing what the notice says regains the right, and half a day less doesn't"
     .contains("Magar          fodder    do 0.5 days of extra work, or pay Rs 250")
 }
 
+test "a remedy for more days than one entry may name is entered in parts" {
+  missed = "2083-10-01 call work Gurung\n  worth 600\n"
+  book = "{example}{missed}{missed}"
+  expect notice(book).contains("fodder    do 1198 days of extra work, or pay Rs 599000")
+  expect read_book("{book}2083-10-01 pay Gurung 599000") fails _
+  expect notice("{book}2083-10-01 pay Gurung 500000\n2083-10-01 pay Gurung 99000")
+    .contains("Gurung         owes 2 days       SUSPENDED  yes ")
+}
+
 test "with no agreed fee, only work is offered" {
   expect notice("{example}2083-10-01 fee none").contains("fodder    do 2 days of extra work\n")
 }
