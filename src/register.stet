@@ -6,7 +6,7 @@ import ./calendar { Date, Period }
 import ./entries { Call, Division, Duty, Entry, Hardship, Product, Turn, Worker }
 import ./household { Household, Part, Source }
 import ./problems { Problem }
-import ./shares { share_out }
+import ./shares { left_after, share_at, share_out }
 
 pub type Register {
   approved: List<Hardship>,
@@ -46,7 +46,7 @@ pub fn Register.apply(edit self, index: Size, entry: Entry) {
   }
 
   claim if succeeds and entry.event is :divide(division) {
-    follows_division(old self, self, division)
+    follows_division(old self, self, division) and follows_weights(old self, self, division)
   }
 
   // Extra work credits the one household that it was done for.
@@ -107,6 +107,8 @@ fn Register.divide(edit self, source: Source, division: Division) {
   claim if succeeds {
     follows_division(old self, self, division) and keeps_exemptions(old self, self)
   }
+
+  claim if succeeds { follows_weights(old self, self, division) }
 
   original = division.original
   weights = division.branches.map(branch => branch.weight)

@@ -56,6 +56,17 @@ spec fn follows_division(before: Register, after: Register, division: Division) 
     }
 }
 
+// Each of them owes the share that its own weight gives.
+spec fn follows_weights(before: Register, after: Register, division: Division) -> Bool {
+  original = division.original
+  total = before.owed_by(original.name)
+  weights = division.branches.map(branch => branch.weight)
+  after.owed_by(original.name) == left_after(total, original.weight, weights, weights.size)
+    and every at, branch in division.branches {
+      after.owed_by(branch.name) == share_at(total, original.weight, weights, at)
+    }
+}
+
 spec fn Register.total_owed(self) -> Int { @households.values().sum(household => household.owed) }
 
 spec fn has_no_worker_twice(roll: [Turn]) -> Bool {

@@ -1,4 +1,6 @@
 // Shares a balance among the households that come of a division.
+part shares_claims
+
 import ./amounts { HalfDays }
 
 pub const max_weight = 1000
@@ -12,6 +14,7 @@ pub data Shares { kept: HalfDays, given: List<HalfDays> }
 fn portion(total: HalfDays, weight: Weight, whole: Int) -> HalfDays {
   require weight <= whole
   claim min(total, 0) <= result <= max(total, 0)
+  claim result == nearest(total, weight, whole)
 
   if weight == 0 { return 0 }
   size = (2 * total.abs() * weight + whole - 1) / (2 * whole)
@@ -30,9 +33,18 @@ pub fn share_out(total: HalfDays, kept_weight: Weight, weights: [Weight]) -> Sha
   claim min(total, 0) <= result.kept <= max(total, 0)
   claim every share in result.given { min(total, 0) <= share <= max(total, 0) }
 
+  // The shares follow the weights.
+  claim result.kept == left_after(total, kept_weight, weights, weights.size)
+  claim every at, share in result.given { share == share_at(total, kept_weight, weights, at) }
+
   var shares = Shares { kept: total, given: [] }
   var whole = kept_weight + weights.sum(weight => Int(weight))
-  for weight in weights {
+  for at, weight in weights {
+    invariant whole == weight_from(kept_weight, weights, at)
+    invariant shares.kept == left_after(total, kept_weight, weights, at)
+    invariant shares.given.size == at
+    invariant every i, share in shares.given { share == share_at(total, kept_weight, weights, i) }
+
     share = portion(shares.kept, weight, whole)
     shares.given.push(share)
     shares.kept -= share
