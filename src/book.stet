@@ -1,10 +1,12 @@
 // The library's way in: a checked list of entries, and the register that it gives on any date.
 import ./calendar { Date, Period }
 import ./entries { Entry, Hardship }
+import ./meaning { rules_in }
 import ./problems { Problem }
 import ./register { Register }
 
 pub type Book { pub readonly entries: List<Entry> }
+  claim is_in_order(@entries)
 
 // The first entry that was refused, counting from 0.
 pub data Refused { index: Size, problem: Problem }
@@ -16,17 +18,38 @@ pub Refused is Shown {
 // Entries go in order of date, which catches most mistyped dates. Those of one day take effect in
 // the order that they are given.
 pub fn Book.new(take entries: List<Entry>) -> Book {
-  book = Book { entries }
-  _ = book.replay(book.entries.size)
-  book
+  claim if succeeds { identical(result.entries, old entries) }
+
+  _ = replay(entries, entries.size)
+  Book { entries }
+}
+
+spec fn is_in_order(entries: [Entry]) -> Bool {
+  every i in 1..entries.size { entries[i - 1].date <= entries[i].date }
+}
+
+// The entries that have taken effect by the end of this day.
+pub spec fn Book.up_to(self, date: Date) -> [Entry] { @entries.filter(entry => entry.date <= date) }
+
+// Those are the first ones in the book.
+proof fn earliest_come_first(entries: [Entry], date: Date) {
+  require is_in_order(entries)
+
+  spec count = entries.count(entry => entry.date <= date)
+  claim identical(entries.filter(entry => entry.date <= date), entries[..count])
+  claim if entries.last() is some(last) and last.date <= date { count == entries.size }
+
+  if entries.size > 0 { earliest_come_first(entries[..entries.size - 1], date) }
 }
 
 // Returns the register as it stands at the end of this day.
 pub fn Book.register_on(self, date: Date) -> Register {
   claim charges_nothing_while_exempt(@entries, result)
+  claim result.rules() == rules_in(@up_to(date))
 
+  proof earliest_come_first(@entries, date)
   count = @entries.count(entry => entry.date <= date)
-  @replay(count) catch _ { panic("Book.new accepted every entry") }
+  replay(@entries, count) catch _ { panic("Book.new accepted every entry") }
 }
 
 // No household has had anything due on a day for which the book approves its exemption, wherever in
@@ -91,15 +114,19 @@ spec fn answers(entry: Entry, request: Hardship) -> Bool {
 }
 
 // Applies the book's first entries to an empty register.
-fn Book.replay(self, count: Size) -> Register {
-  claim if succeeds { charges_nothing_while_exempt(@entries, result) }
+fn replay(entries: [Entry], count: Size) -> Register {
+  claim if succeeds { charges_nothing_while_exempt(entries, result) }
+  claim if succeeds {
+    is_in_order(entries[..count]) and result.rules() == rules_in(entries[..count])
+  }
 
-  var register = Register.new(@entries)
-  for index, entry in @entries[..count] {
+  var register = Register.new(entries)
+  for index, entry in entries[..count] {
     invariant register.honors_exemptions()
+    invariant is_in_order(entries[..index]) and register.rules() == rules_in(entries[..index])
 
-    if index > 0 and entry.date < @entries[index - 1].date {
-      fail Refused { index, problem: :out_of_order(@entries[index - 1].date) }
+    if index > 0 and entry.date < entries[index - 1].date {
+      fail Refused { index, problem: :out_of_order(entries[index - 1].date) }
     }
 
     register.apply(index, entry) catch problem { fail Refused { index, problem } }

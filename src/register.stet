@@ -5,6 +5,7 @@ import ./amounts { Amount, Fee, Rupees, days_bought }
 import ./calendar { Date, Period }
 import ./entries { Call, Division, Duty, Entry, Hardship, Product, Turn, Worker }
 import ./household { Household, Part, Source }
+import ./meaning { Rules, rules_after, rules_in }
 import ./problems { Problem }
 import ./shares { left_after, share_at, share_out }
 
@@ -19,6 +20,7 @@ pub type Register {
 // Returns an empty register for a book. It takes the approved exemptions from the whole book at
 // once, so that one that was approved late counts just as if it had been approved beforehand.
 pub fn Register.new(entries: [Entry]) -> Register {
+  claim result.rules() == rules_in([])
   claim result.honors_exemptions()
   claim every entry in entries {
     if entry.event is :hardship(hardship) and hardship.decision == :approved {
@@ -35,6 +37,7 @@ pub fn Register.new(entries: [Entry]) -> Register {
 // applied, and the register has to be dropped.
 pub fn Register.apply(edit self, index: Size, entry: Entry) {
   claim if succeeds { keeps_exemptions(old self, self) }
+  claim if succeeds { @rules() == rules_after((old self).rules(), entry) }
 
   // Joining, leaving, returning and all the other entries leave every balance as it was.
   claim if entry.event is not :call(_) | :divide(_) | :extra_work(_, _) | :pay(_, _) {

@@ -1,6 +1,10 @@
 // The terms that the register's claims are stated in. None of this runs.
 part of register
 
+pub spec fn Register.rules(self) -> Rules {
+  Rules { fee: @fee, worths: SpecMap.of(@worths), products: SpecMap.of(@products) }
+}
+
 pub spec fn Register.approves(self, hardship: Hardship) -> Bool { @approved.has(hardship) }
 
 // Every household has each exemption that was approved for it.
