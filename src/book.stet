@@ -1,7 +1,7 @@
 // The library's way in: a checked list of entries, and the register that it gives on any date.
 import ./calendar { Date, Period }
 import ./entries { Entry, Hardship }
-import ./meaning { rules_in }
+import ./meaning { approvals_in }
 import ./problems { Problem }
 import ./register { Register }
 
@@ -45,7 +45,7 @@ proof fn earliest_come_first(entries: [Entry], date: Date) {
 // Returns the register as it stands at the end of this day.
 pub fn Book.register_on(self, date: Date) -> Register {
   claim charges_nothing_while_exempt(@entries, result)
-  claim result.rules() == rules_in(@up_to(date))
+  claim result.follows(@up_to(date), approvals_in(@entries))
 
   proof earliest_come_first(@entries, date)
   count = @entries.count(entry => entry.date <= date)
@@ -117,13 +117,15 @@ spec fn answers(entry: Entry, request: Hardship) -> Bool {
 fn replay(entries: [Entry], count: Size) -> Register {
   claim if succeeds { charges_nothing_while_exempt(entries, result) }
   claim if succeeds {
-    is_in_order(entries[..count]) and result.rules() == rules_in(entries[..count])
+    is_in_order(entries[..count]) and result.follows(entries[..count], approvals_in(entries))
   }
 
   var register = Register.new(entries)
   for index, entry in entries[..count] {
     invariant register.honors_exemptions()
-    invariant is_in_order(entries[..index]) and register.rules() == rules_in(entries[..index])
+    invariant is_in_order(entries[..index])
+    invariant register.approvals() == approvals_in(entries)
+    invariant register.follows(entries[..index], approvals_in(entries))
 
     if index > 0 and entry.date < entries[index - 1].date {
       fail Refused { index, problem: :out_of_order(entries[index - 1].date) }

@@ -3,7 +3,9 @@
 //
 // Throughout, `past` is the entries that have taken effect so far.
 import ./amounts { Amount, Fee }
-import ./entries { Duty, Entry, Product }
+import ./calendar { Date, Period }
+import ./entries { Call, Division, Duty, Entry, Hardship, Product }
+import ./shares { left_after, share_at }
 
 pub spec data Rules { fee: Fee?, worths: SpecMap<Duty, Amount>, products: SpecMap<Text, Product> }
 
@@ -28,4 +30,130 @@ pub spec fn rules_after(rules: Rules, entry: Entry) -> Rules {
     }
     else => rules
   }
+}
+
+// The hardships that the committee approved. Only these count before the day of their entry.
+pub spec fn approvals_in(book: [Entry]) -> [Hardship] {
+  claim every hardship in result {
+    hardship.decision == :approved
+      and any entry in book { entry.event is :hardship(entered) and entered == hardship }
+  }
+
+  claim every entry in book {
+    if entry.event is :hardship(hardship) and hardship.decision == :approved {
+      result.has(hardship)
+    }
+  }
+
+  book
+    .filter_map(entry => if entry.event is :hardship(hardship) { hardship } else { none })
+    .filter(hardship => hardship.decision == :approved)
+}
+
+pub spec fn periods_of(approvals: [Hardship], name: Text) -> [Period] {
+  claim every hardship in approvals { hardship.name != name or result.has(hardship.period) }
+  claim every period in result {
+    any hardship in approvals { hardship.name == name and hardship.period == period }
+  }
+
+  approvals.filter(hardship => hardship.name == name).map(hardship => hardship.period)
+}
+
+// All that a household's standing depends on.
+pub spec data Account { owed: Int, is_away: Bool, exemptions: List<Period>, branched_on: Date? }
+
+pub spec fn Account.is_exempt(self, date: Date) -> Bool {
+  any period in @exemptions { period.covers(date) }
+}
+
+// A household's account, or none if it hasn't joined or branched off yet.
+pub spec fn account_in(past: [Entry], approvals: [Hardship], name: Text) -> Account? {
+  entry = past.last() else return none
+  earlier = past[..past.size - 1]
+  before = account_in(earlier, approvals, name_before(entry, name))
+  account_after(before, entry, rules_in(earlier), periods_of(approvals, name), name)
+}
+
+// The household that this one was part of before the entry: itself, unless it branches off here.
+pub spec fn name_before(entry: Entry, name: Text) -> Text {
+  if entry.event is :divide(division) and division.branches.any(branch => branch.name == name) {
+    division.original.name
+  } else {
+    name
+  }
+}
+
+// What one entry does to a household. `before` is the account of the one that it was part of, and
+// `approved` is the periods that the book approves for it by name.
+pub spec fn account_after(
+  before: Account?,
+  entry: Entry,
+  rules: Rules,
+  approved: [Period],
+  name: Text,
+) -> Account? {
+  if entry.event is :join(joiner) and joiner == name {
+    return Account { owed: 0, is_away: false, exemptions: approved, branched_on: none }
+  }
+
+  account = try before
+  match entry.event {
+    :leave(leaver) if leaver == name => Account { ..account, is_away: true }
+    :come_back(returner) if returner == name => Account { ..account, is_away: false }
+    :divide(division) => after_division(account, entry.date, division, approved, name)
+    :call(call) => Account {
+      ..account,
+      owed: account.owed + added_by_call(name, account, entry.date, call, worth_of(call, rules)),
+    }
+    :extra_work(turn, amount) if turn.credited == name => Account {
+      ..account,
+      owed: account.owed - amount,
+    }
+    :pay(payer, payment) if payer == name and rules.fee is some(fee) => Account {
+      ..account,
+      owed: account.owed - payment.units * 2 / (fee * 100),
+    }
+    else => account
+  }
+}
+
+// A branch takes its share, and the exemptions that are in force on the day. The original keeps the
+// rest.
+pub spec fn after_division(
+  account: Account,
+  date: Date,
+  division: Division,
+  approved: [Period],
+  name: Text,
+) -> Account {
+  original = division.original
+  weights = division.branches.map(branch => branch.weight)
+  if division.branches.find_where(branch => branch.name == name) is some(at) {
+    Account {
+      owed: share_at(account.owed, original.weight, weights, at),
+      is_away: account.is_away,
+      exemptions: approved + account.exemptions.filter(period => period.covers(date)),
+      branched_on: date,
+    }
+  } else if name == original.name {
+    Account { ..account, owed: left_after(account.owed, original.weight, weights, weights.size) }
+  } else {
+    account
+  }
+}
+
+// An accepted call always has a worth of its own, or a rule that gives it one.
+pub spec fn worth_of(call: Call, rules: Rules) -> Amount {
+  call.worth else rules.worths.get(call.duty) else 0
+}
+
+pub spec fn is_called(call: Call, name: Text) -> Bool {
+  if call.called is :only(names) { names.has(name) } else { true }
+}
+
+pub spec fn added_by_call(name: Text, account: Account, date: Date, call: Call, worth: Int) -> Int {
+  is_due = is_called(call, name) and not account.is_away and not account.is_exempt(date)
+  due = if is_due { worth } else { 0 }
+  turns = call.roll.count(turn => turn.credited == name)
+  if call.duty != :meeting { due - turns * worth } else if turns == 0 { due } else { 0 }
 }

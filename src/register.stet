@@ -5,7 +5,10 @@ import ./amounts { Amount, Fee, Rupees, days_bought }
 import ./calendar { Date, Period }
 import ./entries { Call, Division, Duty, Entry, Hardship, Product, Turn, Worker }
 import ./household { Household, Part, Source }
-import ./meaning { Rules, rules_after, rules_in }
+import ./meaning {
+  Account, Rules, account_after, account_in, added_by_call, after_division, approvals_in,
+  name_before, periods_of, rules_after, rules_in, worth_of,
+}
 import ./problems { Problem }
 import ./shares { left_after, share_at, share_out }
 
@@ -20,7 +23,7 @@ pub type Register {
 // Returns an empty register for a book. It takes the approved exemptions from the whole book at
 // once, so that one that was approved late counts just as if it had been approved beforehand.
 pub fn Register.new(entries: [Entry]) -> Register {
-  claim result.rules() == rules_in([])
+  claim result.approvals() == approvals_in(entries) and result.follows([], approvals_in(entries))
   claim result.honors_exemptions()
   claim every entry in entries {
     if entry.event is :hardship(hardship) and hardship.decision == :approved {
@@ -38,6 +41,7 @@ pub fn Register.new(entries: [Entry]) -> Register {
 pub fn Register.apply(edit self, index: Size, entry: Entry) {
   claim if succeeds { keeps_exemptions(old self, self) }
   claim if succeeds { @rules() == rules_after((old self).rules(), entry) }
+  claim if succeeds { follows_entry(old self, self, entry) }
 
   // Joining, leaving, returning and all the other entries leave every balance as it was.
   claim if entry.event is not :call(_) | :divide(_) | :extra_work(_, _) | :pay(_, _) {
@@ -88,6 +92,7 @@ fn Register.household(self, name: Str) -> edit Household fails Problem {
 
 fn Register.exemptions_of(self, name: Str) -> List<Period> {
   claim every hardship in @approved { hardship.name != name or result.has(hardship.period) }
+  claim result == periods_of(@approved, name)
 
   @approved.filter(hardship => hardship.name == name).map(hardship => hardship.period)
 }
@@ -112,6 +117,7 @@ fn Register.divide(edit self, source: Source, division: Division) {
   }
 
   claim if succeeds { follows_weights(old self, self, division) }
+  claim if succeeds { follows_branching(old self, self, source.date, division) }
 
   original = division.original
   weights = division.branches.map(branch => branch.weight)
@@ -120,6 +126,7 @@ fn Register.divide(edit self, source: Source, division: Division) {
   }
 
   edit household = @household(original.name)
+  spec parent = account_of(household)
   shares = share_out(household.owed, original.weight, weights)
   household.add_share(source, shares.kept - household.owed)
   for at, branch in division.branches {
@@ -137,6 +144,16 @@ fn Register.divide(edit self, source: Source, division: Division) {
         and @owed_by(name) == shares.given[i]
     }
 
+    invariant @account(original.name) == Account { ..parent, owed: shares.kept }
+    invariant every name: Text {
+      if division.branches[..at].any(earlier => earlier.name == name) {
+        @account(name)
+          == after_division(parent, source.date, division, periods_of(@approved, name), name)
+      } else {
+        name == original.name or @account(name) == (old self).account(name)
+      }
+    }
+
     var added = @household(original.name).branch(source.date, @exemptions_of(branch.name))
     added.add_share(source, shares.given[at])
     @admit(branch.name, added)
@@ -148,6 +165,13 @@ fn Register.divide(edit self, source: Source, division: Division) {
 fn Register.hold_call(edit self, source: Source, call: Call) {
   claim if succeeds {
     follows_call(old self, self, source.date, call) and keeps_exemptions(old self, self)
+  }
+
+  claim if succeeds {
+    every name: Text {
+      @account(name)
+        == (old self).account(name).map(account => Account { ..account, owed: @owed_by(name) })
+    }
   }
 
   worth = call.worth else @worths.get(call.duty) else fail Problem.no_worth(call.duty)
@@ -166,8 +190,9 @@ fn Register.hold_call(edit self, source: Source, call: Call) {
           @households[other] == before
         } else {
           @households[other].owed
-              == before.owed + added_by_call(other, before, source.date, call, worth)
-            and @households[other].exemptions == before.exemptions
+              == before.owed + added_by_call(other, account_of(before), source.date, call, worth)
+            and account_of(@households[other])
+              == Account { ..account_of(before), owed: @households[other].owed }
         }
     }
 

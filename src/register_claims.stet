@@ -5,6 +5,57 @@ pub spec fn Register.rules(self) -> Rules {
   Rules { fee: @fee, worths: SpecMap.of(@worths), products: SpecMap.of(@products) }
 }
 
+pub spec fn Register.approvals(self) -> [Hardship] { @approved }
+
+pub spec fn account_of(household: Household) -> Account {
+  Account {
+    owed: household.owed,
+    is_away: household.is_away,
+    exemptions: household.exemptions,
+    branched_on: household.branched_on,
+  }
+}
+
+pub spec fn Register.account(self, name: Text) -> Account? {
+  if @households.get(name) is some(household) { account_of(household) } else { none }
+}
+
+// The register has just the rules and the households that these entries and approvals give.
+pub spec fn Register.follows(self, past: [Entry], approvals: [Hardship]) -> Bool {
+  @rules() == rules_in(past)
+    and every name: Text { @account(name) == account_in(past, approvals, name) }
+}
+
+// The entry did to each household just what it means, and nothing else.
+spec fn follows_entry(before: Register, after: Register, entry: Entry) -> Bool {
+  every name: Text {
+    after.account(name) == account_after(
+      before.account(name_before(entry, name)),
+      entry,
+      before.rules(),
+      periods_of(before.approved, name),
+      name,
+    )
+  }
+}
+
+spec fn follows_branching(
+  before: Register,
+  after: Register,
+  date: Date,
+  division: Division,
+) -> Bool {
+  parent = before.account(division.original.name) else return false
+  every name: Text {
+    if name == division.original.name or division.branches.any(branch => branch.name == name) {
+      after.account(name)
+        == after_division(parent, date, division, periods_of(before.approved, name), name)
+    } else {
+      after.account(name) == before.account(name)
+    }
+  }
+}
+
 pub spec fn Register.approves(self, hardship: Hardship) -> Bool { @approved.has(hardship) }
 
 // Every household has each exemption that was approved for it.
@@ -34,16 +85,9 @@ spec fn follows_call(before: Register, after: Register, date: Date, call: Call) 
   has_no_worker_twice(call.roll)
     and (every turn in call.roll { before.households.has(turn.credited) })
     and every name, household in before.households {
-      after.owed_by(name) == household.owed + added_by_call(name, household, date, call, worth)
+      after.owed_by(name)
+        == household.owed + added_by_call(name, account_of(household), date, call, worth)
     }
-}
-
-spec fn added_by_call(name: Text, household: Household, date: Date, call: Call, worth: Int) -> Int {
-  is_called = if call.called is :only(names) { names.has(name) } else { true }
-  is_exempt = any period in household.exemptions { period.covers(date) }
-  due = if is_called and not household.is_away and not is_exempt { worth } else { 0 }
-  turns = call.roll.count(turn => turn.credited == name)
-  if call.duty != :meeting { due - turns * worth } else if turns == 0 { due } else { 0 }
 }
 
 // The resulting households owe together just what the original did, and nobody else's balance
