@@ -1,12 +1,13 @@
 // The library's way in: a checked list of entries, and the register that it gives on any date.
 import ./calendar { Date, Period }
 import ./entries { Entry, Hardship }
-import ./meaning { approvals_in }
+import ./meaning { approvals_in, can_follow, is_sound }
 import ./problems { Problem }
 import ./register { Register }
 
 pub type Book { pub readonly entries: List<Entry> }
   claim is_in_order(@entries)
+  claim is_sound(@entries, approvals_in(@entries))
 
 // The first entry that was refused, counting from 0.
 pub data Refused { index: Size, problem: Problem }
@@ -20,8 +21,19 @@ pub Refused is Shown {
 pub fn Book.new(take entries: List<Entry>) -> Book {
   claim if succeeds { identical(result.entries, old entries) }
 
+  // Every sound book is accepted, and a refusal names the first entry that makes no sense.
+  claim succeeds == is_sound(old entries, approvals_in(old entries))
+  claim if fails refused { is_first_mistake(old entries, refused.index) }
+
   _ = replay(entries, entries.size)
   Book { entries }
+}
+
+spec fn is_first_mistake(entries: [Entry], at: Int) -> Bool {
+  approvals = approvals_in(entries)
+  0 <= at < entries.size
+    and is_sound(entries[..at], approvals)
+    and not can_follow(entries[..at], approvals, entries[at])
 }
 
 spec fn is_in_order(entries: [Entry]) -> Bool {
@@ -115,6 +127,11 @@ spec fn answers(entry: Entry, request: Hardship) -> Bool {
 
 // Applies the book's first entries to an empty register.
 fn replay(entries: [Entry], count: Size) -> Register {
+  claim if succeeds { is_sound(entries[..count], approvals_in(entries)) }
+  claim if fails refused {
+    refused.index < count and is_first_mistake(entries, refused.index)
+  }
+
   claim if succeeds { charges_nothing_while_exempt(entries, result) }
   claim if succeeds {
     is_in_order(entries[..count]) and result.follows(entries[..count], approvals_in(entries))
@@ -123,7 +140,7 @@ fn replay(entries: [Entry], count: Size) -> Register {
   var register = Register.new(entries)
   for index, entry in entries[..count] {
     invariant register.honors_exemptions()
-    invariant is_in_order(entries[..index])
+    invariant is_in_order(entries[..index]) and is_sound(entries[..index], approvals_in(entries))
     invariant register.approvals() == approvals_in(entries)
     invariant register.follows(entries[..index], approvals_in(entries))
 

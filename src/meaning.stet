@@ -2,9 +2,9 @@
 // it to say what a register has to hold. None of this runs.
 //
 // Throughout, `past` is the entries that have taken effect so far.
-import ./amounts { Amount, Fee }
+import ./amounts { Amount, Fee, is_price_of }
 import ./calendar { Date, Period }
-import ./entries { Call, Division, Duty, Entry, Hardship, Product }
+import ./entries { Call, Division, Duty, Entry, Hardship, Product, Turn }
 import ./shares { left_after, share_at }
 
 pub spec data Rules { fee: Fee?, worths: SpecMap<Duty, Amount>, products: SpecMap<Text, Product> }
@@ -156,4 +156,69 @@ pub spec fn added_by_call(name: Text, account: Account, date: Date, call: Call, 
   due = if is_due { worth } else { 0 }
   turns = call.roll.count(turn => turn.credited == name)
   if call.duty != :meeting { due - turns * worth } else if turns == 0 { due } else { 0 }
+}
+
+// Every entry makes sense after those above it.
+pub spec fn is_sound(past: [Entry], approvals: [Hardship]) -> Bool {
+  every at in 0..past.size { can_follow(past[..at], approvals, past[at]) }
+}
+
+pub spec fn can_follow(past: [Entry], approvals: [Hardship], entry: Entry) -> Bool {
+  (past.is_empty() or past[past.size - 1].date <= entry.date)
+    and makes_sense(entry, rules_in(past), name => account_in(past, approvals, name))
+}
+
+pub spec fn makes_sense(entry: Entry, rules: Rules, account: fn(Text) -> Account?) -> Bool {
+  match entry.event {
+    :set_worth(_, _) | :set_fee(_) | :set_product(_, _) => true
+    :join(name) => account(name) is none
+    :leave(name) => account(name) is some(leaver) and not leaver.is_away
+    :come_back(name) => account(name) is some(returner) and returner.is_away
+    :divide(division) => can_divide(division, account)
+    :call(call) => can_call(call, rules, account)
+    :extra_work(turn, _) => is_between_members(turn, account)
+    :pay(name, payment) => account(name) is not none
+      and rules.fee is some(fee)
+      and any half_days: Amount { half_days > 0 and is_price_of(payment, half_days, fee) }
+    :hardship(hardship) => account(hardship.name) is some(asker)
+      and hardship.period.covers(hardship.period.first)
+      and not (asker.branched_on is some(date) and hardship.period.first < date)
+  }
+}
+
+pub spec fn can_divide(division: Division, account: fn(Text) -> Account?) -> Bool {
+  branches = division.branches
+  account(division.original.name) is not none
+    and not branches.is_empty()
+    and (division.original.weight > 0 or any branch in branches { branch.weight > 0 })
+    and every at, branch in branches {
+      account(branch.name) is none and every i in 0..at { branches[i].name != branch.name }
+    }
+}
+
+pub spec fn can_call(call: Call, rules: Rules, account: fn(Text) -> Account?) -> Bool {
+  (call.worth is not none or rules.worths.has(call.duty))
+    and (if call.called is :only(names) {
+      every name in names { account(name) is some(called) and not called.is_away }
+    } else {
+      true
+    })
+    and is_sound_roll(call, account)
+}
+
+pub spec fn is_sound_roll(call: Call, account: fn(Text) -> Account?) -> Bool {
+  has_no_worker_twice(call.roll) and every turn in call.roll {
+    is_between_members(turn, account)
+      and (call.duty != :meeting or turn.credited == turn.worker.household)
+  }
+}
+
+spec fn is_between_members(turn: Turn, account: fn(Text) -> Account?) -> Bool {
+  account(turn.worker.household) is not none and account(turn.credited) is not none
+}
+
+pub spec fn has_no_worker_twice(roll: [Turn]) -> Bool {
+  every i in 0..roll.size {
+    every j in 0..i { roll[i].worker != roll[j].worker }
+  }
 }

@@ -6,8 +6,9 @@ import ./calendar { Date, Period }
 import ./entries { Call, Division, Duty, Entry, Hardship, Product, Turn, Worker }
 import ./household { Household, Part, Source }
 import ./meaning {
-  Account, Rules, account_after, account_in, added_by_call, after_division, approvals_in,
-  name_before, periods_of, rules_after, rules_in, worth_of,
+  Account, Rules, account_after, account_in, added_by_call, after_division, approvals_in, can_call,
+  can_divide, has_no_worker_twice, is_sound_roll, makes_sense, name_before, periods_of, rules_after,
+  rules_in, worth_of,
 }
 import ./problems { Problem }
 import ./shares { left_after, share_at, share_out }
@@ -39,6 +40,7 @@ pub fn Register.new(entries: [Entry]) -> Register {
 // Applies the entry that is at this index in the book. If it fails, the entry may be partly
 // applied, and the register has to be dropped.
 pub fn Register.apply(edit self, index: Size, entry: Entry) {
+  claim succeeds == makes_sense(entry, (old self).rules(), name => (old self).account(name))
   claim if succeeds { keeps_exemptions(old self, self) }
   claim if succeeds { @rules() == rules_after((old self).rules(), entry) }
   claim if succeeds { follows_entry(old self, self, entry) }
@@ -112,6 +114,7 @@ fn Register.set_away(edit self, source: Source, name: Str, is_away: Bool) {
 }
 
 fn Register.divide(edit self, source: Source, division: Division) {
+  claim succeeds == can_divide(division, name => (old self).account(name))
   claim if succeeds {
     follows_division(old self, self, division) and keeps_exemptions(old self, self)
   }
@@ -163,6 +166,7 @@ fn Register.divide(edit self, source: Source, division: Division) {
 }
 
 fn Register.hold_call(edit self, source: Source, call: Call) {
+  claim succeeds == can_call(call, (old self).rules(), name => (old self).account(name))
   claim if succeeds {
     follows_call(old self, self, source.date, call) and keeps_exemptions(old self, self)
   }
@@ -206,6 +210,7 @@ fn Register.hold_call(edit self, source: Source, call: Call) {
 }
 
 fn Register.check_roll(self, call: Call) {
+  claim succeeds == is_sound_roll(call, name => @account(name))
   claim if succeeds { has_no_worker_twice(call.roll) }
   claim if succeeds {
     every turn in call.roll { @households.has(turn.credited) }

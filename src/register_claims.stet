@@ -116,9 +116,3 @@ spec fn follows_weights(before: Register, after: Register, division: Division) -
 }
 
 spec fn Register.total_owed(self) -> Int { @households.values().sum(household => household.owed) }
-
-spec fn has_no_worker_twice(roll: [Turn]) -> Bool {
-  every i in 0..roll.size {
-    every j in 0..i { roll[i].worker != roll[j].worker }
-  }
-}
