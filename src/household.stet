@@ -32,6 +32,11 @@ pub type Household {
     every period in @exemptions { posting.due == 0 or not period.covers(posting.source.date) }
   }
 
+  // A statement says "exempt" only of a day that an exemption covers.
+  claim every posting in @history {
+    not posting.is_excused or any period in @exemptions { period.covers(posting.source.date) }
+  }
+
 pub fn Household.new(take exemptions: List<Period>) -> Household { Household { exemptions } }
 
 // Returns a household that branches off from this one, with nothing posted to it yet. Besides its
@@ -42,11 +47,14 @@ pub fn Household.branch(self, date: Date, take exemptions: List<Period>) -> Hous
 }
 
 pub fn Household.is_exempt(self, date: Date) -> Bool {
+  claim result == any period in @exemptions { period.covers(date) }
+
   @exemptions.any(period => period.covers(date))
 }
 
 fn Household.post(edit self, posting: Posting) {
   proved require posting.due == 0 or not @is_exempt(posting.source.date)
+  proved require not posting.is_excused or @is_exempt(posting.source.date)
 
   @owed += posting.change()
   @history.push(posting)
