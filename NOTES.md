@@ -1,7 +1,10 @@
 # Notes
 
 ## Open questions
-None.
+- Should a branch's own exemption reach a call that is entered above the division, on the division's
+  own day? Today it doesn't. That duty was the original household's, so the branch takes a share of it,
+  and could be suspended for that share. To excuse it, approve the day for the original, or enter the
+  division above the call.
 
 ## Rules that must always hold
 1. A day worked for a neighbor credits exactly one household: the neighbor's.

@@ -41,7 +41,13 @@ spec fn is_in_order(entries: [Entry]) -> Bool {
 }
 
 // The entries that have taken effect by the end of this day.
-pub spec fn Book.up_to(self, date: Date) -> [Entry] { @entries.filter(entry => entry.date <= date) }
+pub spec fn Book.up_to(self, date: Date) -> [Entry] {
+  claim is_sound(result, approvals_in(@entries))
+
+  proof earliest_come_first(@entries, date)
+
+  @entries.filter(entry => entry.date <= date)
+}
 
 // Those are the first ones in the book.
 proof fn earliest_come_first(entries: [Entry], date: Date) {

@@ -120,6 +120,17 @@ test "a branch's own exemption can't begin before the division" {
   expect book.balances("2083-04-01") == [2, 0]
 }
 
+test "a call above a division on the same day was the original's, and only its exemption reaches it" {
+  exempt = each("ram", "shyam")
+  book = Book.new(
+    founding() + missed_work(["2083-03-01"]) + [
+      on("2083-03-01", divide_equally("ram", ["shyam"])),
+      on("2083-04-01", hardship(exempt, "2083-03-01", none)),
+    ]
+  )
+  expect book.balances("2083-04-01") == if exempt == "ram" { [0, 0] } else { [1, 1] }
+}
+
 test "an exemption needs a household and some days" {
   expect Book.new(
     founding() + [on("2083-01-01", hardship("hari", "2083-01-01", none))]

@@ -1,8 +1,14 @@
 // What members are promised about hardship, across any number of divisions. These are stated of the
 // accounts in meaning.stet, which Book.register_on is proved to give. None of this runs.
-import ./calendar { Period }
-import ./entries { Entry, Hardship }
-import ./meaning { account_in, approvals_in, can_follow, is_sound, name_before, periods_of }
+import ./book { Book }
+import ./calendar { Date, Period }
+import ./entries { Call, Entry, Hardship, Product }
+import ./meaning {
+  Account, account_in, approvals_in, can_follow, is_called, is_sound, name_before, periods_of,
+  rules_in, worth_of,
+}
+import ./rights { right_to }
+import ./shares { less_gives_no_more, shares_are_within_total }
 
 // The household that this one was part of, before the entries from this one on.
 spec fn forebear(past: [Entry], at: Int, name: Text) -> Text {
@@ -52,6 +58,139 @@ pub proof fn exempt_just_as_approved(book: [Entry], past: [Entry], name: Text, p
   prove if approves(book, parent, period) { is_granted(book, earlier, parent, period) } by {
     prove forebear(earlier, earlier.size, parent) == parent
       and is_handed_down(earlier, earlier.size, parent, period)
+  }
+}
+
+// Adds up every call to this household, and to those that it came from while it was part of them,
+// that fell outside the exemptions of the one that was called.
+spec fn unexcused_duties(past: [Entry], approvals: [Hardship], name: Text) -> Int {
+  claim result >= 0
+
+  entry = past.last() else return 0
+  earlier = past[..past.size - 1]
+  before = unexcused_duties(earlier, approvals, name_before(entry, name))
+  if entry.event is :call(call)
+      and is_called(call, name)
+      and account_in(earlier, approvals, name) is some(account)
+      and not account.is_exempt(entry.date) {
+    before + worth_of(call, rules_in(earlier))
+  } else {
+    before
+  }
+}
+
+// Nobody is suspended unless those duties alone are over the limit, so a share in a division is no
+// way around an exemption.
+pub proof fn suspended_only_for_unexcused_duties(
+  book: Book,
+  date: Date,
+  name: Text,
+  product: Product,
+) {
+  claim if book.register_on(date).households.get(name) is some(household)
+      and right_to(product, household, date) is :suspended(_) {
+    product.limit is some(limit)
+      and unexcused_duties(book.up_to(date), approvals_in(book.entries), name) > limit
+  }
+
+  owes_no_more_than_unexcused(book.up_to(date), approvals_in(book.entries), name)
+}
+
+// Between these two histories, calls differ only in whether they name households that were exempt.
+spec fn differ_only_in_exempt_duties(past: [Entry], other: [Entry], approvals: [Hardship]) -> Bool {
+  other.size == past.size and every at in 0..past.size {
+    identical(past[at], other[at])
+      or differs_only_for_exempt(past[..at], approvals, past[at], other[at])
+  }
+}
+
+spec fn differs_only_for_exempt(
+  past: [Entry],
+  approvals: [Hardship],
+  entry: Entry,
+  other: Entry,
+) -> Bool {
+  entry.event is :call(call)
+    and other.event is :call(changed)
+    and other.date == entry.date
+    and changed.duty == call.duty
+    and changed.worth == call.worth
+    and changed.roll == call.roll
+    and every name: Text {
+      is_called(call, name) == is_called(changed, name)
+        or (account_in(past, approvals, name) is some(account) and account.is_exempt(entry.date))
+    }
+}
+
+// Whether a household was called during an exemption makes no difference to any account, ever: not
+// to its own, and not to the shares of its branches. So it leads to no suspension.
+pub proof fn exempt_duties_change_nothing(
+  past: [Entry],
+  other: [Entry],
+  approvals: [Hardship],
+  name: Text,
+) {
+  require differ_only_in_exempt_duties(past, other, approvals)
+  claim account_in(other, approvals, name) == account_in(past, approvals, name)
+  claim rules_in(other) == rules_in(past)
+
+  entry = past.last() else return
+  at = past.size - 1
+  exempt_duties_change_nothing(past[..at], other[..at], approvals, name_before(entry, name))
+}
+
+// More approvals never leave any household owing more, on any day.
+pub proof fn approving_never_adds_to_a_debt(
+  past: [Entry],
+  fewer: [Hardship],
+  more: [Hardship],
+  name: Text,
+) {
+  require every hardship in fewer { more.has(hardship) }
+  claim is_no_worse(account_in(past, more, name), account_in(past, fewer, name))
+
+  entry = past.last() else return
+  earlier = past[..past.size - 1]
+  parent = name_before(entry, name)
+  approving_never_adds_to_a_debt(earlier, fewer, more, parent)
+  prove every period in periods_of(fewer, name) { periods_of(more, name).has(period) }
+  if entry.event is :divide(division)
+      and account_in(earlier, more, parent) is some(better)
+      and account_in(earlier, fewer, parent) is some(worse) {
+    less_gives_no_more(
+      better.owed,
+      worse.owed,
+      division.original.weight,
+      division.branches.map(branch => branch.weight),
+    )
+  }
+}
+
+spec fn is_no_worse(account: Account?, than: Account?) -> Bool {
+  better = account else return than is none
+  worse = than else return false
+  better.owed <= worse.owed
+    and better.is_away == worse.is_away
+    and every period in worse.exemptions { better.exemptions.has(period) }
+}
+
+proof fn owes_no_more_than_unexcused(past: [Entry], approvals: [Hardship], name: Text) {
+  require is_sound(past, approvals)
+  claim if account_in(past, approvals, name) is some(account) {
+    account.owed <= unexcused_duties(past, approvals, name)
+  }
+
+  entry = past.last() else return
+  earlier = past[..past.size - 1]
+  parent = name_before(entry, name)
+  sound_so_far(past, approvals)
+  owes_no_more_than_unexcused(earlier, approvals, parent)
+  if entry.event is :divide(division) and account_in(earlier, approvals, parent) is some(account) {
+    shares_are_within_total(
+      account.owed,
+      division.original.weight,
+      division.branches.map(branch => branch.weight),
+    )
   }
 }
 

@@ -73,6 +73,39 @@ pub proof fn less_gives_no_more(less: Int, more: Int, kept_weight: Weight, weigh
   no_more_up_to(less, more, kept_weight, weights, weights.size)
 }
 
+// No share is more than the total, or makes a debt out of days in hand.
+pub proof fn shares_are_within_total(total: Int, kept_weight: Weight, weights: [Weight]) {
+  claim left_after(total, kept_weight, weights, weights.size) <= max(total, 0)
+  claim every at in 0..weights.size {
+    share_at(total, kept_weight, weights, at) <= max(total, 0)
+  } by {
+    within_total_up_to(total, kept_weight, weights, at + 1)
+  }
+
+  within_total_up_to(total, kept_weight, weights, weights.size)
+}
+
+proof fn within_total_up_to(total: Int, kept_weight: Weight, weights: [Weight], count: Int) {
+  require 0 <= count <= weights.size
+  claim left_after(total, kept_weight, weights, count) <= max(total, 0)
+  claim if count > 0 {
+    share_at(total, kept_weight, weights, count - 1) <= max(total, 0)
+  }
+
+  if count > 0 {
+    at = count - 1
+    within_total_up_to(total, kept_weight, weights, at)
+    weight_steps(kept_weight, weights, at)
+    left = left_after(total, kept_weight, weights, at)
+    nearest_keeps_order(
+      min(left, 0),
+      max(left, 0),
+      weights[at],
+      weight_from(kept_weight, weights, at),
+    )
+  }
+}
+
 proof fn no_more_up_to(less: Int, more: Int, kept_weight: Weight, weights: [Weight], count: Int) {
   require less <= more, 0 <= count <= weights.size
   claim left_after(less, kept_weight, weights, count)
