@@ -67,7 +67,10 @@ pub fn Book.register_on(self, date: Date) -> Register {
 
   proof earliest_come_first(@entries, date)
   count = @entries.count(entry => entry.date <= date)
-  replay(@entries, count) catch _ { panic("Book.new accepted every entry") }
+  replay(@entries, count) catch _ {
+    prove false  // A sound book has no first mistake.
+    panic("Book.new accepted every entry")
+  }
 }
 
 // No household has had anything due on a day for which the book approves its exemption, wherever in
