@@ -68,7 +68,19 @@ pub fn Period.overlaps(self, other: Period) -> Bool {
 // new year if its last day comes before its first.
 pub type Season = all_year | between(first: MonthDay, last: MonthDay) | closed
 
+// How far it is to the next such day, in a year of twelve months of 32 days.
+spec fn MonthDay.steps_to(self, other: MonthDay) -> Int {
+  ((other.month - @month) * 32 + other.day - @day).floor_mod(12 * 32)
+}
+
 pub fn Season.covers(self, date: Date) -> Bool {
+  claim if self is :all_year | :closed { result == (self is :all_year) }
+
+  // Going forward from the first day, and around the year, this day comes no later than the last.
+  claim if self is :between(first, last) {
+    result == (first.steps_to(date.in_year) <= first.steps_to(last))
+  }
+
   day = date.in_year
   match self {
     :all_year => true

@@ -3,16 +3,25 @@ import unicode
 import ./amounts { Fee, HalfDays, days_text, price, rupees_text }
 import ./book { Book }
 import ./calendar { Date, Period, Season }
+import ./meaning { approvals_in }
 import ./register { Register }
 import ./rights { Right, right_to }
 
 pub fn standing(book: Book, date: Date) -> Text {
+  // The rows are made from the accounts and rules that the book gives for this very day.
+  claim before household_rows(shown, day) { day == date and is_register_for(shown, book, date) }
+  claim before remedy_rows(shown, day) { day == date and is_register_for(shown, book, date) }
+
   register = book.register_on(date)
   "Standing at the end of {date}\n"
     + section("The group's rules", rule_rows(register))
     + section("Who may collect what", household_rows(register, date))
     + section("How to regain a right", remedy_rows(register, date))
     + section("Hardship", hardship_rows(book, register, date))
+}
+
+spec fn is_register_for(register: Register, book: Book, date: Date) -> Bool {
+  register.follows(book.up_to(date), approvals_in(book.entries))
 }
 
 // A section with no rows is left out.
@@ -31,6 +40,9 @@ internal fn balance_text(owed: HalfDays) -> Text {
 }
 
 internal fn remedy_text(to_settle: HalfDays, fee: Fee?) -> Text {
+  // The price that is offered is for the same days as the work.
+  claim before price(half_days, rate) { half_days == to_settle and fee == rate }
+
   work = "do {days_text(to_settle)} of extra work"
   if fee is some(rate) { "{work}, or pay {rupees_text(price(to_settle, rate))}" } else { work }
 }
@@ -68,6 +80,19 @@ fn rule_rows(register: Register) -> List<List<Text>> {
 }
 
 fn household_rows(register: Register, date: Date) -> List<List<Text>> {
+  // Under the heading, each household has one row, with its own balance and rights.
+  claim result.size == register.households.size + 1
+  claim if not register.households.is_empty() { result[0][2..] == register.products.keys() }
+  claim every at, member in register.households.entry_list() {
+    row = result[at + 1]
+    row.size == register.products.size + 2
+      and row[0] == member.key
+      and row[1] == balance_text(member.value.owed)
+      and every column, product in register.products.values() {
+        row[column + 2] == right_text(right_to(product, member.value, date))
+      }
+  }
+
   if register.households.is_empty() { return [["No household has joined yet."]] }
   var rows: List<List<Text>> = [["household", "balance"] + register.products.keys()]
   for name, household in register.households {
@@ -80,6 +105,23 @@ fn household_rows(register: Register, date: Date) -> List<List<Text>> {
 }
 
 fn remedy_rows(register: Register, date: Date) -> List<List<Text>> {
+  // Each suspension has a row, with its own days and the fee in force, and there are no other rows.
+  claim every name, household in register.households {
+    every product_name, product in register.products {
+      if right_to(product, household, date) is :suspended(to_settle) {
+        result.has([name, product_name, remedy_text(to_settle, register.fee)])
+      }
+    }
+  }
+
+  claim every row in result {
+    row.size == 3
+      and register.households.get(row[0]) is some(household)
+      and register.products.get(row[1]) is some(product)
+      and right_to(product, household, date) is :suspended(to_settle)
+      and row[2] == remedy_text(to_settle, register.fee)
+  }
+
   var rows = List<List<Text>>()
   for name, household in register.households {
     for product_name, product in register.products {
