@@ -105,6 +105,29 @@ test "another spelling of a name is the same name" {
     .starts_with("line 4: hari/Sita is on the roll twice")
 }
 
+test "an entry that makes no sense says why" {
+  expect mistake("join gita\n2083-01-30 leave gita")
+    == "line 5: entries go in order of date, and the one above is of 2083-02-01"
+  expect mistake("leave ram\n2083-02-01 call work ram") == "line 5: ram has left and not returned"
+  expect mistake("divide ram=0 shyam=0")
+    == "line 4: a division needs a new household, and at least one share that isn't 0"
+  expect mistake("call patrol all")
+    == "line 4: no rule says yet how many days a patrol call is worth"
+  expect mistake("call meeting all\nworth 1\nstand-in ram for hari")
+    == "line 4: ram can't stand in for a neighbor at a meeting"
+  expect mistake("fee none\n2083-02-01 pay ram 500")
+    == "line 5: the group has no agreed fee, so days can only be settled by work"
+  expect mistake("pay ram 300")
+    == "line 4: a payment has to be a multiple of Rs 250, the fee for half a day, "
+      + "and for no more than 1000 days"
+  expect mistake("hardship ram 2083-02-02 2083-02-01 approved")
+    == "line 4: the exemption ends before it begins"
+  expect mistake("divide ram shyam\n2083-02-01 hardship shyam 2083-01-30 onward approved")
+    == "line 5: shyam has only been a household since 2083-02-01. "
+      + "Enter the days before that for the household that it came from"
+  expect mistake("product timber limit 0 season 09-01").starts_with("line 4: expected DATE product")
+}
+
 test "a mistake has its line, and says what was expected" {
   expect mistake("leave") == "line 4: expected DATE leave HOUSEHOLD"
   expect mistake("join") == "line 4: expected DATE join HOUSEHOLD..."

@@ -33,6 +33,12 @@ test "with no agreed fee, only work is offered" {
   expect notice("{example}2083-10-01 fee none").contains("fodder    do 2 days of extra work\n")
 }
 
+test "a product that is closed shows so in the rules, and nobody may collect it" {
+  shown = notice("{village}2083-05-01 product firewood limit 1 closed")
+  expect shown.contains("firewood  closed  suspended above 1 day owed\n")
+  expect shown.ends_with("Thapa      owes nothing  closed\nMagar      owes nothing  closed\n")
+}
+
 test "a household that has left is shown as away, with its balance" {
   expect notice(example, "2083-07-01")
     .contains("Tamang     owes 1 day     away       away       away\n")

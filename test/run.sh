@@ -30,6 +30,12 @@ expect_exit 0 "$PROGRAM" standing book.txt २०८३-०५-०१
 grep -q '^थापा  *owes 1 day  *SUSPENDED$' out
 grep -q '^मगर  *owes nothing  *yes$' out
 
+# A notice that couldn't be written isn't taken for a whole one.
+if [ -w /dev/full ]; then
+  expect_exit 3 sh -c '"$PROGRAM" standing book.txt 2083-05-01 > /dev/full'
+  expect_text err 'the output is incomplete'
+fi
+
 echo '2083-05-02 leave गुरुङ' >> book.txt
 expect_exit 1 "$PROGRAM" check book.txt
 expect_text err 'line 6: no household named गुरुङ has joined'
