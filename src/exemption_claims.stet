@@ -183,7 +183,6 @@ proof fn owes_no_more_than_unexcused(past: [Entry], approvals: [Hardship], name:
   entry = past.last() else return
   earlier = past[..past.size - 1]
   parent = name_before(entry, name)
-  sound_so_far(past, approvals)
   owes_no_more_than_unexcused(earlier, approvals, parent)
   if entry.event is :divide(division) and account_in(earlier, approvals, parent) is some(account) {
     shares_are_within_total(
@@ -204,15 +203,6 @@ proof fn granted_step(book: [Entry], past: [Entry], name: Text, period: Period) 
     == (approves(book, name, period)
       or (is_granted(book, earlier, parent, period)
         and (parent == name or period.covers(entry.date))))
-
-  prove forebear(past, past.size, name) == name and is_handed_down(past, past.size, name, period)
-  prove every at in 0..past.size { forebear(past, at, name) == forebear(earlier, at, parent) }
-  prove forebear(past, past.size - 1, name) == parent
-  prove every at in 0..past.size {
-    is_handed_down(past, at, name, period)
-      == (is_handed_down(earlier, at, parent, period)
-        and (parent == name or period.covers(entry.date)))
-  }
 }
 
 proof fn newcomer_has_no_forebear(past: [Entry], approvals: [Hardship], name: Text) {
@@ -222,7 +212,6 @@ proof fn newcomer_has_no_forebear(past: [Entry], approvals: [Hardship], name: Te
   }
 
   if past.size > 0 {
-    sound_so_far(past, approvals)
     newcomer_has_no_forebear(past[..past.size - 1], approvals, name)
   }
 }

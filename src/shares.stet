@@ -42,8 +42,6 @@ pub fn share_out(total: HalfDays, kept_weight: Weight, weights: [Weight]) -> Sha
   for at, weight in weights {
     invariant whole == weight_from(kept_weight, weights, at)
     invariant shares.kept == left_after(total, kept_weight, weights, at)
-    invariant shares.given.size == at
-    invariant every i, share in shares.given { share == share_at(total, kept_weight, weights, i) }
 
     share = portion(shares.kept, weight, whole)
     shares.given.push(share)

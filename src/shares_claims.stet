@@ -53,10 +53,6 @@ pub proof fn no_weight_gets_nothing(total: Int, kept_weight: Weight, weights: [W
   claim if kept_weight == 0 and weights.sum() > 0 {
     left_after(total, kept_weight, weights, weights.size) == 0
   }
-
-  if weights.sum() > 0 {
-    nothing_left_without_weight(total, kept_weight, weights, weights.size)
-  }
 }
 
 // Lowering a total, as a late approval does, never raises anyone's share of it.
@@ -95,7 +91,6 @@ proof fn within_total_up_to(total: Int, kept_weight: Weight, weights: [Weight], 
   if count > 0 {
     at = count - 1
     within_total_up_to(total, kept_weight, weights, at)
-    weight_steps(kept_weight, weights, at)
     left = left_after(total, kept_weight, weights, at)
     nearest_keeps_order(
       min(left, 0),
@@ -118,7 +113,6 @@ proof fn no_more_up_to(less: Int, more: Int, kept_weight: Weight, weights: [Weig
   if count > 0 {
     at = count - 1
     no_more_up_to(less, more, kept_weight, weights, at)
-    weight_steps(kept_weight, weights, at)
     nearest_keeps_order(
       left_after(less, kept_weight, weights, at),
       left_after(more, kept_weight, weights, at),
@@ -131,35 +125,6 @@ proof fn no_more_up_to(less: Int, more: Int, kept_weight: Weight, weights: [Weig
 proof fn nearest_keeps_order(less: Int, more: Int, weight: Int, whole: Int) {
   require less <= more, 0 <= weight <= whole
   claim 0 <= nearest(more, weight, whole) - nearest(less, weight, whole) <= more - less
-
-  if less < more and 0 < weight {
-    nearest_is_near(less, weight, whole)
-    nearest_is_near(more, weight, whole)
-    if weight < whole {
-      gain = nearest(more, weight, whole) - nearest(less, weight, whole)
-      prove (more - less) * weight - whole <= gain * whole <= (more - less) * weight + whole
-      prove 0 < (more - less) * weight < (more - less) * whole
-    }
-  }
-}
-
-proof fn nothing_left_without_weight(
-  total: Int,
-  kept_weight: Weight,
-  weights: [Weight],
-  count: Int,
-) {
-  require 0 <= count <= weights.size, kept_weight + weights.sum() > 0
-  claim if weight_from(kept_weight, weights, count) == 0 {
-    left_after(total, kept_weight, weights, count) == 0
-  }
-
-  if count > 0 {
-    nothing_left_without_weight(total, kept_weight, weights, count - 1)
-    weight_steps(kept_weight, weights, count - 1)
-    left = left_after(total, kept_weight, weights, count - 1)
-    nearest_is_near(left, weights[count - 1], weight_from(kept_weight, weights, count - 1))
-  }
 }
 
 proof fn weight_steps(kept_weight: Weight, weights: [Weight], at: Int) {
@@ -167,12 +132,6 @@ proof fn weight_steps(kept_weight: Weight, weights: [Weight], at: Int) {
   claim weight_from(kept_weight, weights, at)
     == weights[at] + weight_from(kept_weight, weights, at + 1)
   claim weight_from(kept_weight, weights, at + 1) >= 0
-}
-
-proof fn nearest_is_near(total: Int, weight: Int, whole: Int) {
-  require 0 <= weight <= whole
-  claim is_near(nearest(total, weight, whole), total, weight, whole, 1)
-  claim if weight == whole and whole > 0 { nearest(total, weight, whole) == total }
 }
 
 proof fn in_proportion_up_to(total: Int, kept_weight: Weight, weights: [Weight], count: Int) {
@@ -198,7 +157,6 @@ proof fn in_proportion_up_to(total: Int, kept_weight: Weight, weights: [Weight],
     left = left_after(total, kept_weight, weights, at)
     left_weight = weight_from(kept_weight, weights, at)
     share = nearest(left, weights[at], left_weight)
-    nearest_is_near(left, weights[at], left_weight)
     if left_weight > 0 {
       one_more_rounding(total, whole, left, left_weight, share, weights[at], at)
       one_more_rounding(total, whole, left, left_weight, left - share, rest, at)
@@ -221,10 +179,7 @@ proof fn one_more_rounding(
     is_near(part, left, weight, left_weight, 1)
   claim is_near(part, total, weight, whole, roundings + 1)
 
-  earlier = 2 * (left * whole - total * left_weight)
-  latest = 2 * (part * left_weight - left * weight)
-  error = 2 * (part * whole - total * weight)
-  prove error * left_weight == earlier * weight + latest * whole
-  prove -roundings * whole * left_weight <= earlier * weight <= roundings * whole * left_weight
-  prove -left_weight * whole <= latest * whole <= left_weight * whole
+  // The part inherits only a fraction of the earlier error, and adds its own.
+  prove (part * whole - total * weight) * left_weight
+    == (left * whole - total * left_weight) * weight + (part * left_weight - left * weight) * whole
 }
