@@ -10,7 +10,7 @@
 1. A day worked for a neighbor credits exactly one household: the neighbor's.
 2. When a household divides, the days owed are shared without any being gained or lost.
 3. Duties that fell during an approved exemption never lead to a suspension, whatever is entered about
-   that hardship afterwards.
+   that hardship afterwards, and however the household divides. No other day is excused.
 4. We lose a right only when we owe more than the group's own limit, and doing what the notice says
    gets it back.
 5. Leaving and returning neither wipes what we owe nor adds to it.
@@ -18,6 +18,7 @@
 7. The notice shows a request as waiting exactly when it had been entered by that day, and no decision
    in the book answers it.
 8. A roll line that the book accepts counts somebody's attendance.
+9. The standing for a day comes from just the entries up to that day, and the book's approvals.
 
 ## Other rules
 - Work days, patrol turns and meetings aren't owed separately. The group says how many days each is
@@ -49,4 +50,4 @@
 - A suspension is shown even out of season. The notice leaves out the reason for a hardship.
 - In the text, names match whatever their case or invisible joiners, and print as first spelled.
 - To keep sums from overflowing, one entry is for at most 1,000 days, a share is at most 1,000, and
-  the fee is at most Rs 1,000,000.
+  the fee is at most Rs 1,000,000. A remedy for more days than that is entered in parts.

@@ -65,29 +65,59 @@ with `notation.read_book`, or from the values in entries.stet with `Book.new`. B
 `report.standing` and `statement.statement` return the command's two reports.
 
 ## What is proved
-These hold for every entry that the library accepts.
+The proofs begin at a book's entries, after the text has been read, and end at the notice's rows,
+before they are laid out. [src/meaning.stet](src/meaning.stet) says what the entries mean, and the
+promises below are proved from that, in the files named `*_claims.stet` and beside the code.
 
+**The book**
+- **A book is accepted exactly when its entries are in order and each makes sense,** and a refusal
+  names the first that doesn't. The reason that it gives is only tested.
+- **A day's register is just what the entries up to that day give:** who the members are, what each
+  owes, who is away or exempt, and the worths, fee and limits. Only approvals count from further down.
+- **A roll line that is accepted adds somebody to its call's roll.** Splitting the line into its words
+  and its note, and that the right people are added, are only tested.
+
+**Balances**
 - **A day worked for a neighbor credits exactly one household.** A turn at a work day or a patrol,
   or a piece of extra work, lowers the balance of the household that it was done for and of no other.
   The same worker is never on one roll twice.
-- **A roll line that is accepted adds somebody to its call's roll.** Splitting the line into its words
-  and its note, and that the right people are added, are only tested.
 - **A division gains and loses no days.** The resulting households together owe what the original
-  did, and nobody else's balance changes. That the shares follow the weights is only tested.
-- **Nothing is ever due for a day in a household's approved exemption,** wherever the approval is
-  in the book, and whatever is entered afterwards. Nobody is suspended without a duty from outside
-  their exemptions, or a share from a division. That a branch inherits an exemption, and that a late
-  approval reaches its share, are only tested.
+  did, and nobody else's balance changes.
+- **The shares follow the weights.** Each new household in turn takes its part of what is left, to the
+  nearest half day. No share is off its exact proportion by more than a quarter day for each new
+  household, and a weight of 0 gets nothing.
+- **Leaving and returning change no balance,** and nothing falls due while a household is away.
+- **A balance is always the sum of the household's history.** That the statement prints that history,
+  with the right entry beside each row, is only tested.
+
+**Hardship**
+- **A household is exempt on just the days that were approved,** wherever the approval is in the book.
+  It was approved either for the household itself, or for one that it came from and was in force at each
+  division since. A pending or declined request excuses nothing, and takes nothing back.
+- **Duties that fell during an approved exemption never lead to a suspension, even across divisions.**
+  Nothing is due for such a day, and whether an exempt household was called makes no difference to
+  anyone's balance, then or later. Nobody is suspended unless the duties outside exemptions are over the
+  limit by themselves, counting a household's own and those of the ones that it came from, up to the
+  division. The exemption that counts is that of the household that was called: see the question in
+  [NOTES.md](NOTES.md).
+- **Approving a hardship never leaves anyone owing more,** on any day.
 - **A hardship request is waiting exactly when it had been entered by that day, and no decision in
   the book answers it.** That the notice prints just those, once each and in the book's order, is only
-  tested.
-- **A household that isn't away is suspended exactly when it owes more than the limit,** and the days
-  that it's asked to settle are just enough. A payment settles exactly what it's worth at the fee.
-- **Leaving and returning change no balance,** and nothing falls due while a household is away.
-- **A balance is always the sum of the household's history.**
+  tested, as are its rows for exemptions.
 
-Also only tested: the rest of reading the text, that good entries are accepted, which entries count
-toward a balance on a given date, the seasons, and the printed reports with their prices. The tests
-compare generated histories with a plain model, and check that approving a hardship never leaves anyone
-owing more. Overflow is checked at run time. Thirty years of 2,000 households take a second or two, and
-330 MB.
+**Rights**
+- **A household that isn't away is suspended exactly when it owes more than the limit.** Otherwise it
+  may collect exactly when the product is in season.
+- **The notice's rows come from that day's register.** Each household has one row, with its own balance
+  and rights. Each suspension has a remedy, with its own days and the fee in force, and there are no
+  other remedies. Putting those into words and figures, and laying out the page, are only tested.
+- **Doing what the notice says gets the right back.** The extra work that it names, or the price of just
+  those days, is accepted as the next entry after that day's, and leaves the household owing exactly
+  the limit. Half a day less isn't enough. A payment settles exactly what it's worth at the fee. One
+  entry is for at most 1,000 days, so a larger remedy is entered in parts, which is only tested.
+
+Also only tested: the rest of reading the text, the notice's list of rules, the statement, and the
+command with its exit codes. The tests draw histories with several entries a day and changes of worth,
+fee and limit. They compare each day's balances and notice, and each statement, with a plain model, and
+copy the printed remedies back into the book. Overflow is checked at run time. Thirty years of 2,000
+households take a second or two, and 330 MB.
