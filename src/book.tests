@@ -120,15 +120,21 @@ test "a branch's own exemption can't begin before the division" {
   expect book.balances("2083-04-01") == [2, 0]
 }
 
-test "a call above a division on the same day was the original's, and only its exemption reaches it" {
-  exempt = each("ram", "shyam")
-  book = Book.new(
-    founding() + missed_work(["2083-03-01"]) + [
-      on("2083-03-01", divide_equally("ram", ["shyam"])),
-      on("2083-04-01", hardship(exempt, "2083-03-01", none)),
-    ]
-  )
-  expect book.balances("2083-04-01") == if exempt == "ram" { [0, 0] } else { [1, 1] }
+// A work day is missed, and the household divides later that day.
+fn divided_after_missed_work() -> List<Entry> {
+  founding() + missed_work(["2083-03-01"]) + [on("2083-03-01", divide_equally("ram", ["shyam"]))]
+}
+
+test "a call above a division on the same day was the original's, and its exemption reaches it" {
+  book =
+    Book.new(divided_after_missed_work() + [on("2083-04-01", hardship("ram", "2083-03-01", none))])
+  expect book.balances("2083-04-01") == [0, 0]
+}
+
+test "a branch can't be approved for a day whose missed duty it would still have a share of" {
+  expect Book.new(
+    divided_after_missed_work() + [on("2083-04-01", hardship("shyam", "2083-03-01", none))]
+  ) fails Refused { index: 4, .. }
 }
 
 test "an exemption needs a household and some days" {
