@@ -4,8 +4,8 @@ import ./book { Book }
 import ./calendar { Date, Period }
 import ./entries { Call, Entry, Hardship, Product }
 import ./meaning {
-  Account, account_in, approvals_in, can_follow, is_called, is_sound, name_before, periods_of,
-  rules_in, worth_of,
+  Account, account_in, added_by_call, approvals_in, can_follow, is_called, is_sound, name_before,
+  periods_of, rules_in, worth_of,
 }
 import ./rights { right_to }
 import ./shares { less_gives_no_more, shares_are_within_total }
@@ -61,18 +61,41 @@ pub proof fn exempt_just_as_approved(book: [Entry], past: [Entry], name: Text, p
   }
 }
 
+// On that day, a call added to the balance of this household, or of one that it came from while it
+// was part of it.
+spec fn missed_on(past: [Entry], approvals: [Hardship], name: Text, day: Date) -> Bool {
+  entry = past.last() else return false
+  earlier = past[..past.size - 1]
+  missed_on(earlier, approvals, name_before(entry, name), day)
+    or (entry.date == day
+      and entry.event is :call(call)
+      and account_in(earlier, approvals, name) is some(account)
+      and added_by_call(name, account, day, call, worth_of(call, rules_in(earlier))) > 0)
+}
+
+// A household never has a share of a duty that was missed on a day of its own exemption, whoever
+// was called.
+pub proof fn nothing_missed_while_exempt(book: Book, date: Date, name: Text, day: Date) {
+  spec past = book.up_to(date)
+  spec approvals = approvals_in(book.entries)
+  claim if account_in(past, approvals, name) is some(account) and account.is_exempt(day) {
+    not missed_on(past, approvals, name, day)
+  }
+}
+
 // Adds up every call to this household, and to those that it came from while it was part of them,
-// that fell outside the exemptions of the one that was called.
-spec fn unexcused_duties(past: [Entry], approvals: [Hardship], name: Text) -> Int {
+// that fell outside both its own exemptions and those of the one that was called.
+spec fn unexcused_duties(past: [Entry], approvals: [Hardship], name: Text, own: [Period]) -> Int {
   claim result >= 0
 
   entry = past.last() else return 0
   earlier = past[..past.size - 1]
-  before = unexcused_duties(earlier, approvals, name_before(entry, name))
+  before = unexcused_duties(earlier, approvals, name_before(entry, name), own)
   if entry.event is :call(call)
       and is_called(call, name)
       and account_in(earlier, approvals, name) is some(account)
-      and not account.is_exempt(entry.date) {
+      and not account.is_exempt(entry.date)
+      and not own.any(period => period.covers(entry.date)) {
     before + worth_of(call, rules_in(earlier))
   } else {
     before
@@ -90,10 +113,20 @@ pub proof fn suspended_only_for_unexcused_duties(
   claim if book.register_on(date).households.get(name) is some(household)
       and right_to(product, household, date) is :suspended(_) {
     product.limit is some(limit)
-      and unexcused_duties(book.up_to(date), approvals_in(book.entries), name) > limit
+      and unexcused_duties(book.up_to(date), approvals_in(book.entries), name, household.exemptions)
+        > limit
   }
 
-  owes_no_more_than_unexcused(book.up_to(date), approvals_in(book.entries), name)
+  past = book.up_to(date)
+  approvals = approvals_in(book.entries)
+  account = account_in(past, approvals, name) else return
+  prove every day: Date {
+    not (account.is_exempt(day) and missed_on(past, approvals, name, day))
+  } by {
+    nothing_missed_while_exempt(book, date, name, day)
+  }
+
+  owes_no_more_than_unexcused(past, approvals, name, account.exemptions)
 }
 
 // Between these two histories, calls differ only in whether they name households that were exempt.
@@ -174,16 +207,25 @@ spec fn is_no_worse(account: Account?, than: Account?) -> Bool {
     and every period in worse.exemptions { better.exemptions.has(period) }
 }
 
-proof fn owes_no_more_than_unexcused(past: [Entry], approvals: [Hardship], name: Text) {
+proof fn owes_no_more_than_unexcused(
+  past: [Entry],
+  approvals: [Hardship],
+  name: Text,
+  own: [Period],
+) {
   require is_sound(past, approvals)
+  require every day: Date {
+    not (own.any(period => period.covers(day)) and missed_on(past, approvals, name, day))
+  }
+
   claim if account_in(past, approvals, name) is some(account) {
-    account.owed <= unexcused_duties(past, approvals, name)
+    account.owed <= unexcused_duties(past, approvals, name, own)
   }
 
   entry = past.last() else return
   earlier = past[..past.size - 1]
   parent = name_before(entry, name)
-  owes_no_more_than_unexcused(earlier, approvals, parent)
+  owes_no_more_than_unexcused(earlier, approvals, parent, own)
   if entry.event is :divide(division) and account_in(earlier, approvals, parent) is some(account) {
     shares_are_within_total(
       account.owed,
