@@ -1,10 +1,7 @@
 # Notes
 
 ## Open questions
-- Should a branch's own exemption reach a call that is entered above the division, on the division's
-  own day? Today it doesn't. That duty was the original household's, so the branch takes a share of it,
-  and could be suspended for that share. To excuse it, approve the day for the original, or enter the
-  division above the call.
+None.
 
 ## Rules that must always hold
 1. A day worked for a neighbor credits exactly one household: the neighbor's.
@@ -45,7 +42,8 @@
   branches are away too, until each returns.
 - A division shares days in hand as it does days owed. Each new household in turn takes its share of
   what is left, to the nearest half day with a tie toward zero, and the original keeps the rest.
-- A branch's own exemption can't begin before the day of the division.
+- A branch's own exemption can't begin before the day of the division. Nor can it be approved for that
+  day if a duty was missed above the division, unless the household that was called is exempt too.
 - A request stays with the household that it names, so a decision for a branch doesn't answer it.
 - A suspension is shown even out of season. The notice leaves out the reason for a hardship.
 - In the text, names match whatever their case or invisible joiners, and print as first spelled.

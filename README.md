@@ -98,8 +98,8 @@ promises below are proved from that, in the files named `*_claims.stet` and besi
   Nothing is due for such a day, and whether an exempt household was called makes no difference to
   anyone's balance, then or later. Nobody is suspended unless the duties outside exemptions are over the
   limit by themselves, counting a household's own and those of the ones that it came from, up to the
-  division. The exemption that counts is that of the household that was called: see the question in
-  [NOTES.md](NOTES.md).
+  division. No branch has a share of a duty that was missed on a day of its own exemption: a book that
+  would give it one is refused.
 - **Approving a hardship never leaves anyone owing more,** on any day.
 - **A hardship request is waiting exactly when it had been entered by that day, and no decision in
   the book answers it.** That the notice prints just those, once each and in the book's order, is only

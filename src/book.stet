@@ -43,6 +43,7 @@ spec fn is_in_order(entries: [Entry]) -> Bool {
 // The entries that have taken effect by the end of this day.
 pub spec fn Book.up_to(self, date: Date) -> [Entry] {
   claim is_sound(result, approvals_in(@entries))
+  claim result.size <= @entries.size and identical(result, @entries[..result.size])
 
   proof earliest_come_first(@entries, date)
 

@@ -134,7 +134,16 @@ test "a call above a division on the same day was the original's, and its exempt
 test "a branch can't be approved for a day whose missed duty it would still have a share of" {
   expect Book.new(
     divided_after_missed_work() + [on("2083-04-01", hardship("shyam", "2083-03-01", none))]
-  ) fails Refused { index: 4, .. }
+  ) fails Refused { index: 4, problem: :missed_before_branching("shyam", _) }
+}
+
+test "it can be once that day is approved for the original, or from the next day" {
+  approvals: List<Event> = each(
+    [hardship("shyam", "2083-03-01", none), hardship("ram", "2083-03-01", "2083-03-01")],
+    [hardship("shyam", "2083-03-02", none)],
+  )
+  book = Book.new(divided_after_missed_work() + approvals.map(event => on("2083-04-01", event)))
+  expect book.balances("2083-04-01") == if approvals.size == 2 { [0, 0] } else { [1, 1] }
 }
 
 test "an exemption needs a household and some days" {

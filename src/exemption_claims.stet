@@ -4,8 +4,8 @@ import ./book { Book }
 import ./calendar { Date, Period }
 import ./entries { Call, Entry, Hardship, Product }
 import ./meaning {
-  Account, account_in, added_by_call, approvals_in, can_follow, is_called, is_sound, name_before,
-  periods_of, rules_in, worth_of,
+  Account, account_in, added_by_call, approvals_in, can_follow, fits_branching, is_called, is_sound,
+  name_before, periods_of, rules_in, worth_of,
 }
 import ./rights { right_to }
 import ./shares { less_gives_no_more, shares_are_within_total }
@@ -81,6 +81,8 @@ pub proof fn nothing_missed_while_exempt(book: Book, date: Date, name: Text, day
   claim if account_in(past, approvals, name) is some(account) and account.is_exempt(day) {
     not missed_on(past, approvals, name, day)
   }
+
+  missed_only_outside_exemptions(book.entries, past.size, name, day)
 }
 
 // Adds up every call to this household, and to those that it came from while it was part of them,
@@ -233,6 +235,57 @@ proof fn owes_no_more_than_unexcused(
       division.branches.map(branch => branch.weight),
     )
   }
+}
+
+proof fn missed_only_outside_exemptions(book: [Entry], count: Int, name: Text, day: Date) {
+  require is_sound(book, approvals_in(book)), 0 <= count <= book.size
+
+  spec approvals = approvals_in(book)
+  claim if missed_on(book[..count], approvals, name, day) {
+    count > 0
+      and account_in(book[..count], approvals, name) is some(account)
+      and not account.is_exempt(day)
+      and account.last_missed is some(latest)
+      and day <= latest <= book[count - 1].date
+  }
+
+  if count == 0 { return }
+  missed_only_outside_exemptions(book, count - 1, name_before(book[count - 1], name), day)
+  prove can_follow(book[..count - 1], approvals, book[count - 1])
+  account = account_in(book[..count], approvals, name) else return
+  prove every hardship in approvals {
+    hardship.name != name or fits_branching(account, hardship)
+  } by {
+    approval_fits_throughout(book, count, hardship)
+  }
+}
+
+// An approval is checked where it's entered, but a household's branching is the same at any point.
+proof fn approval_fits_throughout(book: [Entry], count: Int, hardship: Hardship) {
+  require is_sound(book, approvals_in(book)), 0 <= count <= book.size
+  require approvals_in(book).has(hardship)
+  claim if account_in(book[..count], approvals_in(book), hardship.name) is some(account) {
+    fits_branching(account, hardship)
+  }
+
+  approvals = approvals_in(book)
+  at = book.find_where(entry => entry.event is :hardship(entered) and entered == hardship)
+    else return
+  prove can_follow(book[..at], approvals, book[at])
+  branching_stays(book, approvals, min(at, count), max(at, count), hardship.name)
+}
+
+proof fn branching_stays(book: [Entry], approvals: [Hardship], start: Int, end: Int, name: Text) {
+  require is_sound(book, approvals), 0 <= start <= end <= book.size
+  claim if account_in(book[..start], approvals, name) is some(before) {
+    account_in(book[..end], approvals, name) is some(after)
+      and after.branched_on == before.branched_on
+      and after.inherited_miss == before.inherited_miss
+  }
+
+  if start == end { return }
+  branching_stays(book, approvals, start, end - 1, name)
+  prove can_follow(book[..end - 1], approvals, book[end - 1])
 }
 
 proof fn granted_step(book: [Entry], past: [Entry], name: Text, period: Period) {

@@ -21,6 +21,12 @@ pub type Household {
   pub readonly exemptions: List<Period>,
   pub readonly branched_on: Date? = none,
   pub readonly is_away: Bool = false,
+
+  // The last day on which it missed a duty, or a household that it came from did, and what that day
+  // was when it branched off.
+  pub readonly last_missed: Date? = none,
+  pub readonly inherited_miss: Date? = none,
+
   pub readonly owed: HalfDays = 0,  // Negative when the household has days in hand.
   pub readonly history: List<Posting> = [],
 }
@@ -43,7 +49,13 @@ pub fn Household.new(take exemptions: List<Period>) -> Household { Household { e
 // own exemptions, it has those that are in force for this one on the day.
 pub fn Household.branch(self, date: Date, take exemptions: List<Period>) -> Household {
   inherited = @exemptions.filter(period => period.covers(date))
-  Household { exemptions: exemptions + inherited, branched_on: date, is_away: @is_away }
+  Household {
+    exemptions: exemptions + inherited,
+    branched_on: date,
+    is_away: @is_away,
+    last_missed: @last_missed,
+    inherited_miss: @last_missed,
+  }
 }
 
 pub fn Household.is_exempt(self, date: Date) -> Bool {
@@ -85,5 +97,6 @@ pub fn Household.take_part(edit self, source: Source, part: Part) {
 
   // Every turn of work counts, but coming to a meeting only settles that meeting.
   settled = if part.is_meeting { min(part.turns, 1) * due } else { part.turns * part.worth }
+  if settled < due { @last_missed = source.date }
   @post(Posting { source, due, is_excused, settled })
 }

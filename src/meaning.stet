@@ -60,7 +60,14 @@ pub spec fn periods_of(approvals: [Hardship], name: Text) -> [Period] {
 }
 
 // All that a household's standing depends on.
-pub spec data Account { owed: Int, is_away: Bool, exemptions: List<Period>, branched_on: Date? }
+pub spec data Account {
+  owed: Int = 0,
+  is_away: Bool = false,
+  exemptions: List<Period>,
+  branched_on: Date? = none,
+  last_missed: Date? = none,  // The last day that it missed a duty, or one that it came from did.
+  inherited_miss: Date? = none,  // What that day was when it branched off.
+}
 
 pub spec fn Account.is_exempt(self, date: Date) -> Bool {
   any period in @exemptions { period.covers(date) }
@@ -92,19 +99,18 @@ pub spec fn account_after(
   approved: [Period],
   name: Text,
 ) -> Account? {
-  if entry.event is :join(joiner) and joiner == name {
-    return Account { owed: 0, is_away: false, exemptions: approved, branched_on: none }
-  }
+  if entry.event is :join(joiner) and joiner == name { return Account { exemptions: approved } }
 
   account = try before
   match entry.event {
     :leave(leaver) if leaver == name => Account { ..account, is_away: true }
     :come_back(returner) if returner == name => Account { ..account, is_away: false }
     :divide(division) => after_division(account, entry.date, division, approved, name)
-    :call(call) => Account {
-      ..account,
-      owed: account.owed + added_by_call(name, account, entry.date, call, worth_of(call, rules)),
-    }
+    :call(call) => after_call(
+      account,
+      entry.date,
+      added_by_call(name, account, entry.date, call, worth_of(call, rules)),
+    )
     :extra_work(turn, amount) if turn.credited == name => Account {
       ..account,
       owed: account.owed - amount,
@@ -134,11 +140,22 @@ pub spec fn after_division(
       is_away: account.is_away,
       exemptions: approved + account.exemptions.filter(period => period.covers(date)),
       branched_on: date,
+      last_missed: account.last_missed,
+      inherited_miss: account.last_missed,
     }
   } else if name == original.name {
     Account { ..account, owed: left_after(account.owed, original.weight, weights, weights.size) }
   } else {
     account
+  }
+}
+
+// A call that adds to a balance was missed.
+pub spec fn after_call(account: Account, date: Date, added: Int) -> Account {
+  Account {
+    ..account,
+    owed: account.owed + added,
+    last_missed: if added > 0 { date } else { account.last_missed },
   }
 }
 
@@ -182,8 +199,17 @@ pub spec fn makes_sense(entry: Entry, rules: Rules, account: fn(Text) -> Account
       and any half_days: Amount { half_days > 0 and is_price_of(payment, half_days, fee) }
     :hardship(hardship) => account(hardship.name) is some(asker)
       and hardship.period.covers(hardship.period.first)
-      and not (asker.branched_on is some(date) and hardship.period.first < date)
+      and fits_branching(asker, hardship)
   }
+}
+
+// A branch's own exemption doesn't reach the duties of the household that it came from. So it can't
+// begin before the division, or be approved for a day on which one of those was missed.
+pub spec fn fits_branching(asker: Account, hardship: Hardship) -> Bool {
+  not (asker.branched_on is some(date) and hardship.period.first < date)
+    and not (hardship.decision == :approved
+      and asker.inherited_miss is some(day)
+      and hardship.period.covers(day))
 }
 
 pub spec fn can_divide(division: Division, account: fn(Text) -> Account?) -> Bool {

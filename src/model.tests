@@ -55,7 +55,17 @@ const far_day = 100_000
 
 data Exemption { house: Int, first: Int, last: Int }
 data Request { entered: Int, asked: Exemption, words: Text }
-data House { owed: Int = 0, is_away: Bool = false, founded: Int = 0, parent: Int? = none }
+
+data House {
+  owed: Int = 0,
+  is_away: Bool = false,
+  founded: Int = 0,
+  parent: Int? = none,
+  absences: List<Absence> = [],  // Its own, and its parent's from before the division.
+}
+
+// Nobody came for a household that was called, whether or not it was exempt.
+data Absence { house: Int, day: Int }
 
 // How things stand at the end of a day.
 data Evening { houses: List<House>, fee: Int?, limits: Map<Good, Int?> }
@@ -101,6 +111,11 @@ fn Model.is_exempt(self, house: Int, days: [Int]) -> Bool {
   }
 
   @houses[house].parent is some(parent) and @is_exempt(parent, days + [@houses[house].founded])
+}
+
+// The absences on this day of the households that this one came from, while it was part of them.
+fn Model.inherited_absences(self, house: Int, day: Int) -> List<Absence> {
+  @houses[house].absences.filter(absence => absence.house != house and absence.day == day)
 }
 
 fn Model.take_step(edit self, day: Int, step: Step) {
@@ -149,7 +164,10 @@ fn Model.take_step(edit self, day: Int, step: Step) {
     }
     :hardship(pick, days_before, length, decision) => {
       house = pick % count
-      first = max(day - days_before * 2, @houses[house].founded)
+      var first = max(day - days_before * 2, @houses[house].founded)
+
+      // The book may refuse this approval, which has a test of its own below.
+      if decision == :approved and not @inherited_absences(house, first).is_empty() { first += 1 }
       last = if length is some(days) { first + days * 3 } else { far_day }
       @hardship(day, Exemption { house, first, last }, decision)
     }
@@ -189,7 +207,7 @@ fn Model.divide(edit self, day: Int, parent: Int, kept: Int, shares: [Int]) {
 
     owed = size * left.sign()
     @houses[parent].owed -= owed
-    @houses.push(House { owed, is_away: @houses[parent].is_away, founded: day, parent })
+    @houses.push(House { ..@houses[parent], owed, founded: day, parent })
   }
 
   @text.add("\n")
@@ -223,10 +241,9 @@ fn Model.call(
   }
 
   for house in 0..@houses.size {
-    if @houses[house].is_away or @is_exempt(house, [day]) or (only is not none and only != house) {
-      continue
-    }
-
+    if @houses[house].is_away or (only is not none and only != house) { continue }
+    if worth > 0 and not came.has(house) { @houses[house].absences.push(Absence { house, day }) }
+    if @is_exempt(house, [day]) { continue }
     if duty != :meeting or not came.has(house) { @houses[house].owed += worth }
   }
 }
@@ -426,6 +443,22 @@ test "approving a hardship never leaves any household owing more" (
   last_day = approved.evenings.size - 1
   before = balances_on(read_book(declined.text), last_day)
   for at, owed in balances_on(read_book(approved.text), last_day) { expect owed <= before[at] }
+}
+
+test "an approval from a branch's first day is refused just if it inherited a duty missed that day" (
+  lines: List<Line>,
+  same_day: List<Step>,
+) {
+  model = run_model(opening + lines + same_day.map(step => Line { step, is_same_day: true }))
+  for at, house in model.houses {
+    text = "{model.text}2099-01-01 hardship h{at} {day_text(house.founded)} onward approved"
+    absences = model.inherited_absences(at, house.founded)
+    if absences.all(absence => model.is_exempt(absence.house, [absence.day])) {
+      _ = read_book(text)
+    } else {
+      expect read_book(text) fails _
+    }
+  }
 }
 
 test "a later request or refusal changes no balance on any day" (lines: List<Line>) {

@@ -125,6 +125,12 @@ test "an entry that makes no sense says why" {
   expect mistake("divide ram shyam\n2083-02-01 hardship shyam 2083-01-30 onward approved")
     == "line 5: shyam has only been a household since 2083-02-01. "
       + "Enter the days before that for the household that it came from"
+  expect mistake(
+    "call work all\n2083-02-01 divide ram shyam\n2083-02-01 hardship shyam 2083-02-01 onward approved"
+  )
+    == "line 6: a duty was missed on 2083-02-01 before shyam branched off, "
+      + "and this exemption wouldn't reach it. "
+      + "Approve that day for the household that was called, or begin on the next day"
   expect mistake("product timber limit 0 season 09-01").starts_with("line 4: expected DATE product")
 }
 

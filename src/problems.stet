@@ -17,6 +17,7 @@ pub type Problem =
   | uneven_payment(Fee)
   | backward_period
   | before_branching(name: Text, date: Date)
+  | missed_before_branching(name: Text, date: Date)
 
 pub Problem is Shown {
   fn text(self) -> Text {
@@ -39,6 +40,8 @@ pub Problem is Shown {
       :backward_period => "the exemption ends before it begins"
       :before_branching(name, date) => "{name} has only been a household since {date}. "
         + "Enter the days before that for the household that it came from"
+      :missed_before_branching(name, date) => "a duty was missed on {date} before {name} branched off, and this exemption wouldn't reach it. "
+        + "Approve that day for the household that was called, or begin on the next day"
     }
   }
 }

@@ -6,9 +6,9 @@ import ./calendar { Date, Period }
 import ./entries { Call, Division, Duty, Entry, Hardship, Product, Turn, Worker }
 import ./household { Household, Part, Source }
 import ./meaning {
-  Account, Rules, account_after, account_in, added_by_call, after_division, approvals_in, can_call,
-  can_divide, has_no_worker_twice, is_sound_roll, makes_sense, name_before, periods_of, rules_after,
-  rules_in, worth_of,
+  Account, Rules, account_after, account_in, added_by_call, after_call, after_division,
+  approvals_in, can_call, can_divide, has_no_worker_twice, is_sound_roll, makes_sense, name_before,
+  periods_of, rules_after, rules_in, worth_of,
 }
 import ./problems { Problem }
 import ./shares { left_after, share_at, share_out }
@@ -173,8 +173,8 @@ fn Register.hold_call(edit self, source: Source, call: Call) {
 
   claim if succeeds {
     every name: Text {
-      @account(name)
-        == (old self).account(name).map(account => Account { ..account, owed: @owed_by(name) })
+      @account(name) == (old self).account(name)
+        .map(account => after_call(account, source.date, @owed_by(name) - account.owed))
     }
   }
 
@@ -196,7 +196,7 @@ fn Register.hold_call(edit self, source: Source, call: Call) {
           @households[other].owed
               == before.owed + added_by_call(other, account_of(before), source.date, call, worth)
             and account_of(@households[other])
-              == Account { ..account_of(before), owed: @households[other].owed }
+              == after_call(account_of(before), source.date, @households[other].owed - before.owed)
         }
     }
 
@@ -257,7 +257,15 @@ fn Register.check_hardship(self, hardship: Hardship) {
   if period.last is some(last) and last < period.first { fail Problem.backward_period }
 
   // The duties of those days were another household's, and this exemption wouldn't reach them.
-  if @household(hardship.name).branched_on is some(date) and period.first < date {
+  household = @household(hardship.name)
+  if household.branched_on is some(date) and period.first < date {
     fail Problem.before_branching(hardship.name, date)
+  }
+
+  // So was one that is entered above the division, on the division's own day.
+  if hardship.decision == :approved
+      and household.inherited_miss is some(date)
+      and period.covers(date) {
+    fail Problem.missed_before_branching(hardship.name, date)
   }
 }

@@ -13,6 +13,8 @@ pub spec fn account_of(household: Household) -> Account {
     is_away: household.is_away,
     exemptions: household.exemptions,
     branched_on: household.branched_on,
+    last_missed: household.last_missed,
+    inherited_miss: household.inherited_miss,
   }
 }
 

@@ -3,7 +3,7 @@ import ./amounts { Amount, is_price_of }
 import ./book { Book }
 import ./calendar { Date }
 import ./entries { Entry }
-import ./meaning { account_in, approvals_in, can_follow, rules_in }
+import ./meaning { Account, account_in, approvals_in, can_follow, rules_in }
 import ./rights { right_to }
 
 // The entry gives these half days for the household: as any member's extra work, or as their price.
@@ -42,5 +42,17 @@ pub proof fn remedy_regains_the_right(
       and not account.is_away
       and rule.limit is some(limit)
       and account.owed == limit
+  }
+
+  // The remedy is one more step from the day's accounts, and changes no rule.
+  prove identical((past + [remedy])[..past.size], past)
+  prove if settles(remedy, name, to_settle, past, book) {
+    rules_in(past + [remedy]) == rules_in(past)
+  }
+
+  prove if settles(remedy, name, to_settle, past, book)
+      and account_in(past, approvals, name) is some(before) {
+    account_in(past + [remedy], approvals, name)
+      == Account { ..before, owed: before.owed - to_settle }
   }
 }
