@@ -157,3 +157,11 @@ test "a mistake has its line, and says what was expected" {
   expect mistake("join gita maya\n\n2083-02-02 leave sita")
     == "line 6: no household named sita has joined"
 }
+
+test "a line break that the book doesn't read can't hide a roll in a comment" {
+  expect mistake("call work all\n# The roll\u{2028}present ram hari").starts_with("line 5: ")
+}
+
+test "a book whose lines end in CR alone isn't taken for one long comment" {
+  expect read_book("# Our book\r{founding.replace("\n", "\r")}") fails Mistake { line: 1, .. }
+}
