@@ -165,3 +165,40 @@ test "a line break that the book doesn't read can't hide a roll in a comment" {
 test "a book whose lines end in CR alone isn't taken for one long comment" {
   expect read_book("# Our book\r{founding.replace("\n", "\r")}") fails Mistake { line: 1, .. }
 }
+
+// All that Unicode counts as the end of a line.
+table Ending     | text: Str {
+  lf             | "\n"
+  cr_lf          | "\r\n"
+  cr             | "\r"
+  vertical_tab   | "\u{b}"
+  form_feed      | "\u{c}"
+  next_line      | "\u{85}"
+  line_separator | "\u{2028}"
+  paragraph      | "\u{2029}"
+}
+
+// Lines that can go above a roll. One has a direction mark, as pasted text often does.
+table Above | text: Str {
+  comment   | "# The roll"
+  pasted    | "  #\t\u{200e}Wet weather"
+  call      | "2083-02-01 call work all"
+  noted     | "2083-02-01 call work ram: Thinning"
+}
+
+test "every line that an editor shows is read, or the book is refused there" (
+  lines: List<(Above, Ending)>,
+) {
+  var text = "call work all\n", plain = "call work all\n"
+  for (line, ending) in lines {
+    text.add("{line.text}{ending.text}")
+    plain.add("{line.text}\n")
+  }
+
+  if lines.find_where(((_, ending)) => ending is not :lf | :cr_lf) is some(at) {
+    expect mistake("{text}present ram").starts_with("line {5 + at}: ")
+  } else {
+    expect read_book("{founding}2083-02-01 {text}present ram").entries
+      == read_book("{founding}2083-02-01 {plain}present ram").entries
+  }
+}
