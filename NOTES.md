@@ -46,6 +46,8 @@ None.
   day if a duty was missed above the division, unless the household that was called is exempt too.
 - A request stays with the household that it names, so a decision for a branch doesn't answer it.
 - A suspension is shown even out of season. The notice leaves out the reason for a hardship.
+- The book is UTF-8, and its lines end with LF or CR LF. Any other line break within a line is a mistake,
+  even in a comment.
 - In the text, names match whatever their case or invisible joiners, and print as first spelled.
 - To keep sums from overflowing, one entry is for at most 1,000 days, a share is at most 1,000, and
   the fee is at most Rs 1,000,000. A remedy for more days than that is entered in parts.

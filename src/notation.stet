@@ -64,6 +64,12 @@ type Reader {
 
 fn Reader.read_line(edit self, number: Int, line: Str) {
   trimmed = unicode.trim(line)
+
+  // An editor shows what follows as another line, so it mustn't pass for part of a comment.
+  if trimmed.chars.any(char => is_line_break(char)) {
+    fail Unreadable { message: "the line ends with something other than LF or CR LF" }
+  }
+
   if trimmed.is_empty() or trimmed.starts_with("#") { return }
   if trimmed.chars.any(char => char != '\t' and char.is_unsafe_to_print()) {
     fail Unreadable { message: "the line has a control character" }
@@ -82,6 +88,10 @@ fn Reader.read_line(edit self, number: Int, line: Str) {
     @entries.push(Entry { date, event, note })
     @line_numbers.push(number)
   }
+}
+
+fn is_line_break(char: Char) -> Bool {
+  char is '\r' | '\u{b}' | '\u{c}' | '\u{85}' | '\u{2028}' | '\u{2029}'
 }
 
 // A line is one event, except that it may have several households join.

@@ -159,7 +159,8 @@ test "a mistake has its line, and says what was expected" {
 }
 
 test "a line break that the book doesn't read can't hide a roll in a comment" {
-  expect mistake("call work all\n# The roll\u{2028}present ram hari").starts_with("line 5: ")
+  expect mistake("call work all\n# The roll\u{2028}present ram hari")
+    == "line 5: the line ends with something other than LF or CR LF"
 }
 
 test "a book whose lines end in CR alone isn't taken for one long comment" {
