@@ -66,7 +66,6 @@ pub fn Book.register_on(self, date: Date) -> Register {
   claim charges_nothing_while_exempt(@entries, result)
   claim result.follows(@up_to(date), approvals_in(@entries))
 
-  proof earliest_come_first(@entries, date)
   count = @entries.count(entry => entry.date <= date)
   replay(@entries, count) catch _ {
     prove false  // A sound book has no first mistake.

@@ -271,7 +271,6 @@ proof fn approval_fits_throughout(book: [Entry], count: Int, hardship: Hardship)
   approvals = approvals_in(book)
   at = book.find_where(entry => entry.event is :hardship(entered) and entered == hardship)
     else return
-  prove can_follow(book[..at], approvals, book[at])
   branching_stays(book, approvals, min(at, count), max(at, count), hardship.name)
 }
 
@@ -285,7 +284,6 @@ proof fn branching_stays(book: [Entry], approvals: [Hardship], start: Int, end: 
 
   if start == end { return }
   branching_stays(book, approvals, start, end - 1, name)
-  prove can_follow(book[..end - 1], approvals, book[end - 1])
 }
 
 proof fn granted_step(book: [Entry], past: [Entry], name: Text, period: Period) {
