@@ -1,7 +1,15 @@
 # Notes
 
 ## Open questions
-None.
+- Should a branch keep an extension that was approved before the division? Today it doesn't. If Magar is
+  approved for one month and then for the next, and divides during the first, the branch is exempt only
+  for the first, and can be suspended in the second. One approval for both months would cover it.
+- Should dates from the other calendar be refused? Today they aren't. In a Bikram Sambat book, an approval
+  for 2026-08-01 to 2026-09-01 is accepted and excuses nothing, and one from 2026-08-01 onward excuses
+  every duty in the book.
+- Should the library be a package that `stet add` takes? Today its modules have to be copied. A package
+  needs a name and a chosen interface, and Stet's layout for one would move the command out of
+  src/main.stet.
 
 ## Rules that must always hold
 1. A day worked for a neighbor credits exactly one household: the neighbor's.
@@ -23,6 +31,7 @@ None.
 - An exemption that is approved late covers the past. Every standing, even one for an earlier date, is
   worked out as if the household had not been called during the exemption. Work and fees that it gave
   meanwhile settle other duties, or stay in hand.
+- No later entry ends an exemption, even one that is `onward`. To end it, change its last day.
 - An exemption doesn't lift a suspension for duties from before it began.
 - An exemption that is in force on the day of a division carries on for all the resulting households,
   since the book doesn't say whose hardship it was.
@@ -33,6 +42,8 @@ None.
   may have up to 32 days, and a date such as 2027-02-31 is not caught.
 - Entries of one day take effect in the book's order. A mistake anywhere in the book stops every report.
 - A duty is owed from the day of its call, with no grace period, even if no roll has been entered yet.
+- A line with no date belongs to the call above it, past any comments. So to cancel a call, comment out
+  its roll too. If a call has two `worth` lines, the last one counts.
 - Work beyond what is owed, and fees paid ahead, stay in hand for later duties. They never expire.
 - At a work day or a patrol every turn counts, even for a household that is exempt, away or not called.
 - Coming to a meeting only settles that meeting, and nobody can stand in at one.
@@ -49,5 +60,6 @@ None.
 - The book is UTF-8, and its lines end with LF or CR LF. Any other line break within a line is a mistake,
   even in a comment.
 - In the text, names match whatever their case or invisible joiners, and print as first spelled.
+  Digits in a name have to match as they are, so `घर1` and `घर१` are two names.
 - To keep sums from overflowing, one entry is for at most 1,000 days, a share is at most 1,000, and
   the fee is at most Rs 1,000,000. A remedy for more days than that is entered in parts.

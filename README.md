@@ -62,7 +62,8 @@ with `notation.read_book`, or from the values in entries.stet with `Book.new`. B
     right = right_to(register.products["firewood"], register.households["Magar"], date)
     if right is :suspended(half_days) { Console.print("settle {days_text(half_days)}") }
 
-`report.standing` and `statement.statement` return the command's two reports.
+`report.standing` and `statement.statement` return the command's two reports. To use the library in
+another program, copy those modules into it and import them by path. It isn't a package for `stet add`.
 
 ## What is proved
 The proofs begin at a book's entries, after the text has been read, and end at the notice's rows,
@@ -71,7 +72,7 @@ promises below are proved from that, in the files named `*_claims.stet` and besi
 
 **The book**
 - **A book is accepted exactly when its entries are in order and each makes sense,** and a refusal
-  names the first that doesn't. The reason that it gives is only tested.
+  names the first that doesn't. The line number and the reason that it gives are only tested.
 - **A day's register is just what the entries up to that day give:** who the members are, what each
   owes, who is away or exempt, and the worths, fee and limits. Only approvals count from further down.
 - **A roll line that is accepted adds somebody to its call's roll.** Splitting the line into its words
@@ -80,7 +81,8 @@ promises below are proved from that, in the files named `*_claims.stet` and besi
 **Balances**
 - **A day worked for a neighbor credits exactly one household.** A turn at a work day or a patrol,
   or a piece of extra work, lowers the balance of the household that it was done for and of no other.
-  The same worker is never on one roll twice.
+  The same worker's name is never on one roll twice. Nothing catches a day that is entered again on
+  another roll, as extra work, or under another name.
 - **A division gains and loses no days.** The resulting households together owe what the original
   did, and nobody else's balance changes.
 - **The shares follow the weights.** Each new household in turn takes its part of what is left, to the

@@ -8,7 +8,8 @@ import ./entries {
 }
 import ./shares { Weight, max_weight }
 
-// The first thing that is wrong with a book. A fault in a roll as a whole has its call's line.
+// The first line that can't be read, or else the first entry that makes no sense. A fault in a roll
+// as a whole has its call's line.
 pub data Mistake { line: Int, message: Text }
 
 pub Mistake is Shown {
