@@ -93,7 +93,7 @@ test "an approval after a division reaches the shares of every branch" {
   expect book.balances("2083-04-01") == [2, 1, 1]
 }
 
-test "a branch keeps an exemption that is in force, but not one that begins later" {
+test "a branch keeps an exemption that is in force, and a later one that was already approved" {
   book = Book.new(
     founding()
       + [
@@ -101,10 +101,11 @@ test "a branch keeps an exemption that is in force, but not one that begins late
         on("2083-01-01", hardship("ram", "2083-04-01", none)),
         on("2083-03-01", divide_equally("ram", ["shyam"])),
       ]
-      + missed_work(["2083-03-10", "2083-04-01"])
+      + missed_work(["2083-03-10", "2083-03-11", "2083-04-01"])
   )
   expect book.balances("2083-03-10") == [0, 0]
-  expect book.balances("2083-04-01") == [0, 2]
+  expect book.balances("2083-03-11") == [2, 2]
+  expect book.balances("2083-04-01") == [2, 2]
 }
 
 test "a branch's own exemption can't begin before the division" {

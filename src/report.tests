@@ -136,3 +136,74 @@ test "one refusal answers several requests, and takes back nothing that was appr
     == rights("2083-05-20", is_magar_suspended: false)
       + "\nHardship\nMagar  2083-05-01 to 2083-05-30  exempt\n"
 }
+
+const group = """
+  2083-04-01 worth work 1
+  2083-04-01 fee 500
+  2083-04-01 product firewood limit 0
+  2083-04-01 join Magar Thapa
+
+  """
+
+// The group's notice, given what comes under the heading of its households.
+fn group_notice(day: Str, rows: Str) -> Text {
+  """
+    Standing at the end of {day}
+
+    The group's rules
+    firewood  open all year  suspended above 0 days owed
+
+    Who may collect what
+    household  balance       firewood
+    {rows}
+
+    """
+}
+
+test "an extension that was approved before a division passes down to every branch" {
+  book = """
+    {group}2083-05-01 hardship Magar 2083-05-01 2083-05-31 approved
+    2083-05-10 hardship Magar 2083-06-01 2083-06-30 approved
+    2083-05-20 divide Magar Kanchha
+    2083-05-25 divide Kanchha Nati
+    2083-06-10 call work all
+      present Thapa
+    """
+  rows = """
+    Magar      owes nothing  yes
+    Thapa      owes nothing  yes
+    Kanchha    owes nothing  yes
+    Nati       owes nothing  yes
+
+    Hardship
+    Magar    2083-06-01 to 2083-06-30  exempt
+    Kanchha  2083-06-01 to 2083-06-30  exempt
+    Nati     2083-06-01 to 2083-06-30  exempt
+    """
+  expect notice(book, "2083-06-15") == group_notice("2083-06-15", rows)
+}
+
+test "an approval for later days passes only through the divisions below it, even on one day" {
+  book = """
+    {group}2083-05-10 hardship Magar 2083-06-01 2083-06-30 {each("pending", "declined")}
+    2083-05-20 divide Magar Kanchha
+    2083-05-20 hardship Magar 2083-06-01 2083-06-30 approved
+    2083-05-20 divide Magar Maila
+    2083-06-10 call work all
+      present Thapa
+    """
+  rows = """
+    Magar      owes nothing  yes
+    Thapa      owes nothing  yes
+    Kanchha    owes 1 day    SUSPENDED
+    Maila      owes nothing  yes
+
+    How to regain a right
+    Kanchha  firewood  do 1 day of extra work, or pay Rs 500
+
+    Hardship
+    Magar  2083-06-01 to 2083-06-30  exempt
+    Maila  2083-06-01 to 2083-06-30  exempt
+    """
+  expect notice(book, "2083-06-15") == group_notice("2083-06-15", rows)
+}
