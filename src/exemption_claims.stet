@@ -85,6 +85,29 @@ pub proof fn nothing_missed_while_exempt(book: Book, date: Date, name: Text, day
   missed_only_outside_exemptions(book.entries, past.size, name, day)
 }
 
+// The periods that were approved for this household, or for one that it came from while it was
+// still part of it. This doesn't look at what a division hands down.
+spec fn approved_for_family(past: [Entry], name: Text) -> [Period] {
+  entry = past.last() else return []
+  before = approved_for_family(past[..past.size - 1], name_before(entry, name))
+  if entry.event is :hardship(hardship)
+      and hardship.decision == :approved
+      and hardship.name == name {
+    before + [hardship.period]
+  } else {
+    before
+  }
+}
+
+// If an exemption was approved for a family before it divided, none of the resulting households
+// ever misses a duty during it, or has a share of one.
+pub proof fn nothing_missed_while_family_exempt(book: Book, date: Date, name: Text, day: Date) {
+  spec past = book.up_to(date)
+  claim if approved_for_family(past, name).any(period => period.covers(day)) {
+    not missed_on(past, approvals_in(book.entries), name, day)
+  }
+}
+
 // Adds up every call to this household, and to those that it came from while it was part of them,
 // that fell outside both its own exemptions and those of the one that was called.
 spec fn unexcused_duties(past: [Entry], approvals: [Hardship], name: Text, own: [Period]) -> Int {

@@ -13,6 +13,7 @@ import ./statement { statement }
 type Pick = Int where 0 <= it <= 5
 type Small = Int where 0 <= it <= 4
 type Share = Int where 1 <= it <= 3
+type Offset = Int where -4 <= it <= 4  // Before or after the day of the entry.
 type Good = firewood | fodder
 
 type Step =
@@ -26,7 +27,7 @@ type Step =
   | missed_work
   | extra(worker: Pick, credited: Pick, half_days: Small)
   | pay(Pick, half_days: Share)
-  | hardship(Pick, days_before: Small, length: Small?, Decision)  // With no length, it's onward.
+  | hardship(Pick, start: Offset, length: Small?, Decision)  // With no length, it's onward.
 
 // A step, on the day of the one above it or on the next.
 data Line { step: Step, is_same_day: Bool = false }
@@ -53,13 +54,14 @@ fn half_days_text(half_days: Int) -> Text { "{half_days / 2}.{half_days % 2 * 5}
 // Stands for the end of an onward period. No history is this long.
 const far_day = 100_000
 
-data Exemption { house: Int, first: Int, last: Int }
+data Exemption { house: Int, first: Int, last: Int, line: Int }
 data Request { entered: Int, asked: Exemption, words: Text }
 
 data House {
   owed: Int = 0,
   is_away: Bool = false,
   founded: Int = 0,
+  founding_line: Int = 0,
   parent: Int? = none,
   absences: List<Absence> = [],  // Its own, and its parent's from before the division.
 }
@@ -89,11 +91,11 @@ fn run_model(lines: [Line]) -> Model {
 }
 
 fn Model.run(take self, lines: [Line]) -> Model {
-  for line in lines {
+  for at, line in lines {
     if not line.is_same_day { @end_day() }
     day = @evenings.size
     @text.add("{day_text(day)} ")
-    @take_step(day, line.step)
+    @take_step(day, at, line.step)
   }
 
   @end_day()
@@ -104,13 +106,19 @@ fn Model.end_day(edit self) {
   @evenings.push(Evening { houses: @houses, fee: @fee, limits: @limits })
 }
 
-// Whether one exemption of this household, or handed down to it, covers all these days.
-fn Model.is_exempt(self, house: Int, days: [Int]) -> Bool {
-  if @exemptions.any(e => e.house == house and days.all(day => e.first <= day <= e.last)) {
-    return true
-  }
+// Those approved for the household by name, and then those handed down to it.
+fn Model.exemptions_of(self, house: Int) -> List<Exemption> {
+  own = @exemptions.filter(e => e.house == house)
+  branch = @houses[house]
+  parent = branch.parent else return own
+  own + @exemptions_of(parent).filter(e => {
+    e.first <= branch.founded <= e.last
+      or (e.first > branch.founded and e.line < branch.founding_line)
+  })
+}
 
-  @houses[house].parent is some(parent) and @is_exempt(parent, days + [@houses[house].founded])
+fn Model.is_exempt(self, house: Int, day: Int) -> Bool {
+  @exemptions_of(house).any(e => e.first <= day <= e.last)
 }
 
 // The absences on this day of the households that this one came from, while it was part of them.
@@ -118,7 +126,7 @@ fn Model.inherited_absences(self, house: Int, day: Int) -> List<Absence> {
   @houses[house].absences.filter(absence => absence.house != house and absence.day == day)
 }
 
-fn Model.take_step(edit self, day: Int, step: Step) {
+fn Model.take_step(edit self, day: Int, line: Int, step: Step) {
   count = @houses.size
   match step {
     :set_worth(duty, half_days) => {
@@ -142,8 +150,10 @@ fn Model.take_step(edit self, day: Int, step: Step) {
       house.is_away = not house.is_away
       @text.add("{if house.is_away { "leave" } else { "return" }} h{pick % count}\n")
     }
-    :divide(pick, kept, first, second) =>
-      @divide(day, pick % count, kept, if second is some(share) { [first, share] } else { [first] })
+    :divide(pick, kept, first, second) => {
+      shares: List<Int> = if second is some(share) { [first, share] } else { [first] }
+      @divide(day, line, pick % count, kept, shares)
+    }
     :call(duty, only, own_worth, roll) =>
       @call(day, duty, only.map(pick => pick % count), own_worth, roll)
     :missed_work => @call(day, :work, none, none, [])
@@ -162,20 +172,20 @@ fn Model.take_step(edit self, day: Int, step: Step) {
       )
       @houses[pick % count].owed -= half_days
     }
-    :hardship(pick, days_before, length, decision) => {
+    :hardship(pick, start, length, decision) => {
       house = pick % count
-      var first = max(day - days_before * 2, @houses[house].founded)
+      var first = max(day + start * 2, @houses[house].founded)
 
       // The book may refuse this approval, which has a test of its own below.
       if decision == :approved and not @inherited_absences(house, first).is_empty() { first += 1 }
       last = if length is some(days) { first + days * 3 } else { far_day }
-      @hardship(day, Exemption { house, first, last }, decision)
+      @hardship(day, Exemption { house, first, last, line }, decision)
     }
   }
 }
 
 fn Model.hardship(edit self, day: Int, exemption: Exemption, decision: Decision) {
-  Exemption { house, first, last } = exemption
+  Exemption { house, first, last, .. } = exemption
   end = if last == far_day { "onward" } else { day_text(last) }
   @text.add("hardship h{house} {day_text(first)} {end} {decision.name}\n")
   if decision == :approved { @approved.push(exemption) }
@@ -191,7 +201,7 @@ fn Model.hardship(edit self, day: Int, exemption: Exemption, decision: Decision)
   }
 }
 
-fn Model.divide(edit self, day: Int, parent: Int, kept: Int, shares: [Int]) {
+fn Model.divide(edit self, day: Int, line: Int, parent: Int, kept: Int, shares: [Int]) {
   @text.add("divide h{parent}={kept}")
   for at, share in shares {
     @text.add(" h{@houses.size}={share}")
@@ -207,7 +217,7 @@ fn Model.divide(edit self, day: Int, parent: Int, kept: Int, shares: [Int]) {
 
     owed = size * left.sign()
     @houses[parent].owed -= owed
-    @houses.push(House { ..@houses[parent], owed, founded: day, parent })
+    @houses.push(House { ..@houses[parent], owed, founded: day, founding_line: line, parent })
   }
 
   @text.add("\n")
@@ -243,7 +253,7 @@ fn Model.call(
   for house in 0..@houses.size {
     if @houses[house].is_away or (only is not none and only != house) { continue }
     if worth > 0 and not came.has(house) { @houses[house].absences.push(Absence { house, day }) }
-    if @is_exempt(house, [day]) { continue }
+    if @is_exempt(house, day) { continue }
     if duty != :meeting or not came.has(house) { @houses[house].owed += worth }
   }
 }
@@ -253,7 +263,36 @@ fn balances_on(book: Book, day: Int) -> List<Int> {
 }
 
 test "every day's balances and rights are the model's" (lines: List<Line>) {
-  model = run_model(opening + lines)
+  check_balances(run_model(opening + lines))
+}
+
+// With only these steps, most hardships meet a division.
+type FamilyStep =
+  | hardship(Pick, start: Offset, length: Small?, Decision)
+  | divide(Pick)
+  | missed_work
+
+// Ends with enough missed days to reach the latest exemption that can be drawn.
+fn family_history(steps: [(FamilyStep, Bool)]) -> List<Line> {
+  lines = steps.map(((step, is_same_day)) => Line {
+    step: match step {
+      :hardship(pick, start, length, decision) => :hardship(pick, start, length, decision)
+      :divide(pick) => :divide(pick, 1, 1, none)
+      :missed_work => :missed_work
+    },
+    is_same_day,
+  })
+
+  opening + lines + daily(List.filled(9, Step.missed_work))
+}
+
+test "so are those of a book that is full of hardships and divisions" (
+  steps: List<(FamilyStep, Bool)>,
+) {
+  check_balances(run_model(family_history(steps)))
+}
+
+fn check_balances(model: Model) {
   book = read_book(model.text)
   for day, evening in model.evenings {
     expect balances_on(book, day) == evening.balances()
@@ -350,7 +389,7 @@ test "every day's notice has the model's balances, remedies and exempt household
     expect rows_under("How to regain a right", notice) == evening.remedy_rows()
     exempt = rows_under("Hardship", notice).filter(row => row.ends_with(" exempt"))
     for at in 0..evening.houses.size {
-      expect exempt.any(row => row.starts_with("h{at} ")) == model.is_exempt(at, [day])
+      expect exempt.any(row => row.starts_with("h{at} ")) == model.is_exempt(at, day)
     }
   }
 }
@@ -423,23 +462,22 @@ test "every day's notice shows as waiting just the requests that the model does"
 
 // With only hardships, and only a household, its neighbor and its branch, most entries meet others.
 test "so does the notice of a book that is full of hardships" (
-  hardships: List<(Pick, Small, Small?, Decision)>,
+  hardships: List<(Pick, Offset, Small?, Decision)>,
 ) {
-  steps = hardships.map(
-    ((pick, days_before, length, decision)) => Step.hardship(pick, days_before, length, decision)
-  )
+  steps =
+    hardships.map(((pick, start, length, decision)) => Step.hardship(pick, start, length, decision))
   check_waiting(run_model(opening + daily([Step.divide(0, 1, 1, none)] + steps)))
 }
 
 test "approving a hardship never leaves any household owing more" (
   lines: List<Line>,
   pick: Pick,
-  days_before: Small,
+  start: Offset,
   length: Small,
 ) {
   history = opening + lines
-  declined = run_model(history + daily([:hardship(pick, days_before, length, :declined)]))
-  approved = run_model(history + daily([:hardship(pick, days_before, length, :approved)]))
+  declined = run_model(history + daily([:hardship(pick, start, length, :declined)]))
+  approved = run_model(history + daily([:hardship(pick, start, length, :approved)]))
   last_day = approved.evenings.size - 1
   before = balances_on(read_book(declined.text), last_day)
   for at, owed in balances_on(read_book(approved.text), last_day) { expect owed <= before[at] }
@@ -453,7 +491,7 @@ test "an approval from a branch's first day is refused just if it inherited a du
   for at, house in model.houses {
     text = "{model.text}2099-01-01 hardship h{at} {day_text(house.founded)} onward approved"
     absences = model.inherited_absences(at, house.founded)
-    if absences.all(absence => model.is_exempt(absence.house, [absence.day])) {
+    if absences.all(absence => model.is_exempt(absence.house, absence.day)) {
       _ = read_book(text)
     } else {
       expect read_book(text) fails _
