@@ -1,9 +1,6 @@
 # Notes
 
 ## Open questions
-- Should a branch keep an extension that was approved before the division? Today it doesn't. If Magar is
-  approved for one month and then for the next, and divides during the first, the branch is exempt only
-  for the first, and can be suspended in the second. One approval for both months would cover it.
 - Should dates from the other calendar be refused? Today they aren't. In a Bikram Sambat book, an approval
   for 2026-08-01 to 2026-09-01 is accepted and excuses nothing, and one from 2026-08-01 onward excuses
   every duty in the book.
@@ -24,6 +21,8 @@
    in the book answers it.
 8. A roll line that the book accepts counts somebody's attendance.
 9. The standing for a day comes from just the entries up to that day, and the book's approvals.
+10. If an exemption was approved for my family before it divided, no duty that fell during it leads to
+    a suspension of any of the resulting households.
 
 ## Other rules
 - Work days, patrol turns and meetings aren't owed separately. The group says how many days each is
@@ -33,8 +32,6 @@
   meanwhile settle other duties, or stay in hand.
 - No later entry ends an exemption, even one that is `onward`. To end it, change its last day.
 - An exemption doesn't lift a suspension for duties from before it began.
-- An exemption that is in force on the day of a division carries on for all the resulting households,
-  since the book doesn't say whose hardship it was.
 - One person's day that was entered twice is caught only on one roll, and by name. The book takes
   `Gurung` and `Gurung/Sita` for two people, and doesn't compare rolls with each other or with extra
   work, since one day can hold both a work call and a night patrol.

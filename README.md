@@ -53,6 +53,10 @@ Both ends of a period count, and `onward` has no end. An answered request is nev
 even on a notice for a date before the decision. Only approved days are exempt, and a `declined` or
 `pending` entry takes back nothing that was approved.
 
+The book doesn't say whose hardship it was, so a new household gets each exemption of the dividing one
+that covers the day of the division. It also gets each one that begins later, if its approval is above
+the division in the book. Both pass down later divisions in the same way.
+
 ## The library
 Everything in src/ but main.stet is the library, and does no input or output. Make a `Book` from text
 with `notation.read_book`, or from the values in entries.stet with `Book.new`. Balances are in half days.
@@ -94,14 +98,18 @@ promises below are proved from that, in the files named `*_claims.stet` and besi
 
 **Hardship**
 - **A household is exempt on just the days that were approved,** wherever the approval is in the book.
-  It was approved either for the household itself, or for one that it came from and was in force at each
-  division since. A pending or declined request excuses nothing, and takes nothing back.
+  It was approved either for the household itself, or for one that it came from. In that case, at each
+  division since, it was in force, or was still to come and had been approved above the division. A
+  pending or declined request excuses nothing, and takes nothing back.
 - **Duties that fell during an approved exemption never lead to a suspension, even across divisions.**
   Nothing is due for such a day, and whether an exempt household was called makes no difference to
   anyone's balance, then or later. Nobody is suspended unless the duties outside exemptions are over the
   limit by themselves, counting a household's own and those of the ones that it came from, up to the
   division. No branch has a share of a duty that was missed on a day of its own exemption: a book that
   would give it one is refused.
+- **An exemption that was approved for a family before it divided protects every resulting household.**
+  None of them owes a duty that fell during it, or has a share of one, after any number of divisions.
+  Those days are left out of the duties that can lead to a suspension.
 - **Approving a hardship never leaves anyone owing more,** on any day.
 - **A hardship request is waiting exactly when it had been entered by that day, and no decision in
   the book answers it.** That the notice prints just those, once each and in the book's order, is only

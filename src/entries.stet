@@ -33,6 +33,10 @@ pub data Share { name: Text, weight: Weight = 1 }
 pub data Hardship { name: Text, period: Period, decision: Decision }
 pub type Decision = approved | pending | declined
 
+// What an approved hardship grants, with the index of its entry in the book.
+pub data Exemption { period: Period, approved_at: Size }
+pub data Approval { name: Text, exemption: Exemption }
+
 pub type Duty = work | patrol | meeting
 
 // A work day, a patrol or a meeting, with the roll of those who came.

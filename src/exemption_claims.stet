@@ -2,10 +2,10 @@
 // accounts in meaning.stet, which Book.register_on is proved to give. None of this runs.
 import ./book { Book }
 import ./calendar { Date, Period }
-import ./entries { Call, Entry, Hardship, Product }
+import ./entries { Approval, Call, Entry, Exemption, Hardship, Product }
 import ./meaning {
-  Account, account_in, added_by_call, approvals_in, can_follow, fits_branching, is_called, is_sound,
-  name_before, periods_of, rules_in, worth_of,
+  Account, account_in, added_by_call, approvals_in, approves, can_follow, exemptions_for,
+  fits_branching, is_called, is_sound, name_before, rules_in, worth_of,
 }
 import ./rights { right_to }
 import ./shares { less_gives_no_more, shares_are_within_total }
@@ -16,34 +16,40 @@ spec fn forebear(past: [Entry], at: Int, name: Text) -> Text {
   forebear(past[..past.size - 1], at, name_before(past[past.size - 1], name))
 }
 
-spec fn approves(book: [Entry], name: Text, period: Period) -> Bool {
-  any entry in book {
-    entry.event is :hardship(hardship)
-      and hardship.decision == :approved
-      and hardship.name == name
-      and hardship.period == period
-  }
-}
-
-// The period was in force at each division, from this entry on, that led to the household.
-spec fn is_handed_down(past: [Entry], at: Int, name: Text, period: Period) -> Bool {
+// At each division that led to the household, from this entry on, the exemption was in force, or
+// was still to come and had been approved.
+spec fn is_handed_down(past: [Entry], at: Int, name: Text, exemption: Exemption) -> Bool {
   every i in max(at, 0)..past.size {
-    forebear(past, i, name) == forebear(past, i + 1, name) or period.covers(past[i].date)
+    forebear(past, i, name) == forebear(past, i + 1, name) or reaches(exemption, i, past[i].date)
   }
 }
 
-spec fn is_granted(book: [Entry], past: [Entry], name: Text, period: Period) -> Bool {
+spec fn reaches(exemption: Exemption, at: Int, date: Date) -> Bool {
+  if date < exemption.period.first {
+    exemption.approved_at < at
+  } else {
+    exemption.period.covers(date)
+  }
+}
+
+spec fn is_granted(book: [Entry], past: [Entry], name: Text, exemption: Exemption) -> Bool {
   any at in 0..=past.size {
-    approves(book, forebear(past, at, name), period) and is_handed_down(past, at, name, period)
+    approves(book, forebear(past, at, name), exemption)
+      and is_handed_down(past, at, name, exemption)
   }
 }
 
 // A household has an exemption exactly when the book approves it, either for the household itself,
-// or for one that it came from and it was in force at each division since.
-pub proof fn exempt_just_as_approved(book: [Entry], past: [Entry], name: Text, period: Period) {
+// or for one that it came from and it was handed down at each division since.
+pub proof fn exempt_just_as_approved(
+  book: [Entry],
+  past: [Entry],
+  name: Text,
+  exemption: Exemption,
+) {
   require is_sound(past, approvals_in(book))
   claim if account_in(past, approvals_in(book), name) is some(account) {
-    account.exemptions.has(period) == is_granted(book, past, name, period)
+    account.exemptions.has(exemption) == is_granted(book, past, name, exemption)
   }
 
   approvals = approvals_in(book)
@@ -51,19 +57,19 @@ pub proof fn exempt_just_as_approved(book: [Entry], past: [Entry], name: Text, p
   earlier = past[..past.size - 1]
   parent = name_before(entry, name)
   sound_so_far(past, approvals)
-  exempt_just_as_approved(book, earlier, parent, period)
-  granted_step(book, past, name, period)
+  exempt_just_as_approved(book, earlier, parent, exemption)
+  granted_step(book, past, name, exemption)
   newcomer_has_no_forebear(earlier, approvals, name)
-  prove periods_of(approvals, name).has(period) == approves(book, name, period)
-  prove if approves(book, parent, period) { is_granted(book, earlier, parent, period) } by {
+  prove exemptions_for(approvals, name).has(exemption) == approves(book, name, exemption)
+  prove if approves(book, parent, exemption) { is_granted(book, earlier, parent, exemption) } by {
     prove forebear(earlier, earlier.size, parent) == parent
-      and is_handed_down(earlier, earlier.size, parent, period)
+      and is_handed_down(earlier, earlier.size, parent, exemption)
   }
 }
 
 // On that day, a call added to the balance of this household, or of one that it came from while it
 // was part of it.
-spec fn missed_on(past: [Entry], approvals: [Hardship], name: Text, day: Date) -> Bool {
+spec fn missed_on(past: [Entry], approvals: [Approval], name: Text, day: Date) -> Bool {
   entry = past.last() else return false
   earlier = past[..past.size - 1]
   missed_on(earlier, approvals, name_before(entry, name), day)
@@ -106,11 +112,13 @@ pub proof fn nothing_missed_while_family_exempt(book: Book, date: Date, name: Te
   claim if approved_for_family(past, name).any(period => period.covers(day)) {
     not missed_on(past, approvals_in(book.entries), name, day)
   }
+
+  family_exemption_lasts(book.entries, past.size, name, day)
 }
 
 // Adds up every call to this household, and to those that it came from while it was part of them,
 // that fell outside both its own exemptions and those of the one that was called.
-spec fn unexcused_duties(past: [Entry], approvals: [Hardship], name: Text, own: [Period]) -> Int {
+spec fn unexcused_duties(past: [Entry], approvals: [Approval], name: Text, own: [Period]) -> Int {
   claim result >= 0
 
   entry = past.last() else return 0
@@ -128,7 +136,7 @@ spec fn unexcused_duties(past: [Entry], approvals: [Hardship], name: Text, own: 
 }
 
 // Nobody is suspended unless those duties alone are over the limit, so a share in a division is no
-// way around an exemption.
+// way around an exemption: its own, or one that was approved for its family before it divided.
 pub proof fn suspended_only_for_unexcused_duties(
   book: Book,
   date: Date,
@@ -137,25 +145,28 @@ pub proof fn suspended_only_for_unexcused_duties(
 ) {
   claim if book.register_on(date).households.get(name) is some(household)
       and right_to(product, household, date) is :suspended(_) {
+    own = household.exemptions.map(exemption => exemption.period)
+      + approved_for_family(book.up_to(date), name)
     product.limit is some(limit)
-      and unexcused_duties(book.up_to(date), approvals_in(book.entries), name, household.exemptions)
-        > limit
+      and unexcused_duties(book.up_to(date), approvals_in(book.entries), name, own) > limit
   }
 
   past = book.up_to(date)
   approvals = approvals_in(book.entries)
   account = account_in(past, approvals, name) else return
+  own = account.exemptions.map(exemption => exemption.period) + approved_for_family(past, name)
   prove every day: Date {
-    not (account.is_exempt(day) and missed_on(past, approvals, name, day))
+    not (own.any(period => period.covers(day)) and missed_on(past, approvals, name, day))
   } by {
     nothing_missed_while_exempt(book, date, name, day)
+    nothing_missed_while_family_exempt(book, date, name, day)
   }
 
-  owes_no_more_than_unexcused(past, approvals, name, account.exemptions)
+  owes_no_more_than_unexcused(past, approvals, name, own)
 }
 
 // Between these two histories, calls differ only in whether they name households that were exempt.
-spec fn differ_only_in_exempt_duties(past: [Entry], other: [Entry], approvals: [Hardship]) -> Bool {
+spec fn differ_only_in_exempt_duties(past: [Entry], other: [Entry], approvals: [Approval]) -> Bool {
   other.size == past.size and every at in 0..past.size {
     identical(past[at], other[at])
       or differs_only_for_exempt(past[..at], approvals, past[at], other[at])
@@ -164,7 +175,7 @@ spec fn differ_only_in_exempt_duties(past: [Entry], other: [Entry], approvals: [
 
 spec fn differs_only_for_exempt(
   past: [Entry],
-  approvals: [Hardship],
+  approvals: [Approval],
   entry: Entry,
   other: Entry,
 ) -> Bool {
@@ -185,7 +196,7 @@ spec fn differs_only_for_exempt(
 pub proof fn exempt_duties_change_nothing(
   past: [Entry],
   other: [Entry],
-  approvals: [Hardship],
+  approvals: [Approval],
   name: Text,
 ) {
   require differ_only_in_exempt_duties(past, other, approvals)
@@ -200,18 +211,18 @@ pub proof fn exempt_duties_change_nothing(
 // More approvals never leave any household owing more, on any day.
 pub proof fn approving_never_adds_to_a_debt(
   past: [Entry],
-  fewer: [Hardship],
-  more: [Hardship],
+  fewer: [Approval],
+  more: [Approval],
   name: Text,
 ) {
-  require every hardship in fewer { more.has(hardship) }
+  require every approval in fewer { more.has(approval) }
   claim is_no_worse(account_in(past, more, name), account_in(past, fewer, name))
 
   entry = past.last() else return
   earlier = past[..past.size - 1]
   parent = name_before(entry, name)
   approving_never_adds_to_a_debt(earlier, fewer, more, parent)
-  prove every period in periods_of(fewer, name) { periods_of(more, name).has(period) }
+  prove every exemption in exemptions_for(fewer, name) { exemptions_for(more, name).has(exemption) }
   if entry.event is :divide(division)
       and account_in(earlier, more, parent) is some(better)
       and account_in(earlier, fewer, parent) is some(worse) {
@@ -229,12 +240,12 @@ spec fn is_no_worse(account: Account?, than: Account?) -> Bool {
   worse = than else return false
   better.owed <= worse.owed
     and better.is_away == worse.is_away
-    and every period in worse.exemptions { better.exemptions.has(period) }
+    and every exemption in worse.exemptions { better.exemptions.has(exemption) }
 }
 
 proof fn owes_no_more_than_unexcused(
   past: [Entry],
-  approvals: [Hardship],
+  approvals: [Approval],
   name: Text,
   own: [Period],
 ) {
@@ -276,28 +287,68 @@ proof fn missed_only_outside_exemptions(book: [Entry], count: Int, name: Text, d
   missed_only_outside_exemptions(book, count - 1, name_before(book[count - 1], name), day)
   prove can_follow(book[..count - 1], approvals, book[count - 1])
   account = account_in(book[..count], approvals, name) else return
-  prove every hardship in approvals {
-    hardship.name != name or fits_branching(account, hardship)
+  prove every exemption in exemptions_for(approvals, name) {
+    fits_branching(account, Hardship { name, period: exemption.period, decision: :approved })
   } by {
-    approval_fits_throughout(book, count, hardship)
+    approval_fits_throughout(book, count, name, exemption)
+  }
+}
+
+// Until that day has passed, the household has an exemption for it that any division will hand
+// down.
+proof fn family_exemption_lasts(book: [Entry], count: Int, name: Text, day: Date) {
+  require is_sound(book, approvals_in(book)), 0 <= count <= book.size
+
+  spec approvals = approvals_in(book)
+  claim if approved_for_family(book[..count], name).any(period => period.covers(day)) {
+    count > 0
+      and not missed_on(book[..count], approvals, name, day)
+      and account_in(book[..count], approvals, name) is some(account)
+      and (day < book[count - 1].date or any exemption in account.exemptions {
+        exemption.period.covers(day) and exemption.approved_at < count
+      })
+  }
+
+  if count == 0 { return }
+  family_exemption_lasts(book, count - 1, name_before(book[count - 1], name), day)
+  missed_only_outside_exemptions(book, count, name, day)
+  prove can_follow(book[..count - 1], approvals, book[count - 1])
+  if book[count - 1].event is :hardship(hardship)
+      and hardship.decision == :approved
+      and hardship.name == name {
+    exemption = Exemption { period: hardship.period, approved_at: count - 1 }
+    prove approves(book, name, exemption)
+    keeps_own_exemption(book[..count], approvals, name, exemption)
+  }
+}
+
+proof fn keeps_own_exemption(
+  past: [Entry],
+  approvals: [Approval],
+  name: Text,
+  exemption: Exemption,
+) {
+  require approvals.has(Approval { name, exemption })
+  claim if account_in(past, approvals, name) is some(account) { account.exemptions.has(exemption) }
+
+  if past.size > 0 {
+    keeps_own_exemption(past[..past.size - 1], approvals, name, exemption)
   }
 }
 
 // An approval is checked where it's entered, but a household's branching is the same at any point.
-proof fn approval_fits_throughout(book: [Entry], count: Int, hardship: Hardship) {
+proof fn approval_fits_throughout(book: [Entry], count: Int, name: Text, exemption: Exemption) {
   require is_sound(book, approvals_in(book)), 0 <= count <= book.size
-  require approvals_in(book).has(hardship)
-  claim if account_in(book[..count], approvals_in(book), hardship.name) is some(account) {
-    fits_branching(account, hardship)
+  require approves(book, name, exemption)
+  claim if account_in(book[..count], approvals_in(book), name) is some(account) {
+    fits_branching(account, Hardship { name, period: exemption.period, decision: :approved })
   }
 
-  approvals = approvals_in(book)
-  at = book.find_where(entry => entry.event is :hardship(entered) and entered == hardship)
-    else return
-  branching_stays(book, approvals, min(at, count), max(at, count), hardship.name)
+  at = exemption.approved_at
+  branching_stays(book, approvals_in(book), min(at, count), max(at, count), name)
 }
 
-proof fn branching_stays(book: [Entry], approvals: [Hardship], start: Int, end: Int, name: Text) {
+proof fn branching_stays(book: [Entry], approvals: [Approval], start: Int, end: Int, name: Text) {
   require is_sound(book, approvals), 0 <= start <= end <= book.size
   claim if account_in(book[..start], approvals, name) is some(before) {
     account_in(book[..end], approvals, name) is some(after)
@@ -309,19 +360,19 @@ proof fn branching_stays(book: [Entry], approvals: [Hardship], start: Int, end: 
   branching_stays(book, approvals, start, end - 1, name)
 }
 
-proof fn granted_step(book: [Entry], past: [Entry], name: Text, period: Period) {
+proof fn granted_step(book: [Entry], past: [Entry], name: Text, exemption: Exemption) {
   require past.size > 0
 
   spec entry = past[past.size - 1]
   spec earlier = past[..past.size - 1]
   spec parent = name_before(entry, name)
-  claim is_granted(book, past, name, period)
-    == (approves(book, name, period)
-      or (is_granted(book, earlier, parent, period)
-        and (parent == name or period.covers(entry.date))))
+  claim is_granted(book, past, name, exemption)
+    == (approves(book, name, exemption)
+      or (is_granted(book, earlier, parent, exemption)
+        and (parent == name or reaches(exemption, earlier.size, entry.date))))
 }
 
-proof fn newcomer_has_no_forebear(past: [Entry], approvals: [Hardship], name: Text) {
+proof fn newcomer_has_no_forebear(past: [Entry], approvals: [Approval], name: Text) {
   require is_sound(past, approvals)
   claim if account_in(past, approvals, name) is none {
     every at in 0..=past.size { forebear(past, at, name) == name }
@@ -332,7 +383,7 @@ proof fn newcomer_has_no_forebear(past: [Entry], approvals: [Hardship], name: Te
   }
 }
 
-proof fn sound_so_far(past: [Entry], approvals: [Hardship]) {
+proof fn sound_so_far(past: [Entry], approvals: [Approval]) {
   require past.size > 0, is_sound(past, approvals)
 
   spec earlier = past[..past.size - 1]

@@ -1,6 +1,7 @@
 // One household's account. Its balance can only change by a posting to its history.
 import ./amounts { Amount, HalfDays }
-import ./calendar { Date, Period }
+import ./calendar { Date }
+import ./entries { Exemption }
 
 // Where an entry stands in the book, and its date.
 pub data Source { index: Size, date: Date }
@@ -18,7 +19,7 @@ pub fn Posting.change(self) -> HalfDays { @due - @settled + @shared }
 
 pub type Household {
   // All of them are known from the start, even those that the committee approves later.
-  pub readonly exemptions: List<Period>,
+  pub readonly exemptions: List<Exemption>,
   pub readonly branched_on: Date? = none,
   pub readonly is_away: Bool = false,
 
@@ -35,33 +36,42 @@ pub type Household {
 
   // Nothing is ever due for a day that an exemption covers.
   claim every posting in @history {
-    every period in @exemptions { posting.due == 0 or not period.covers(posting.source.date) }
+    every exemption in @exemptions {
+      posting.due == 0 or not exemption.period.covers(posting.source.date)
+    }
   }
 
   // A statement says "exempt" only of a day that an exemption covers.
   claim every posting in @history {
-    not posting.is_excused or any period in @exemptions { period.covers(posting.source.date) }
+    not posting.is_excused
+      or any exemption in @exemptions { exemption.period.covers(posting.source.date) }
   }
 
-pub fn Household.new(take exemptions: List<Period>) -> Household { Household { exemptions } }
+pub fn Household.new(take exemptions: List<Exemption>) -> Household { Household { exemptions } }
 
 // Returns a household that branches off from this one, with nothing posted to it yet. Besides its
-// own exemptions, it has those that are in force for this one on the day.
-pub fn Household.branch(self, date: Date, take exemptions: List<Period>) -> Household {
-  inherited = @exemptions.filter(period => period.covers(date))
+// own exemptions, it has those of this one that pass through the division.
+pub fn Household.branch(self, division: Source, take exemptions: List<Exemption>) -> Household {
+  inherited = @exemptions.filter(exemption => passes_through(division, exemption))
   Household {
     exemptions: exemptions + inherited,
-    branched_on: date,
+    branched_on: division.date,
     is_away: @is_away,
     last_missed: @last_missed,
     inherited_miss: @last_missed,
   }
 }
 
-pub fn Household.is_exempt(self, date: Date) -> Bool {
-  claim result == any period in @exemptions { period.covers(date) }
+// An exemption that begins after a division passes through it only if it was approved first.
+fn passes_through(division: Source, exemption: Exemption) -> Bool {
+  exemption.period.covers(division.date)
+    or (division.date < exemption.period.first and exemption.approved_at < division.index)
+}
 
-  @exemptions.any(period => period.covers(date))
+pub fn Household.is_exempt(self, date: Date) -> Bool {
+  claim result == any exemption in @exemptions { exemption.period.covers(date) }
+
+  @exemptions.any(exemption => exemption.period.covers(date))
 }
 
 fn Household.post(edit self, posting: Posting) {

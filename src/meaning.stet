@@ -3,8 +3,8 @@
 //
 // Throughout, `past` is the entries that have taken effect so far.
 import ./amounts { Amount, Fee, is_price_of }
-import ./calendar { Date, Period }
-import ./entries { Call, Division, Duty, Entry, Hardship, Product, Turn }
+import ./calendar { Date }
+import ./entries { Approval, Call, Division, Duty, Entry, Exemption, Hardship, Product, Turn }
 import ./shares { left_after, share_at }
 
 pub spec data Rules { fee: Fee?, worths: SpecMap<Duty, Amount>, products: SpecMap<Text, Product> }
@@ -33,52 +33,65 @@ pub spec fn rules_after(rules: Rules, entry: Entry) -> Rules {
 }
 
 // The hardships that the committee approved. Only these count before the day of their entry.
-pub spec fn approvals_in(book: [Entry]) -> [Hardship] {
-  claim every hardship in result {
-    hardship.decision == :approved
-      and any entry in book { entry.event is :hardship(entered) and entered == hardship }
+pub spec fn approvals_in(book: [Entry]) -> [Approval] {
+  claim every approval: Approval {
+    result.has(approval) == approves(book, approval.name, approval.exemption)
   }
 
-  claim every entry in book {
-    if entry.event is :hardship(hardship) and hardship.decision == :approved {
-      result.has(hardship)
-    }
+  entry = book.last() else return []
+  approved_at = book.size - 1
+  earlier = approvals_in(book[..approved_at])
+  if entry.event is :hardship(hardship) and hardship.decision == :approved {
+    exemption = Exemption { period: hardship.period, approved_at }
+    earlier + [Approval { name: hardship.name, exemption }]
+  } else {
+    earlier
   }
-
-  book
-    .filter_map(entry => if entry.event is :hardship(hardship) { hardship } else { none })
-    .filter(hardship => hardship.decision == :approved)
 }
 
-pub spec fn periods_of(approvals: [Hardship], name: Text) -> [Period] {
-  claim every hardship in approvals { hardship.name != name or result.has(hardship.period) }
-  claim every period in result {
-    any hardship in approvals { hardship.name == name and hardship.period == period }
-  }
+// The entry that the exemption points to approves its period for this household.
+pub spec fn approves(book: [Entry], name: Text, exemption: Exemption) -> Bool {
+  exemption.approved_at < book.size
+    and book[exemption.approved_at].event is :hardship(hardship)
+    and hardship.decision == :approved
+    and hardship.name == name
+    and hardship.period == exemption.period
+}
 
-  approvals.filter(hardship => hardship.name == name).map(hardship => hardship.period)
+pub spec fn exemptions_for(approvals: [Approval], name: Text) -> [Exemption] {
+  claim every approval in approvals { approval.name != name or result.has(approval.exemption) }
+  claim every exemption in result { approvals.has(Approval { name, exemption }) }
+
+  approvals.filter(approval => approval.name == name).map(approval => approval.exemption)
 }
 
 // All that a household's standing depends on.
 pub spec data Account {
   owed: Int = 0,
   is_away: Bool = false,
-  exemptions: List<Period>,
+  exemptions: List<Exemption>,
   branched_on: Date? = none,
   last_missed: Date? = none,  // The last day that it missed a duty, or one that it came from did.
   inherited_miss: Date? = none,  // What that day was when it branched off.
 }
 
 pub spec fn Account.is_exempt(self, date: Date) -> Bool {
-  any period in @exemptions { period.covers(date) }
+  any exemption in @exemptions { exemption.period.covers(date) }
 }
 
 // A household's account, or none if it hasn't joined or branched off yet.
-pub spec fn account_in(past: [Entry], approvals: [Hardship], name: Text) -> Account? {
+pub spec fn account_in(past: [Entry], approvals: [Approval], name: Text) -> Account? {
   entry = past.last() else return none
   earlier = past[..past.size - 1]
   before = account_in(earlier, approvals, name_before(entry, name))
-  account_after(before, entry, rules_in(earlier), periods_of(approvals, name), name)
+  account_after(
+    before,
+    earlier.size,
+    entry,
+    rules_in(earlier),
+    exemptions_for(approvals, name),
+    name,
+  )
 }
 
 // The household that this one was part of before the entry: itself, unless it branches off here.
@@ -90,13 +103,14 @@ pub spec fn name_before(entry: Entry, name: Text) -> Text {
   }
 }
 
-// What one entry does to a household. `before` is the account of the one that it was part of, and
-// `approved` is the periods that the book approves for it by name.
+// What the entry at this index does to a household. `before` is the account of the one that it was
+// part of, and `approved` is the exemptions that the book approves for it by name.
 pub spec fn account_after(
   before: Account?,
+  index: Int,
   entry: Entry,
   rules: Rules,
-  approved: [Period],
+  approved: [Exemption],
   name: Text,
 ) -> Account? {
   if entry.event is :join(joiner) and joiner == name { return Account { exemptions: approved } }
@@ -105,7 +119,7 @@ pub spec fn account_after(
   match entry.event {
     :leave(leaver) if leaver == name => Account { ..account, is_away: true }
     :come_back(returner) if returner == name => Account { ..account, is_away: false }
-    :divide(division) => after_division(account, entry.date, division, approved, name)
+    :divide(division) => after_division(account, index, entry.date, division, approved, name)
     :call(call) => after_call(
       account,
       entry.date,
@@ -123,22 +137,28 @@ pub spec fn account_after(
   }
 }
 
-// A branch takes its share, and the exemptions that are in force on the day. The original keeps the
-// rest.
+// A branch takes its share, the exemptions that are in force on the day, and the later ones that
+// were approved above the division. The original keeps the rest of the balance.
 pub spec fn after_division(
   account: Account,
+  index: Int,
   date: Date,
   division: Division,
-  approved: [Period],
+  approved: [Exemption],
   name: Text,
 ) -> Account {
   original = division.original
   weights = division.branches.map(branch => branch.weight)
   if division.branches.find_where(branch => branch.name == name) is some(at) {
+    inherited = account.exemptions.filter(exemption => {
+      exemption.period.covers(date)
+        or (exemption.period.first > date and exemption.approved_at < index)
+    })
+
     Account {
       owed: share_at(account.owed, original.weight, weights, at),
       is_away: account.is_away,
-      exemptions: approved + account.exemptions.filter(period => period.covers(date)),
+      exemptions: approved + inherited,
       branched_on: date,
       last_missed: account.last_missed,
       inherited_miss: account.last_missed,
@@ -176,11 +196,11 @@ pub spec fn added_by_call(name: Text, account: Account, date: Date, call: Call, 
 }
 
 // Every entry makes sense after those above it.
-pub spec fn is_sound(past: [Entry], approvals: [Hardship]) -> Bool {
+pub spec fn is_sound(past: [Entry], approvals: [Approval]) -> Bool {
   every at in 0..past.size { can_follow(past[..at], approvals, past[at]) }
 }
 
-pub spec fn can_follow(past: [Entry], approvals: [Hardship], entry: Entry) -> Bool {
+pub spec fn can_follow(past: [Entry], approvals: [Approval], entry: Entry) -> Bool {
   (past.is_empty() or past[past.size - 1].date <= entry.date)
     and makes_sense(entry, rules_in(past), name => account_in(past, approvals, name))
 }

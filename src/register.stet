@@ -2,19 +2,21 @@
 part register_claims
 
 import ./amounts { Amount, Fee, Rupees, days_bought }
-import ./calendar { Date, Period }
-import ./entries { Call, Division, Duty, Entry, Hardship, Product, Turn, Worker }
+import ./calendar { Date }
+import ./entries {
+  Approval, Call, Division, Duty, Entry, Exemption, Hardship, Product, Turn, Worker,
+}
 import ./household { Household, Part, Source }
 import ./meaning {
   Account, Rules, account_after, account_in, added_by_call, after_call, after_division,
-  approvals_in, can_call, can_divide, has_no_worker_twice, is_sound_roll, makes_sense, name_before,
-  periods_of, rules_after, rules_in, worth_of,
+  approvals_in, can_call, can_divide, exemptions_for, has_no_worker_twice, is_sound_roll,
+  makes_sense, name_before, rules_after, rules_in, worth_of,
 }
 import ./problems { Problem }
 import ./shares { left_after, share_at, share_out }
 
 pub type Register {
-  approved: List<Hardship>,
+  approved: List<Approval>,
   pub readonly households: Map<Text, Household> = Map(),
   pub readonly worths: Map<Duty, Amount> = Map(),
   pub readonly fee: Fee? = none,
@@ -26,15 +28,23 @@ pub type Register {
 pub fn Register.new(entries: [Entry]) -> Register {
   claim result.approvals() == approvals_in(entries) and result.follows([], approvals_in(entries))
   claim result.honors_exemptions()
-  claim every entry in entries {
+  claim every at, entry in entries {
     if entry.event is :hardship(hardship) and hardship.decision == :approved {
-      result.approves(hardship)
+      result.approves(hardship.name, Exemption { period: hardship.period, approved_at: at })
     }
   }
 
-  hardships =
-    entries.filter_map(entry => if entry.event is :hardship(hardship) { hardship } else { none })
-  Register { approved: hardships.filter(hardship => hardship.decision == :approved) }
+  var approved = List<Approval>()
+  for index, entry in entries {
+    invariant approved == approvals_in(entries[..index])
+
+    if entry.event is :hardship(hardship) and hardship.decision == :approved {
+      exemption = Exemption { period: hardship.period, approved_at: index }
+      approved.push(Approval { name: hardship.name, exemption })
+    }
+  }
+
+  Register { approved }
 }
 
 // Applies the entry that is at this index in the book. If it fails, the entry may be partly
@@ -43,7 +53,7 @@ pub fn Register.apply(edit self, index: Size, entry: Entry) {
   claim succeeds == makes_sense(entry, (old self).rules(), name => (old self).account(name))
   claim if succeeds { keeps_exemptions(old self, self) }
   claim if succeeds { @rules() == rules_after((old self).rules(), entry) }
-  claim if succeeds { follows_entry(old self, self, entry) }
+  claim if succeeds { follows_entry(old self, self, index, entry) }
 
   // Joining, leaving, returning and all the other entries leave every balance as it was.
   claim if entry.event is not :call(_) | :divide(_) | :extra_work(_, _) | :pay(_, _) {
@@ -92,11 +102,11 @@ fn Register.household(self, name: Str) -> edit Household fails Problem {
   @households.get(name) else fail Problem.unknown_household(name)
 }
 
-fn Register.exemptions_of(self, name: Str) -> List<Period> {
-  claim every hardship in @approved { hardship.name != name or result.has(hardship.period) }
-  claim result == periods_of(@approved, name)
+fn Register.exemptions_of(self, name: Str) -> List<Exemption> {
+  claim every approval in @approved { approval.name != name or result.has(approval.exemption) }
+  claim result == exemptions_for(@approved, name)
 
-  @approved.filter(hardship => hardship.name == name).map(hardship => hardship.period)
+  @approved.filter(approval => approval.name == name).map(approval => approval.exemption)
 }
 
 fn Register.admit(edit self, name: Str, take household: Household) {
@@ -120,7 +130,7 @@ fn Register.divide(edit self, source: Source, division: Division) {
   }
 
   claim if succeeds { follows_weights(old self, self, division) }
-  claim if succeeds { follows_branching(old self, self, source.date, division) }
+  claim if succeeds { follows_branching(old self, self, source, division) }
 
   original = division.original
   weights = division.branches.map(branch => branch.weight)
@@ -150,14 +160,20 @@ fn Register.divide(edit self, source: Source, division: Division) {
     invariant @account(original.name) == Account { ..parent, owed: shares.kept }
     invariant every name: Text {
       if division.branches[..at].any(earlier => earlier.name == name) {
-        @account(name)
-          == after_division(parent, source.date, division, periods_of(@approved, name), name)
+        @account(name) == after_division(
+          parent,
+          source.index,
+          source.date,
+          division,
+          exemptions_for(@approved, name),
+          name,
+        )
       } else {
         name == original.name or @account(name) == (old self).account(name)
       }
     }
 
-    var added = @household(original.name).branch(source.date, @exemptions_of(branch.name))
+    var added = @household(original.name).branch(source, @exemptions_of(branch.name))
     added.add_share(source, shares.given[at])
     @admit(branch.name, added)
   }

@@ -5,7 +5,7 @@ pub spec fn Register.rules(self) -> Rules {
   Rules { fee: @fee, worths: SpecMap.of(@worths), products: SpecMap.of(@products) }
 }
 
-pub spec fn Register.approvals(self) -> [Hardship] { @approved }
+pub spec fn Register.approvals(self) -> [Approval] { @approved }
 
 pub spec fn account_of(household: Household) -> Account {
   Account {
@@ -23,19 +23,20 @@ pub spec fn Register.account(self, name: Text) -> Account? {
 }
 
 // The register has just the rules and the households that these entries and approvals give.
-pub spec fn Register.follows(self, past: [Entry], approvals: [Hardship]) -> Bool {
+pub spec fn Register.follows(self, past: [Entry], approvals: [Approval]) -> Bool {
   @rules() == rules_in(past)
     and every name: Text { @account(name) == account_in(past, approvals, name) }
 }
 
 // The entry did to each household just what it means, and nothing else.
-spec fn follows_entry(before: Register, after: Register, entry: Entry) -> Bool {
+spec fn follows_entry(before: Register, after: Register, index: Int, entry: Entry) -> Bool {
   every name: Text {
     after.account(name) == account_after(
       before.account(name_before(entry, name)),
+      index,
       entry,
       before.rules(),
-      periods_of(before.approved, name),
+      exemptions_for(before.approved, name),
       name,
     )
   }
@@ -44,27 +45,35 @@ spec fn follows_entry(before: Register, after: Register, entry: Entry) -> Bool {
 spec fn follows_branching(
   before: Register,
   after: Register,
-  date: Date,
+  source: Source,
   division: Division,
 ) -> Bool {
   parent = before.account(division.original.name) else return false
   every name: Text {
     if name == division.original.name or division.branches.any(branch => branch.name == name) {
-      after.account(name)
-        == after_division(parent, date, division, periods_of(before.approved, name), name)
+      after.account(name) == after_division(
+        parent,
+        source.index,
+        source.date,
+        division,
+        exemptions_for(before.approved, name),
+        name,
+      )
     } else {
       after.account(name) == before.account(name)
     }
   }
 }
 
-pub spec fn Register.approves(self, hardship: Hardship) -> Bool { @approved.has(hardship) }
+pub spec fn Register.approves(self, name: Text, exemption: Exemption) -> Bool {
+  @approved.has(Approval { name, exemption })
+}
 
 // Every household has each exemption that was approved for it.
 pub spec fn Register.honors_exemptions(self) -> Bool {
   every name, household in @households {
-    every hardship in @approved {
-      hardship.name != name or household.exemptions.has(hardship.period)
+    every approval in @approved {
+      approval.name != name or household.exemptions.has(approval.exemption)
     }
   }
 }

@@ -138,7 +138,8 @@ fn remedy_rows(register: Register, date: Date) -> List<List<Text>> {
 fn hardship_rows(book: Book, register: Register, date: Date) -> List<List<Text>> {
   var rows = List<List<Text>>()
   for name, household in register.households {
-    for period in household.exemptions {
+    for exemption in household.exemptions {
+      period = exemption.period
       if period.covers(date) { rows.push([name, period_text(period), "exempt"]) }
     }
   }
