@@ -71,3 +71,35 @@ test "a missing book or a bad date exits with 2" with scenarios {
     }
   })
 }
+
+const group = """
+  2083-04-01 worth work 1
+  2083-04-01 fee 500
+  2083-04-01 product firewood limit 0
+  2083-04-01 join Magar Thapa
+
+  """
+
+// The command prints nothing but a mistake on this line of the group's book.
+fn expect_mistake(command: Str, entries: Str, line: Int) {
+  write_file("book", "{group}{entries}")
+  ended = run_command(command)
+  expect ended.exit_code == 1 and ended.stdout == ""
+  expect ended.stderr.starts_with("forest: line {line}: ")
+}
+
+test "a hardship in the other calendar wipes no duty, and stops the report" with scenarios {
+  wiped = """
+    2083-04-10 call work all
+      present Thapa
+    2083-05-01 hardship Magar 2026-08-17 onward approved
+    """
+  too_long = """
+    2083-05-01 hardship Magar 2043-01-01 2123-12-30 approved
+    2083-05-01 hardship Thapa 2083-05-01 2124-01-01 pending
+    """
+  with_example(() => {
+    expect_mistake("standing book 2083-05-15", wiped, line: 7)
+    expect_mistake("check book", too_long, line: 6)
+  })
+}

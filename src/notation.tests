@@ -203,3 +203,16 @@ test "every line that an editor shows is read, or the book is refused there" (
       == read_book("{founding}2083-02-01 {plain}present ram").entries
   }
 }
+
+const one_calendar = "a hardship's days have to be within 40 years of its entry. Keep to one calendar, and write onward for no end"
+
+test "a hardship in the other calendar is a mistake, whatever its decision" {
+  period = each("2026-08-17 2026-09-16", "2026-08-17 onward", "2083-02-01 2026-09-16")
+  expect mistake("hardship ram {period} {each(Decision.all).name}") == "line 4: {one_calendar}"
+}
+
+test "a hardship's years may be 40 from its entry's, and no more" {
+  expect mistake("hardship ram 2043-01-01 2123-12-30 approved") == "no mistake"
+  period = each("2083-05-01 2124-01-01", "2042-12-30 2083-05-01", "2124-01-01 onward")
+  expect mistake("hardship ram {period} pending") == "line 4: {one_calendar}"
+}
