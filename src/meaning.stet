@@ -3,7 +3,7 @@
 //
 // Throughout, `past` is the entries that have taken effect so far.
 import ./amounts { Amount, Fee, is_price_of }
-import ./calendar { Date }
+import ./calendar { Date, Period }
 import ./entries { Approval, Call, Division, Duty, Entry, Exemption, Hardship, Product, Turn }
 import ./shares { left_after, share_at }
 
@@ -219,7 +219,15 @@ pub spec fn makes_sense(entry: Entry, rules: Rules, account: fn(Text) -> Account
       and any half_days: Amount { half_days > 0 and is_price_of(payment, half_days, fee) }
     :hardship(hardship) => account(hardship.name) is some(asker)
       and hardship.period.covers(hardship.period.first)
+      and is_in_calendar_of(entry.date, hardship.period)
       and fits_branching(asker, hardship)
+  }
+}
+
+// Neither end of the period has a year that is more than 40 from the entry's, either way.
+spec fn is_in_calendar_of(date: Date, period: Period) -> Bool {
+  every day in [period.first, period.last else period.first] {
+    date.year - 40 <= day.year <= date.year + 40
   }
 }
 

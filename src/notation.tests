@@ -216,3 +216,32 @@ test "a hardship's years may be 40 from its entry's, and no more" {
   period = each("2083-05-01 2124-01-01", "2042-12-30 2083-05-01", "2124-01-01 onward")
   expect mistake("hardship ram {period} pending") == "line 4: {one_calendar}"
 }
+
+type BookYear = Int where 2000 <= it <= 2110
+type YearsAway = Int where -60 <= it <= 60
+
+// A branch's hardship may also be backward, or from before the division. The calendar comes first,
+// since mending it mends those too.
+test "a hardship is taken for the other calendar just if either end is over 40 years away" (
+  year: BookYear,
+  first: YearsAway,
+  last: YearsAway?,
+  decision: Decision,
+) {
+  name = each("ram", "shyam")
+  end = last.map(years => "{year + years}-12-30") else "onward"
+  book = """
+    1900-01-01 join ram
+    {year}-01-01 divide ram shyam
+    {year}-06-15 hardship {name} {year + first}-01-01 {end} {decision.name}
+    """
+  if first.abs() > 40 or (last is some(years) and years.abs() > 40) {
+    expect read_book(book) fails Mistake { line: 3, message: one_calendar }
+  } else if last is some(years) and years < first {
+    expect read_book(book) fails Mistake { line: 3, message: "the exemption ends before it begins" }
+  } else if name == "shyam" and first < 0 {
+    expect read_book(book) fails Mistake { line: 3, .. }
+  } else {
+    expect read_book(book).entries.size == 3
+  }
+}
