@@ -1,9 +1,6 @@
 # Notes
 
 ## Open questions
-- Should dates from the other calendar be refused? Today they aren't. In a Bikram Sambat book, an approval
-  for 2026-08-01 to 2026-09-01 is accepted and excuses nothing, and one from 2026-08-01 onward excuses
-  every duty in the book.
 - Should the library be a package that `stet add` takes? Today its modules have to be copied. A package
   needs a name and a chosen interface, and Stet's layout for one would move the command out of
   src/main.stet.

@@ -48,6 +48,10 @@ with the days that were approved or declined.
     2083-05-01 hardship Magar 2083-05-01 2083-06-30 pending: In hospital
     2083-05-10 hardship Magar 2083-05-01 2083-05-30 approved
 
+Keep to one calendar. A hardship entry, whatever its decision, is a mistake if the year of its first or
+last day is more than 40 from the year of the entry's date, either way. For no end, write `onward`. No
+other date gets this check.
+
 A decision answers each of that household's requests above it that shares at least one day with it.
 Both ends of a period count, and `onward` has no end. An answered request is never shown as waiting,
 even on a notice for a date before the decision. Only approved days are exempt, and a `declined` or
@@ -76,7 +80,8 @@ promises below are proved from that, in the files named `*_claims.stet` and besi
 
 **The book**
 - **A book is accepted exactly when its entries are in order and each makes sense,** and a refusal
-  names the first that doesn't. The line number and the reason that it gives are only tested.
+  names the first that doesn't. That includes the 40-year limit on a hardship's days. The line number
+  and the reason that it gives are only tested.
 - **A day's register is just what the entries up to that day give:** who the members are, what each
   owes, who is away or exempt, and the worths, fee and limits. Only approvals count from further down.
 - **A roll line that is accepted adds somebody to its call's roll.** Splitting the line into its words

@@ -43,6 +43,11 @@ pub fn Date.parse(text: Str) -> Date? {
   Date { year: try Year.of(try amounts.read_whole(year)), in_year: try MonthDay.parse(try rest) }
 }
 
+// Bikram Sambat is 56 or 57 years ahead, so a date further off than this is taken for a mix-up.
+pub const max_years_apart = 40
+
+pub fn Date.is_far_from(self, other: Date) -> Bool { (@year - other.year).abs() > max_years_apart }
+
 // A date as its digits read, such as 20830901.
 spec fn Date.number(self) -> Int { @year * 10_000 + @in_year.month * 100 + @in_year.day }
 

@@ -1,6 +1,6 @@
 // Why an entry is refused.
 import ./amounts { Fee, max_days, price, rupees_text }
-import ./calendar { Date }
+import ./calendar { Date, max_years_apart }
 import ./entries { Duty, Worker }
 
 pub type Problem =
@@ -15,6 +15,7 @@ pub type Problem =
   | stand_in_at_meeting(Worker)
   | no_fee
   | uneven_payment(Fee)
+  | other_calendar
   | backward_period
   | before_branching(name: Text, date: Date)
   | missed_before_branching(name: Text, date: Date)
@@ -37,6 +38,9 @@ pub Problem is Shown {
       :uneven_payment(fee) =>
         "a payment has to be a multiple of {rupees_text(price(1, fee))}, the fee for half a day, "
           + "and for no more than {max_days} days"
+      :other_calendar =>
+        "a hardship's days have to be within {max_years_apart} years of its entry. "
+          + "Keep to one calendar, and write onward for no end"
       :backward_period => "the exemption ends before it begins"
       :before_branching(name, date) => "{name} has only been a household since {date}. "
         + "Enter the days before that for the household that it came from"

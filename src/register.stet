@@ -94,7 +94,7 @@ pub fn Register.apply(edit self, index: Size, entry: Entry) {
     :call(call) => @hold_call(source, call)
     :extra_work(turn, amount) => @credit_work(source, turn, amount)
     :pay(name, payment) => @take_payment(source, name, payment)
-    :hardship(hardship) => @check_hardship(hardship)
+    :hardship(hardship) => @check_hardship(entry.date, hardship)
   }
 }
 
@@ -268,8 +268,14 @@ fn Register.take_payment(edit self, source: Source, name: Str, payment: Rupees) 
   @household(name).settle(source, amount)
 }
 
-fn Register.check_hardship(self, hardship: Hardship) {
+fn Register.check_hardship(self, entered: Date, hardship: Hardship) {
+  // This comes first, since a date from the other calendar can cause the mistakes below.
   period = hardship.period
+  if period.first.is_far_from(entered)
+      or (period.last is some(last) and last.is_far_from(entered)) {
+    fail Problem.other_calendar
+  }
+
   if period.last is some(last) and last < period.first { fail Problem.backward_period }
 
   // The duties of those days were another household's, and this exemption wouldn't reach them.
