@@ -103,3 +103,24 @@ test "a hardship in the other calendar wipes no duty, and stops the report" with
     expect_mistake("check book", too_long, line: 6)
   })
 }
+
+test "the roll of a cancelled call stops the report" with scenarios {
+  entries = """
+    2083-05-10 call work all
+      present Thapa
+    # 2083-05-12 call work all
+      # Rained off.
+      present Magar
+    """
+  with_example(() => expect_mistake("standing book 2083-05-15", entries, line: 9))
+}
+
+test "a second worth under one call is a mistake, even if the two agree" with scenarios {
+  entries = """
+    2083-05-10 call work all
+      worth 2
+      present Thapa
+      worth 2
+    """
+  with_example(() => expect_mistake("check book", entries, line: 8))
+}

@@ -207,3 +207,25 @@ test "an approval for later days passes only through the divisions below it, eve
     """
   expect notice(book, "2083-06-15") == group_notice("2083-06-15", rows)
 }
+
+test "a call that is cancelled with its roll changes no other, and nor does a comment in a roll" {
+  book = """
+    {group}2083-05-10 call work all
+      # 2083-05-10 was a holiday, so the call was for longer.
+      present Thapa
+      worth 2
+    #2083-05-12 call work all
+    #  present Magar
+    2083-05-14 call work all
+      worth 0.5
+      present Thapa Magar
+    """
+  rows = """
+    Magar      owes 2 days   SUSPENDED
+    Thapa      owes nothing  yes
+
+    How to regain a right
+    Magar  firewood  do 2 days of extra work, or pay Rs 1000
+    """
+  expect notice(book, "2083-05-15") == group_notice("2083-05-15", rows)
+}
