@@ -9,8 +9,10 @@ fn read_entry(lines: Str) -> Entry {
 
 fn event(lines: Str) -> Event { read_entry(lines).event }
 
-fn mistake(lines: Str) -> Text {
-  _ = read_entry(lines) catch e { return "{e}" }
+fn mistake(lines: Str) -> Text { mistake_in("{founding}2083-02-01 {lines}") }
+
+fn mistake_in(book: Str) -> Text {
+  _ = read_book(book) catch e { return "{e}" }
   "no mistake"
 }
 
@@ -244,4 +246,81 @@ test "a hardship is taken for the other calendar just if either end is over 40 y
   } else {
     expect read_book(book).entries.size == 3
   }
+}
+
+const cancelled_above =
+  "a line with no date is under a call that is commented out. Comment it out too"
+
+const second_worth = "this call already has a worth line. Keep just one of them"
+
+type LineKind = call | other_entry | cancelled_call | harmless | worth | present | stand_in
+
+// Some ways to write each kind of line. The number is its days, or tells its worker from others.
+fn spellings(kind: LineKind, number: Int) -> List<Text> {
+  match kind {
+    :call => ["2083-02-01 call work all", "  २०८३-०२-०१ call work all: # 2083-02-01 call"]
+    :other_entry => ["2083-02-01 fee 100"]
+    :cancelled_call => [
+      "# 2083-02-01 call work all",
+      "#2083-2-1 call patrol ram: Rained off",
+      "  ## #\t२०८३-०२-०१\u{a0}call meeting all",
+      "#\u{a0}# 2099-01-01 call: Rained off",
+      "# 2083-02-01 call",
+    ]
+    :harmless => [
+      "",
+      "#",
+      "#  present ram",
+      "# 2083-02-01",
+      "# 2083-02-01 fee 100",
+      "# 2083-02-01 called off early",
+      "# 2083-02-01: call ram about this",
+      "# roll call at nine",
+      "# See 2083-02-01 call work all",
+    ]
+    :worth => ["  worth {number}", "worth {number}: A long day"]
+    :present => ["  present ram/{number}", "present ram/{number}"]
+    :stand_in => ["  stand-in hari/{number} for ram"]
+  }
+}
+
+// A line is under the nearest entry above it, or the nearest cancelled call.
+test "a line with no date counts for just the call that it's under, or is a mistake" (
+  lines: List<(LineKind, u8)>,
+) {
+  bare = Call { duty: :work, called: :everyone }
+  var text = "{founding}2083-02-01 call work all\n", calls: List<Call> = [bare]
+  var under = LineKind.call
+  for at, (kind, pick) in lines {
+    line = at + 5
+    days = pick % 3
+    choices = spellings(kind, if kind == :worth { days } else { line })
+    written = choices[pick % choices.size]
+    if kind == :call { calls.push(bare) }
+    edit call = calls[calls.size - 1]
+    var refusal: Text? = none
+    match kind {
+      :call | :other_entry | :cancelled_call => under = kind
+      :harmless => {}
+      _ if under == :cancelled_call => refusal = cancelled_above
+      _ if under == :other_entry => refusal = "a line with no date has to be right under its call"
+      :worth if call.worth is not none => refusal = second_worth
+      :worth => call.worth = days * 2
+      :present | :stand_in => {
+        household = if kind == :present { "ram" } else { "hari" }
+        call.roll.push(Turn { worker: Worker { household, person: "{line}" }, credited: "ram" })
+      }
+    }
+
+    // The secretary comments out a line that is refused, and carries on.
+    if refusal is some(message) {
+      expect mistake_in("{text}{written}\n") == "line {line}: {message}"
+      text.add("#")
+    }
+
+    text.add("{written}\n")
+  }
+
+  events = read_book(text).entries.map(entry => entry.event).filter(event => event is :call(_))
+  expect events == calls.map(call => Event.call(call))
 }
