@@ -20,6 +20,7 @@
 9. The standing for a day comes from just the entries up to that day, and the book's approvals.
 10. If an exemption was approved for my family before it divided, no duty that fell during it leads to
     a suspension of any of the resulting households.
+11. A line with no date counts only for the call that it was written under.
 
 ## Other rules
 - Work days, patrol turns and meetings aren't owed separately. The group says how many days each is
@@ -36,8 +37,8 @@
   may have up to 32 days, and a date such as 2027-02-31 is not caught.
 - Entries of one day take effect in the book's order. A mistake anywhere in the book stops every report.
 - A duty is owed from the day of its call, with no grace period, even if no roll has been entered yet.
-- A line with no date belongs to the call above it, past any comments. So to cancel a call, comment out
-  its roll too. If a call has two `worth` lines, the last one counts.
+- A comment is a cancelled call only if its date and `call` read as they would in an entry. So
+  `# 2083-05-12 call: Rained off` is one, but not `# 2083-05-12 called off` or `# 2083-05-12: call Ram`.
 - Work beyond what is owed, and fees paid ahead, stay in hand for later duties. They never expire.
 - At a work day or a patrol every turn counts, even for a household that is exempt, away or not called.
 - Coming to a meeting only settles that meeting, and nobody can stand in at one.

@@ -42,6 +42,11 @@ colon, and a `present` line that names nobody is a mistake. When nobody came, le
       present Thapa Gurung/Dil Tamang
       stand-in Gurung/Sita for Pariyar
 
+A call has at most one `worth` line. To cancel a call, put # before its first line and before each line
+under it. A comment that begins with a date and the word `call`, after its # signs and spaces, is a
+cancelled call, and a line with no date between it and the next entry is a mistake. Other comments may
+go anywhere in a roll.
+
 To enter the committee's decision on a hardship, leave the request as it is, and add an entry below it
 with the days that were approved or declined.
 
@@ -85,7 +90,8 @@ promises below are proved from that, in the files named `*_claims.stet` and besi
 - **A day's register is just what the entries up to that day give:** who the members are, what each
   owes, who is away or exempt, and the worths, fee and limits. Only approvals count from further down.
 - **A roll line that is accepted adds somebody to its call's roll.** Splitting the line into its words
-  and its note, and that the right people are added, are only tested.
+  and its note, that the right people are added, and that a line with no date counts only for the call
+  that it was written under, are only tested.
 
 **Balances**
 - **A day worked for a neighbor credits exactly one household.** A turn at a work day or a patrol,

@@ -60,7 +60,8 @@ pub fn name_key(name: Str) -> Text {
 type Reader {
   entries: List<Entry> = [],
   line_numbers: List<Int> = [],
-  spellings: Map<Text, Text> = Map(),  // The first spelling of each name, by its key.
+  spellings: Map<Text, Text> = Map(),     // The first spelling of each name, by its key.
+  is_under_cancelled_call: Bool = false,  // There has been one since the last entry.
 }
 
 fn Reader.read_line(edit self, number: Int, line: Str) {
@@ -71,7 +72,12 @@ fn Reader.read_line(edit self, number: Int, line: Str) {
     fail Unreadable { message: "the line ends with something other than LF or CR LF" }
   }
 
-  if trimmed.is_empty() or trimmed.starts_with("#") { return }
+  if trimmed.is_empty() { return }
+  if trimmed.starts_with("#") {
+    if is_cancelled_call(trimmed) { @is_under_cancelled_call = true }
+    return
+  }
+
   if trimmed.chars.any(char => char != '\t' and char.is_unsafe_to_print()) {
     fail Unreadable { message: "the line has a control character" }
   }
@@ -85,6 +91,7 @@ fn Reader.read_line(edit self, number: Int, line: Str) {
   }
 
   date = read_date(words[0])
+  @is_under_cancelled_call = false
   for event in @read_events(read_keyword(words[1]), words[2..], note) {
     @entries.push(Entry { date, event, note })
     @line_numbers.push(number)
@@ -93,6 +100,14 @@ fn Reader.read_line(edit self, number: Int, line: Str) {
 
 fn is_line_break(char: Char) -> Bool {
   char is '\r' | '\u{b}' | '\u{c}' | '\u{85}' | '\u{2028}' | '\u{2029}'
+}
+
+// After its leading # signs and spaces, the comment begins as a call's first line does.
+fn is_cancelled_call(comment: Str) -> Bool {
+  var rest = comment
+  while rest.strip_prefix("#") is some(after) { rest = unicode.trim(after) }
+  words = unicode.words(rest.cut(':').0)
+  words is [date, "call", ..] and Date.parse(date) is not none
 }
 
 // A line is one event, except that it may have several households join.
@@ -142,6 +157,12 @@ fn Reader.read_call_detail(edit self, words: [Str]) {
   // Every line that is accepted here, but for the call's worth, counts somebody's attendance.
   claim if succeeds and words is not ["worth", ..] { @roll_size() > (old self).roll_size() }
 
+  if @is_under_cancelled_call {
+    fail Unreadable {
+      message: "a line with no date is under a call that is commented out. Comment it out too",
+    }
+  }
+
   match words {
     ["present"] => fail Unreadable {
       message: "present names nobody. The names go before any colon. If nobody came, leave the line out",
@@ -154,7 +175,15 @@ fn Reader.read_call_detail(edit self, words: [Str]) {
       turn = @turn(worker, name)
       @last_call().roll.push(turn)
     }
-    ["worth", days] => @last_call().worth = read_days(days)
+    ["worth", days] => {
+      worth = read_days(days)
+      edit call = @last_call()
+      if call.worth is not none {
+        fail Unreadable { message: "this call already has a worth line. Keep just one of them" }
+      }
+
+      call.worth = worth
+    }
     else => fail Unreadable {
       message: "expected a date, or under a call: present WORKER..., stand-in WORKER for HOUSEHOLD or worth DAYS",
     }
