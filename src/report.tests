@@ -229,3 +229,31 @@ test "a call that is cancelled with its roll changes no other, and nor does a co
     """
   expect notice(book, "2083-05-15") == group_notice("2083-05-15", rows)
 }
+
+test "a household's exempt period is printed once, even if it was also handed down" {
+  book = """
+    {group}2083-05-01 hardship Magar 2083-06-01 2083-06-30 approved
+    2083-05-02 hardship Magar 2083-06-10 2083-07-10 approved
+    2083-05-03 hardship Magar 2083-06-01 2083-06-30 approved
+    2083-06-05 divide Magar Kanchha
+    2083-06-06 hardship Kanchha 2083-06-10 2083-07-10 approved
+    """
+  rows = """
+    Magar      owes nothing  yes
+    Thapa      owes nothing  yes
+    Kanchha    owes nothing  yes
+
+    Hardship
+    Magar    2083-06-01 to 2083-06-30  exempt
+    Magar    2083-06-10 to 2083-07-10  exempt
+    Kanchha  2083-06-10 to 2083-07-10  exempt
+    Kanchha  2083-06-01 to 2083-06-30  exempt
+    """
+  expect notice(book, "2083-06-15") == group_notice("2083-06-15", rows)
+}
+
+test "a request that is entered twice waits twice" {
+  request = "2083-05-01 hardship Magar 2083-06-01 onward pending\n"
+  row = "Magar  2083-06-01 onward  waiting for a decision\n"
+  expect notice("{group}{request}{request}").ends_with("\nHardship\n{row}{row}")
+}
