@@ -57,6 +57,11 @@ const far_day = 100_000
 data Exemption { house: Int, first: Int, last: Int, line: Int }
 data Request { entered: Int, asked: Exemption, words: Text }
 
+fn Exemption.period_words(self) -> Text {
+  until = if @last == far_day { "onward" } else { "to {date(day_text(@last))}" }
+  "{date(day_text(@first))} {until}"
+}
+
 data House {
   owed: Int = 0,
   is_away: Bool = false,
@@ -190,8 +195,7 @@ fn Model.hardship(edit self, day: Int, exemption: Exemption, decision: Decision)
   @text.add("hardship h{house} {day_text(first)} {end} {decision.name}\n")
   if decision == :approved { @approved.push(exemption) }
   if decision == :pending {
-    until = if last == far_day { "onward" } else { "to {date(end)}" }
-    words = "h{house} {date(day_text(first))} {until} waiting for a decision"
+    words = "h{house} {exemption.period_words()} waiting for a decision"
     @unanswered.push(Request { entered: day, asked: exemption, words })
   } else {
     @unanswered.retain(request => {
@@ -377,21 +381,48 @@ fn Evening.remedy_rows(self) -> List<Text> {
   rows
 }
 
-test "every day's notice has the model's balances, remedies and exempt households" (
-  lines: List<Line>,
-) {
-  model = run_model(opening + lines)
+// Each of a household's periods that covers the day has one row, where it first comes.
+fn Model.exempt_rows(self, day: Int) -> List<Text> {
+  var rows = List<Text>()
+  for at in 0..@evenings[day].houses.size {
+    for e in @exemptions_of(at) {
+      if e.first <= day <= e.last { rows.push_unique("h{at} {e.period_words()} exempt") }
+    }
+  }
+
+  rows
+}
+
+fn check_notices(model: Model) {
   book = read_book(model.text)
   for day in 1..model.evenings.size {
     evening = model.evenings[day]
     notice = standing(book, date(day_text(day)))
     expect rows_under("Who may collect what", notice) == evening.balance_rows()
     expect rows_under("How to regain a right", notice) == evening.remedy_rows()
-    exempt = rows_under("Hardship", notice).filter(row => row.ends_with(" exempt"))
-    for at in 0..evening.houses.size {
-      expect exempt.any(row => row.starts_with("h{at} ")) == model.is_exempt(at, day)
+    expect rows_under("Hardship", notice).filter(row => row.ends_with(" exempt"))
+      == model.exempt_rows(day)
+  }
+}
+
+test "every day's notice has the model's balances, remedies and exempt periods" (
+  lines: List<Line>,
+) {
+  check_notices(run_model(opening + lines))
+}
+
+test "entering every approval again changes no balance, remedy or exempt row" (
+  steps: List<(FamilyStep, Bool)>,
+) {
+  model = run_model(family_history(steps))
+  var text = copy model.text
+  for line in model.text.lines() {
+    if line.ends_with(" approved") and line.cut(' ').1 is some(entry) {
+      text.add("2099-01-01 {entry}\n")
     }
   }
+
+  check_notices(Model { ..model, text })
 }
 
 test "copying a remedy from the notice into the book regains the right" (lines: List<Line>) {
