@@ -51,6 +51,9 @@
 - A branch's own exemption can't begin before the day of the division. Nor can it be approved for that
   day if a duty was missed above the division, unless the household that was called is exempt too.
 - A request stays with the household that it names, so a decision for a branch doesn't answer it.
+- The notice has one row for each of a household's periods that covers its day, however often that was
+  approved: first its own, in the book's order, and then those handed down. Periods that only overlap
+  have a row each, and so does every waiting request, even a repeated one.
 - A suspension is shown even out of season. The notice leaves out the reason for a hardship.
 - The book is UTF-8, and its lines end with LF or CR LF. Any other line break within a line is a mistake,
   even in a comment.

@@ -138,9 +138,12 @@ fn remedy_rows(register: Register, date: Date) -> List<List<Text>> {
 fn hardship_rows(book: Book, register: Register, date: Date) -> List<List<Text>> {
   var rows = List<List<Text>>()
   for name, household in register.households {
+    var shown = Set<Period>()  // A period may have been approved more than once.
     for exemption in household.exemptions {
       period = exemption.period
-      if period.covers(date) { rows.push([name, period_text(period), "exempt"]) }
+      if period.covers(date) and shown.add(period) {
+        rows.push([name, period_text(period), "exempt"])
+      }
     }
   }
 
