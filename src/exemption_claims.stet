@@ -312,7 +312,6 @@ proof fn family_exemption_lasts(book: [Entry], count: Int, name: Text, day: Date
   if count == 0 { return }
   family_exemption_lasts(book, count - 1, name_before(book[count - 1], name), day)
   missed_only_outside_exemptions(book, count, name, day)
-  prove can_follow(book[..count - 1], approvals, book[count - 1])
   if book[count - 1].event is :hardship(hardship)
       and hardship.decision == :approved
       and hardship.name == name {

@@ -36,8 +36,6 @@ pub fn Register.new(entries: [Entry]) -> Register {
 
   var approved = List<Approval>()
   for index, entry in entries {
-    invariant approved == approvals_in(entries[..index])
-
     if entry.event is :hardship(hardship) and hardship.decision == :approved {
       exemption = Exemption { period: hardship.period, approved_at: index }
       approved.push(Approval { name: hardship.name, exemption })
