@@ -1,9 +1,9 @@
 # Notes
 
 ## Open questions
-- Should the library be a package that `stet add` takes? Today its modules have to be copied. A package
-  needs a name and a chosen interface, and Stet's layout for one would move the command out of
-  src/main.stet.
+- Should more comments count as cancelled calls? Today one has to begin with a date that can be read.
+  So under `# Rained off 2083-05-12 call work all`, or `# 2083-05-40 call work all`, a roll that isn't
+  commented out still goes to the call above. Catching those would refuse some ordinary comments too.
 
 ## Rules that must always hold
 1. A day worked for a neighbor credits exactly one household: the neighbor's.

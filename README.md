@@ -124,7 +124,7 @@ promises below are proved from that, in the files named `*_claims.stet` and besi
 - **Approving a hardship never leaves anyone owing more,** on any day.
 - **A hardship request is waiting exactly when it had been entered by that day, and no decision in
   the book answers it.** That the notice prints just those, once each and in the book's order, is only
-  tested, as are its rows for exemptions.
+  tested, as is its one row for each exempt period.
 
 **Rights**
 - **A household that isn't away is suspended exactly when it owes more than the limit.** Otherwise it
