@@ -1,9 +1,7 @@
 # Notes
 
 ## Open questions
-- Should more comments count as cancelled calls? Today one has to begin with a date that can be read.
-  So under `# Rained off 2083-05-12 call work all`, or `# 2083-05-40 call work all`, a roll that isn't
-  commented out still goes to the call above. Catching those would refuse some ordinary comments too.
+None.
 
 ## Rules that must always hold
 1. A day worked for a neighbor credits exactly one household: the neighbor's.
@@ -21,6 +19,10 @@
 10. If an exemption was approved for my family before it divided, no duty that fell during it leads to
     a suspension of any of the resulting households.
 11. A line with no date counts only for the call that it was written under.
+12. If the notice says that I have some left, collecting just that much as that day's next entry is
+    allowed, and any more isn't.
+13. Dividing, leaving or returning never adds to what is left of a family's allowance for that period.
+14. Duties that fell during an approved exemption never get a collection marked `suspended`.
 
 ## Other rules
 - Work days, patrol turns and meetings aren't owed separately. The group says how many days each is
@@ -39,6 +41,7 @@
 - A duty is owed from the day of its call, with no grace period, even if no roll has been entered yet.
 - A comment is a cancelled call only if its date and `call` read as they would in an entry. So
   `# 2083-05-12 call: Rained off` is one, but not `# 2083-05-12 called off` or `# 2083-05-12: call Ram`.
+  Nor is `# Rained off 2083-05-12 call work all`, so a roll under that goes to the call above.
 - Work beyond what is owed, and fees paid ahead, stay in hand for later duties. They never expire.
 - At a work day or a patrol every turn counts, even for a household that is exempt, away or not called.
 - Coming to a meeting only settles that meeting, and nobody can stand in at one.
@@ -55,9 +58,17 @@
   approved: first its own, in the book's order, and then those handed down. Periods that only overlap
   have a row each, and so does every waiting request, even a repeated one.
 - A suspension is shown even out of season. The notice leaves out the reason for a hardship.
+- The allowance in force sets the period, for divisions as for collections. So after a change from
+  `month` to `year`, households that divided earlier in that year share again, and what was collected
+  while there was no cap counts too.
+- A family that shares an allowance includes its households that are away or suspended. Once nothing is
+  left, each of the others is shown as `used up`, without `shared`.
+- Using up an allowance isn't a suspension, so it has no remedy. Regaining a right adds nothing to it.
+- The note that prints after a cap is the product's. A note on an `allowance` entry is never printed.
 - The book is UTF-8, and its lines end with LF or CR LF. Any other line break within a line is a mistake,
   even in a comment.
 - In the text, names match whatever their case or invisible joiners, and print as first spelled.
-  Digits in a name have to match as they are, so `घर1` and `घर१` are two names.
+  Digits in a name have to match as they are, so `घर1` and `घर१` are two names. A unit is a name
+  too, so `Bhari` is no change from `bhari`, and it shares its spelling with any household of that name.
 - To keep sums from overflowing, one entry is for at most 1,000 days, a share is at most 1,000, and
   the fee is at most Rs 1,000,000. A remedy for more days than that is entered in parts.
