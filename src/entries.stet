@@ -22,7 +22,7 @@ pub type Event =
 pub data Product {
   limit: Amount?,  // The most that a household may owe and still collect, if there's a limit.
   season: Season = :all_year,
-  allowance: Text = "",  // How much may be taken, in the group's own words.
+  note: Text = "",  // Any other terms, in the group's own words.
 }
 
 // The original household carries on under its own name, and new ones branch off from it.

@@ -127,7 +127,7 @@ fn Reader.read_event(edit self, keyword: Keyword, words: [Str], note: Str) -> Ev
     (:product, [name, "limit", days, ..]) => :set_product(@name(name), Product {
       limit: if days == "none" { none } else { read_days(days) },
       season: try read_season(words[3..]),
-      allowance: note,
+      note,
     })
     (:leave, [name]) => :leave(@name(name))
     (:come_back, [name]) => :come_back(@name(name))

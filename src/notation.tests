@@ -26,7 +26,7 @@ test "rules are read" {
     == :set_product("firewood", Product {
       limit: 4,
       season: :between(MonthDay { month: 11, day: 1 }, MonthDay { month: 2, day: 32 }),
-      allowance: "4 bhari a month",
+      note: "4 bhari a month",
     })
 }
 

@@ -75,7 +75,7 @@ fn rule_rows(register: Register) -> List<List<Text>> {
     } else {
       "never suspended"
     },
-    product.allowance,
+    product.note,
   ])
 }
 

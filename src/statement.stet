@@ -99,7 +99,7 @@ fn right_rows(register: Register, household: Household, date: Date) -> List<List
   register.products.map((name, product) => {
     right = right_to(product, household, date)
     detail: Text = match right {
-      :allowed => product.allowance
+      :allowed => product.note
       :suspended(to_settle) => "to regain it, {remedy_text(to_settle, register.fee)}"
       :out_of_season | :away => ""
     }
