@@ -1,4 +1,4 @@
-// Days and rupees, and how they are read and written.
+// Days, rupees and quantities, and how they are read and written.
 import unicode
 
 // Duties are counted in half days, so 3 means a day and a half.
@@ -13,6 +13,10 @@ pub type Amount = Int where 0 <= it <= 2 * max_days
 
 // The whole rupees that settle one day.
 pub type Fee = Int where 1 <= it <= max_fee
+
+// How much of a product one entry names, in that product's own unit.
+pub const max_quantity = 1_000_000
+pub type Quantity = Int where 1 <= it <= max_quantity
 
 pub type Rupees = Decimal(2)
 type WrittenDays = Decimal(2)
@@ -83,3 +87,5 @@ pub fn days_text(half_days: HalfDays) -> Text {
 }
 
 pub fn rupees_text(rupees: Rupees) -> Text { "Rs {rupees.text().trim_suffix(".00")}" }
+
+pub fn quantity_text(quantity: Int, unit: Str) -> Text { "{quantity} {unit}" }

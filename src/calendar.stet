@@ -94,3 +94,6 @@ pub fn Season.covers(self, date: Date) -> Bool {
     :closed => false
   }
 }
+
+// How often an allowance starts afresh.
+pub type Cycle = day | month | year(first: MonthDay)

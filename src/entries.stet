@@ -1,6 +1,6 @@
 // What the secretary enters in the group's book. Households are named by exact text.
-import ./amounts { Amount, Fee, Rupees }
-import ./calendar { Date, Period, Season }
+import ./amounts { Amount, Fee, Quantity, Rupees }
+import ./calendar { Cycle, Date, Period, Season }
 import ./shares { Weight }
 
 pub data Entry { date: Date, event: Event, note: Text = "" }
@@ -9,6 +9,7 @@ pub type Event =
   | set_worth(Duty, Amount)  // What a duty counts for, from now on.
   | set_fee(Fee?)            // What settles a day from now on, or none if only work does.
   | set_product(Text, Product)
+  | set_allowance(product: Text, Allowance)
   | join(Text)
   | leave(Text)
   | come_back(Text)
@@ -24,6 +25,10 @@ pub data Product {
   season: Season = :all_year,
   note: Text = "",  // Any other terms, in the group's own words.
 }
+
+// How much of a product each household may collect. With no cap, it may take any amount.
+pub data Allowance { unit: Text, cap: Cap? }
+pub data Cap { quantity: Quantity, cycle: Cycle }
 
 // The original household carries on under its own name, and new ones branch off from it.
 pub data Division { original: Share, branches: List<Share> }

@@ -4,10 +4,17 @@
 // Throughout, `past` is the entries that have taken effect so far.
 import ./amounts { Amount, Fee, is_price_of }
 import ./calendar { Date, Period }
-import ./entries { Approval, Call, Division, Duty, Entry, Exemption, Hardship, Product, Turn }
+import ./entries {
+  Allowance, Approval, Call, Division, Duty, Entry, Exemption, Hardship, Product, Turn,
+}
 import ./shares { left_after, share_at }
 
-pub spec data Rules { fee: Fee?, worths: SpecMap<Duty, Amount>, products: SpecMap<Text, Product> }
+pub spec data Rules {
+  fee: Fee?,
+  worths: SpecMap<Duty, Amount>,
+  products: SpecMap<Text, Product>,
+  allowances: SpecMap<Text, Allowance>,
+}
 
 // The latest entry about each rule is the one in force.
 pub spec fn rules_in(past: [Entry]) -> Rules {
@@ -15,6 +22,7 @@ pub spec fn rules_in(past: [Entry]) -> Rules {
     fee: none,
     worths: SpecMap<Duty, Amount>(),
     products: SpecMap<Text, Product>(),
+    allowances: SpecMap<Text, Allowance>(),
   }
 
   rules_after(rules_in(past[..past.size - 1]), entry)
@@ -27,6 +35,10 @@ pub spec fn rules_after(rules: Rules, entry: Entry) -> Rules {
     :set_product(name, product) => Rules {
       ..rules,
       products: rules.products.with_entry(name, product),
+    }
+    :set_allowance(product, allowance) => Rules {
+      ..rules,
+      allowances: rules.allowances.with_entry(product, allowance),
     }
     else => rules
   }
@@ -208,6 +220,8 @@ pub spec fn can_follow(past: [Entry], approvals: [Approval], entry: Entry) -> Bo
 pub spec fn makes_sense(entry: Entry, rules: Rules, account: fn(Text) -> Account?) -> Bool {
   match entry.event {
     :set_worth(_, _) | :set_fee(_) | :set_product(_, _) => true
+    :set_allowance(product, allowance) => rules.products.has(product)
+      and (rules.allowances.get(product)?.unit else allowance.unit) == allowance.unit
     :join(name) => account(name) is none
     :leave(name) => account(name) is some(leaver) and not leaver.is_away
     :come_back(name) => account(name) is some(returner) and returner.is_away

@@ -1,10 +1,11 @@
 // Reads a book from the text that the secretary types. README.md describes the lines.
 import unicode
-import ./amounts { Amount, Fee, max_days, max_fee }
+import ./amounts { Amount, Fee, Quantity, max_days, max_fee, max_quantity }
 import ./book { Book }
-import ./calendar { Date, MonthDay, Period, Season }
+import ./calendar { Cycle, Date, MonthDay, Period, Season }
 import ./entries {
-  Call, Called, Decision, Division, Duty, Entry, Event, Hardship, Product, Share, Turn, Worker,
+  Allowance, Call, Called, Cap, Decision, Division, Duty, Entry, Event, Hardship, Product, Share,
+  Turn, Worker,
 }
 import ./shares { Weight, max_weight }
 
@@ -18,18 +19,19 @@ pub Mistake is Shown {
 
 type Unreadable { message: Text }
 
-table Keyword | word: Str  | form: Str {
-  worth       | "worth"    | "worth work|patrol|meeting DAYS"
-  fee         | "fee"      | "fee RUPEES|none"
-  product     | "product"  | "product NAME limit DAYS|none [season MM-DD MM-DD|closed]"
-  join        | "join"     | "join HOUSEHOLD..."
-  leave       | "leave"    | "leave HOUSEHOLD"
-  come_back   | "return"   | "return HOUSEHOLD"
-  divide      | "divide"   | "divide HOUSEHOLD[=SHARE] NEW[=SHARE]..."
-  call        | "call"     | "call work|patrol|meeting all|HOUSEHOLD..."
-  extra       | "extra"    | "extra WORKER DAYS [for HOUSEHOLD]"
-  pay         | "pay"      | "pay HOUSEHOLD RUPEES"
-  hardship    | "hardship" | "hardship HOUSEHOLD FIRST-DAY LAST-DAY|onward approved|pending|declined"
+table Keyword | word: Str   | form: Str {
+  worth       | "worth"     | "worth work|patrol|meeting DAYS"
+  fee         | "fee"       | "fee RUPEES|none"
+  product     | "product"   | "product NAME limit DAYS|none [season MM-DD MM-DD|closed]"
+  join        | "join"      | "join HOUSEHOLD..."
+  leave       | "leave"     | "leave HOUSEHOLD"
+  come_back   | "return"    | "return HOUSEHOLD"
+  divide      | "divide"    | "divide HOUSEHOLD[=SHARE] NEW[=SHARE]..."
+  call        | "call"      | "call work|patrol|meeting all|HOUSEHOLD..."
+  extra       | "extra"     | "extra WORKER DAYS [for HOUSEHOLD]"
+  pay         | "pay"       | "pay HOUSEHOLD RUPEES"
+  hardship    | "hardship"  | "hardship HOUSEHOLD FIRST-DAY LAST-DAY|onward approved|pending|declined"
+  allowance   | "allowance" | "allowance PRODUCT AMOUNT UNIT day|month|year MM-DD, or allowance PRODUCT any UNIT"
 }
 
 pub fn read_book(text: Str) -> Book fails Mistake {
@@ -129,6 +131,15 @@ fn Reader.read_event(edit self, keyword: Keyword, words: [Str], note: Str) -> Ev
       season: try read_season(words[3..]),
       note,
     })
+    (:allowance, [product, "any", unit]) =>
+      :set_allowance(@name(product), Allowance { unit: @name(unit), cap: none })
+    (:allowance, [product, amount, unit, ..]) if amount != "any" => :set_allowance(
+      @name(product),
+      Allowance {
+        unit: @name(unit),
+        cap: Cap { cycle: try read_cycle(words[3..]), quantity: read_quantity(amount) },
+      },
+    )
     (:leave, [name]) => :leave(@name(name))
     (:come_back, [name]) => :come_back(@name(name))
     (:divide, [original, _, ..]) => :divide(Division {
@@ -253,6 +264,23 @@ fn read_days(word: Str) -> Amount {
 fn read_fee(word: Str) -> Fee {
   if amounts.read_whole(word) is some(number) and Fee.of(number) is some(fee) { return fee }
   fail expected("whole rupees from 1 to {max_fee}, or none", word)
+}
+
+fn read_quantity(word: Str) -> Quantity {
+  if amounts.read_whole(word) is some(number) and Quantity.of(number) is some(quantity) {
+    return quantity
+  }
+
+  fail expected("a whole amount from 1 to {max_quantity}", word)
+}
+
+fn read_cycle(words: [Str]) -> Cycle? {
+  match words {
+    ["day"] => :day
+    ["month"] => :month
+    ["year", first] => :year(try MonthDay.parse(first))
+    else => none
+  }
 }
 
 fn read_season(words: [Str]) -> Season? {

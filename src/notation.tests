@@ -324,3 +324,58 @@ test "a line with no date counts for just the call that it's under, or is a mist
   events = read_book(text).entries.map(entry => entry.event).filter(event => event is :call(_))
   expect events == calls.map(call => Event.call(call))
 }
+
+// Reads an entry on line 5 of a book that has firewood.
+fn with_firewood(entry: Str) -> Text { "product firewood limit 1\n2083-02-01 {entry}" }
+
+fn bhari(cap: Cap?) -> Event { :set_allowance("firewood", Allowance { unit: "bhari", cap }) }
+
+test "an allowance is read with its period, or with no cap" {
+  expect event(with_firewood("allowance firewood 1 bhari day"))
+    == bhari(Cap { quantity: 1, cycle: :day })
+  expect event(with_firewood("allowance Firewood ४ bhari month: Agreed at the assembly"))
+    == bhari(Cap { quantity: 4, cycle: :month })
+  expect event(with_firewood("allowance firewood 1000000 bhari year 04-01"))
+    == bhari(Cap { quantity: 1_000_000, cycle: :year(MonthDay { month: 4, day: 1 }) })
+  expect event(with_firewood("allowance firewood any bhari")) == bhari(none)
+}
+
+test "an allowance in another form is a mistake" {
+  rest = each(
+    "",
+    "any",
+    "4 bhari",
+    "4 month",
+    "any bhari month",
+    "4 bhari week",
+    "4 bhari a month",
+    "4 bhari month 04-01",
+    "4 bhari year",
+    "4 bhari year 13-01",
+    "4 bhari year 04-01 03-32",
+  )
+  expect mistake(with_firewood("allowance firewood {rest}"))
+    .starts_with("line 5: expected DATE allowance PRODUCT")
+}
+
+test "an allowance needs a whole amount, and a unit that could be a name" {
+  amount = each("0", "1000001", "-1", "+1", "1.5", "1,000", "none", "99999999999999999999")
+  expect mistake(with_firewood("allowance firewood {amount} bhari month"))
+    == "line 5: expected a whole amount from 1 to 1000000, but found \"{amount}\""
+  unit = each("all", "kg/day")
+  expect mistake(with_firewood("allowance firewood {each("any {unit}", "4 {unit} day")}"))
+    .starts_with("line 5: \"{unit}\" can't be a name")
+}
+
+test "an allowance needs its product above it, and keeps that product's unit" {
+  expect mistake("allowance firewood any bhari\n2083-02-01 product firewood limit 1")
+    == "line 4: no product named firewood has been entered"
+  book = """
+    {with_firewood("allowance firewood 4 bhari month")}
+    2083-02-02 {each("allowance firewood any Bhari", "product firewood limit 2")}
+    2083-02-03 allowance firewood
+    """
+  expect mistake("{book} 5 BHARI day") == "no mistake"
+  expect mistake("{book} {each("120 kg month", "any kg")}")
+    == "line 7: firewood is counted in bhari, and its unit can't change"
+}

@@ -6,6 +6,8 @@ import ./entries { Duty, Worker }
 pub type Problem =
   | out_of_order(previous: Date)
   | unknown_household(Text)
+  | unknown_product(Text)
+  | unit_changed(product: Text, unit: Text)
   | name_taken(Text)
   | away(Text)
   | not_away(Text)
@@ -25,6 +27,8 @@ pub Problem is Shown {
     match self {
       :out_of_order(previous) => "entries go in order of date, and the one above is of {previous}"
       :unknown_household(name) => "no household named {name} has joined"
+      :unknown_product(name) => "no product named {name} has been entered"
+      :unit_changed(product, unit) => "{product} is counted in {unit}, and its unit can't change"
       :name_taken(name) => "there is already a household named {name}"
       :away(name) => "{name} has left and not returned"
       :not_away(name) => "{name} can't return, as it hasn't left"

@@ -4,7 +4,7 @@ part register_claims
 import ./amounts { Amount, Fee, Rupees, days_bought }
 import ./calendar { Date }
 import ./entries {
-  Approval, Call, Division, Duty, Entry, Exemption, Hardship, Product, Turn, Worker,
+  Allowance, Approval, Call, Division, Duty, Entry, Exemption, Hardship, Product, Turn, Worker,
 }
 import ./household { Household, Part, Source }
 import ./meaning {
@@ -21,6 +21,7 @@ pub type Register {
   pub readonly worths: Map<Duty, Amount> = Map(),
   pub readonly fee: Fee? = none,
   pub readonly products: Map<Text, Product> = Map(),
+  pub readonly allowances: Map<Text, Allowance> = Map(),  // By the name of the product.
 }
 
 // Returns an empty register for a book. It takes the approved exemptions from the whole book at
@@ -85,6 +86,7 @@ pub fn Register.apply(edit self, index: Size, entry: Entry) {
     :set_worth(duty, worth) => @worths[duty] = worth
     :set_fee(fee) => @fee = fee
     :set_product(name, product) => @products[name] = product
+    :set_allowance(product, allowance) => @set_allowance(product, allowance)
     :join(name) => @admit(name, Household.new(@exemptions_of(name)))
     :leave(name) => @set_away(source, name, true)
     :come_back(name) => @set_away(source, name, false)
@@ -105,6 +107,15 @@ fn Register.exemptions_of(self, name: Str) -> List<Exemption> {
   claim result == exemptions_for(@approved, name)
 
   @approved.filter(approval => approval.name == name).map(approval => approval.exemption)
+}
+
+fn Register.set_allowance(edit self, product: Str, allowance: Allowance) {
+  if not @products.has(product) { fail Problem.unknown_product(product) }
+  if @allowances.get(product) is some(before) and before.unit != allowance.unit {
+    fail Problem.unit_changed(product, before.unit)
+  }
+
+  @allowances[product] = allowance
 }
 
 fn Register.admit(edit self, name: Str, take household: Household) {

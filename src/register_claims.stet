@@ -2,7 +2,12 @@
 part of register
 
 pub spec fn Register.rules(self) -> Rules {
-  Rules { fee: @fee, worths: SpecMap.of(@worths), products: SpecMap.of(@products) }
+  Rules {
+    fee: @fee,
+    worths: SpecMap.of(@worths),
+    products: SpecMap.of(@products),
+    allowances: SpecMap.of(@allowances),
+  }
 }
 
 pub spec fn Register.approvals(self) -> [Approval] { @approved }

@@ -1,8 +1,9 @@
 // The notice for the whole group: who may collect what, and how to regain a suspended right.
 import unicode
-import ./amounts { Fee, HalfDays, days_text, price, rupees_text }
+import ./amounts { Fee, HalfDays, days_text, price, quantity_text, rupees_text }
 import ./book { Book }
-import ./calendar { Date, Period, Season }
+import ./calendar { Cycle, Date, Period, Season }
+import ./entries { Allowance }
 import ./meaning { approvals_in }
 import ./register { Register }
 import ./rights { Right, right_to }
@@ -54,6 +55,21 @@ internal table right_text(right: Right) -> Str {
   :away          => "away"
 }
 
+// A product's cap and its note, if it has them.
+internal fn terms_text(allowance: Allowance?, note: Str) -> Text {
+  some(Allowance { unit, cap: some(cap) }) = allowance else return note
+  cap_text = "{quantity_text(cap.quantity, unit)} {cycle_text(cap.cycle)}"
+  if note.is_empty() { cap_text } else { "{cap_text}; {note}" }
+}
+
+fn cycle_text(cycle: Cycle) -> Text {
+  match cycle {
+    :day => "a day"
+    :month => "a month"
+    :year(first) => "a year from {first}"
+  }
+}
+
 fn season_text(season: Season) -> Text {
   match season {
     :all_year => "open all year"
@@ -75,7 +91,7 @@ fn rule_rows(register: Register) -> List<List<Text>> {
     } else {
       "never suspended"
     },
-    product.note,
+    terms_text(register.allowances.get(name), product.note),
   ])
 }
 

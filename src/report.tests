@@ -257,3 +257,26 @@ test "a request that is entered twice waits twice" {
   row = "Magar  2083-06-01 onward  waiting for a decision\n"
   expect notice("{group}{request}{request}").ends_with("\nHardship\n{row}{row}")
 }
+
+test "the rules give the cap that is in force before a product's note" {
+  book = """
+    2083-04-01 product firewood limit none
+    2083-04-01 product fodder limit none
+    2083-04-01 product timber limit none
+    2083-04-01 product grass limit none: Not from the nursery
+    2083-04-01 allowance firewood 4 bhari month: Agreed at the assembly
+    2083-04-01 allowance fodder 1 bhari day
+    2083-04-01 allowance timber 20 cft year 4-1
+    2083-04-01 allowance grass 2 doko day
+    2083-05-06 product firewood limit none: Dry wood only
+    2083-05-06 allowance grass any doko
+    2083-10-02 allowance fodder 2 bhari day
+    """
+  rules = """
+    firewood  open all year  never suspended  4 bhari a month; Dry wood only
+    fodder    open all year  never suspended  1 bhari a day
+    timber    open all year  never suspended  20 cft a year from 04-01
+    grass     open all year  never suspended  Not from the nursery
+    """
+  expect notice(book).contains("The group's rules\n{rules}\n\n")
+}

@@ -6,7 +6,7 @@ import ./entries { Call, Duty, Entry }
 import ./household { Household, Posting }
 import ./notation { name_key }
 import ./register { Register }
-import ./report { balance_text, remedy_text, right_text, section }
+import ./report { balance_text, remedy_text, right_text, section, terms_text }
 import ./rights { right_to }
 
 pub data NotAMember { name: Text, date: Date }
@@ -69,8 +69,12 @@ fn describe(entry: Entry, name: Str, posting: Posting) -> Text {
     :divide(division) => "divided with {division.branches.map(branch => branch.name).join(", ")}"
     :leave(_) => "left"
     :come_back(_) => "returned"
-    :set_worth(_, _) | :set_fee(_) | :set_product(_, _) | :join(_) | :hardship(_) =>
-      panic("this kind of entry makes no posting")
+    :set_worth(_, _)
+      | :set_fee(_)
+      | :set_product(_, _)
+      | :set_allowance(_, _)
+      | :join(_)
+      | :hardship(_) => panic("this kind of entry makes no posting")
   }
 }
 
@@ -99,7 +103,7 @@ fn right_rows(register: Register, household: Household, date: Date) -> List<List
   register.products.map((name, product) => {
     right = right_to(product, household, date)
     detail: Text = match right {
-      :allowed => product.note
+      :allowed => terms_text(register.allowances.get(name), product.note)
       :suspended(to_settle) => "to regain it, {remedy_text(to_settle, register.fee)}"
       :out_of_season | :away => ""
     }
