@@ -18,6 +18,7 @@ pub type Event =
   | extra_work(Turn, Amount)
   | pay(Text, Rupees)
   | hardship(Hardship)
+  | collect(Collection)
 
 // The group's rule for something that members collect, such as firewood.
 pub data Product {
@@ -29,6 +30,9 @@ pub data Product {
 // How much of a product each household may collect. With no cap, it may take any amount.
 pub data Allowance { unit: Text, cap: Cap? }
 pub data Cap { quantity: Quantity, cycle: Cycle }
+
+// What a household took from the forest, whether or not it was allowed to.
+pub data Collection { name: Text, product: Text, quantity: Quantity }
 
 // The original household carries on under its own name, and new ones branch off from it.
 pub data Division { original: Share, branches: List<Share> }

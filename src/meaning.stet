@@ -235,6 +235,9 @@ pub spec fn makes_sense(entry: Entry, rules: Rules, account: fn(Text) -> Account
       and hardship.period.covers(hardship.period.first)
       and is_in_calendar_of(entry.date, hardship.period)
       and fits_branching(asker, hardship)
+    :collect(collection) => account(collection.name) is not none
+      and rules.products.has(collection.product)
+      and rules.allowances.has(collection.product)
   }
 }
 

@@ -4,8 +4,8 @@ import ./amounts { Amount, Fee, Quantity, max_days, max_fee, max_quantity }
 import ./book { Book }
 import ./calendar { Cycle, Date, MonthDay, Period, Season }
 import ./entries {
-  Allowance, Call, Called, Cap, Decision, Division, Duty, Entry, Event, Hardship, Product, Share,
-  Turn, Worker,
+  Allowance, Call, Called, Cap, Collection, Decision, Division, Duty, Entry, Event, Hardship,
+  Product, Share, Turn, Worker,
 }
 import ./shares { Weight, max_weight }
 
@@ -32,6 +32,7 @@ table Keyword | word: Str   | form: Str {
   pay         | "pay"       | "pay HOUSEHOLD RUPEES"
   hardship    | "hardship"  | "hardship HOUSEHOLD FIRST-DAY LAST-DAY|onward approved|pending|declined"
   allowance   | "allowance" | "allowance PRODUCT AMOUNT UNIT day|month|year MM-DD, or allowance PRODUCT any UNIT"
+  collect     | "collect"   | "collect HOUSEHOLD PRODUCT AMOUNT"
 }
 
 pub fn read_book(text: Str) -> Book fails Mistake {
@@ -140,6 +141,11 @@ fn Reader.read_event(edit self, keyword: Keyword, words: [Str], note: Str) -> Ev
         cap: Cap { cycle: try read_cycle(words[3..]), quantity: read_quantity(amount) },
       },
     )
+    (:collect, [name, product, amount]) => :collect(Collection {
+      name: @name(name),
+      product: @name(product),
+      quantity: read_quantity(amount),
+    })
     (:leave, [name]) => :leave(@name(name))
     (:come_back, [name]) => :come_back(@name(name))
     (:divide, [original, _, ..]) => :divide(Division {

@@ -379,3 +379,33 @@ test "an allowance needs its product above it, and keeps that product's unit" {
   expect mistake("{book} {each("120 kg month", "any kg")}")
     == "line 7: firewood is counted in bhari, and its unit can't change"
 }
+
+// Reads an entry on line 6 of a book that allows some firewood.
+fn with_allowance(entry: Str) -> Text {
+  with_firewood("allowance firewood 4 bhari month\n2083-02-01 {entry}")
+}
+
+test "a collection is read, even one that isn't allowed" {
+  expect event(with_allowance("collect RAM Firewood ३: Wedding"))
+    == :collect(Collection { name: "ram", product: "firewood", quantity: 3 })
+  expect event(with_allowance("leave ram\n2083-02-01 collect ram firewood 1000000"))
+    == :collect(Collection { name: "ram", product: "firewood", quantity: 1_000_000 })
+}
+
+test "a collection in another form, or of another amount, is a mistake" {
+  expect mistake(with_allowance("collect ram {each("firewood", "firewood 2 bhari")}"))
+    == "line 6: expected DATE collect HOUSEHOLD PRODUCT AMOUNT"
+  amount = each("0", "1000001", "0.5", "any")
+  expect mistake(with_allowance("collect ram firewood {amount}"))
+    == "line 6: expected a whole amount from 1 to 1000000, but found \"{amount}\""
+}
+
+test "a collection needs its household, its product and an allowance above it" {
+  expect mistake(with_allowance("collect gita firewood 1\n2083-02-01 join gita"))
+    == "line 6: no household named gita has joined"
+  expect mistake(with_allowance("collect ram fodder 1"))
+    == "line 6: no product named fodder has been entered"
+  expect mistake(with_firewood("collect ram firewood 1\n2083-02-01 allowance firewood any bhari"))
+    == "line 5: no allowance has been entered for firewood. "
+      + "If it has no cap, enter allowance firewood any UNIT"
+}

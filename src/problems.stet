@@ -8,6 +8,7 @@ pub type Problem =
   | unknown_household(Text)
   | unknown_product(Text)
   | unit_changed(product: Text, unit: Text)
+  | no_allowance(product: Text)
   | name_taken(Text)
   | away(Text)
   | not_away(Text)
@@ -29,6 +30,8 @@ pub Problem is Shown {
       :unknown_household(name) => "no household named {name} has joined"
       :unknown_product(name) => "no product named {name} has been entered"
       :unit_changed(product, unit) => "{product} is counted in {unit}, and its unit can't change"
+      :no_allowance(product) => "no allowance has been entered for {product}. "
+        + "If it has no cap, enter allowance {product} any UNIT"
       :name_taken(name) => "there is already a household named {name}"
       :away(name) => "{name} has left and not returned"
       :not_away(name) => "{name} can't return, as it hasn't left"

@@ -4,7 +4,8 @@ part register_claims
 import ./amounts { Amount, Fee, Rupees, days_bought }
 import ./calendar { Date }
 import ./entries {
-  Allowance, Approval, Call, Division, Duty, Entry, Exemption, Hardship, Product, Turn, Worker,
+  Allowance, Approval, Call, Collection, Division, Duty, Entry, Exemption, Hardship, Product, Turn,
+  Worker,
 }
 import ./household { Household, Part, Source }
 import ./meaning {
@@ -95,6 +96,7 @@ pub fn Register.apply(edit self, index: Size, entry: Entry) {
     :extra_work(turn, amount) => @credit_work(source, turn, amount)
     :pay(name, payment) => @take_payment(source, name, payment)
     :hardship(hardship) => @check_hardship(entry.date, hardship)
+    :collect(collection) => @check_collection(collection)
   }
 }
 
@@ -299,4 +301,11 @@ fn Register.check_hardship(self, entered: Date, hardship: Hardship) {
       and period.covers(date) {
     fail Problem.missed_before_branching(hardship.name, date)
   }
+}
+
+// A collection that wasn't allowed still happened, so it's accepted.
+fn Register.check_collection(self, collection: Collection) {
+  _ = @household(collection.name)
+  if not @products.has(collection.product) { fail Problem.unknown_product(collection.product) }
+  if not @allowances.has(collection.product) { fail Problem.no_allowance(collection.product) }
 }

@@ -74,7 +74,8 @@ fn describe(entry: Entry, name: Str, posting: Posting) -> Text {
       | :set_product(_, _)
       | :set_allowance(_, _)
       | :join(_)
-      | :hardship(_) => panic("this kind of entry makes no posting")
+      | :hardship(_)
+      | :collect(_) => panic("this kind of entry makes no posting")
   }
 }
 
