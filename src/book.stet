@@ -4,6 +4,7 @@ import ./entries { Entry, Hardship }
 import ./meaning { approvals_in, can_follow, is_sound }
 import ./problems { Problem }
 import ./register { Register }
+import ./tally { Left, Tallies }
 
 pub type Book { pub readonly entries: List<Entry> }
   claim is_in_order(@entries)
@@ -85,6 +86,22 @@ spec fn charges_nothing_while_exempt(entries: [Entry], register: Register) -> Bo
       }
     }
   }
+}
+
+// Returns what is left at the end of this day, by household and product, given that day's register.
+// A product with no cap is left out.
+pub fn Book.left_on(self, date: Date, register: Register) -> Map<(Text, Text), Left> {
+  count = @entries.count(entry => entry.date <= date)
+  var tallies = Tallies.new(), lefts = Map<(Text, Text), Left>()
+  for product, allowance in register.allowances {
+    for name, _ in register.households {
+      if tallies.left(@entries, count, date, name, product, allowance) is some(left) {
+        lefts[(name, product)] = left
+      }
+    }
+  }
+
+  lefts
 }
 
 // Returns the hardship requests that are waiting for a decision on this day, in the book's order.

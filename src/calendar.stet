@@ -97,3 +97,14 @@ pub fn Season.covers(self, date: Date) -> Bool {
 
 // How often an allowance starts afresh.
 pub type Cycle = day | month | year(first: MonthDay)
+
+// Returns the first day of the period that this date is in.
+pub fn Cycle.start(self, date: Date) -> Date {
+  match self {
+    :day => date
+    :month => Date { ..date, in_year: MonthDay { ..date.in_year, day: 1 } }
+    :year(first) if first <= date.in_year => Date { year: date.year, in_year: first }
+    :year(first) if date.year > 0 => Date { year: date.year - 1, in_year: first }
+    :year(_) => Date { year: 0, in_year: MonthDay { month: 1, day: 1 } }  // No date is earlier.
+  }
+}

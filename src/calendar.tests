@@ -36,3 +36,11 @@ test "a season comes back each year, and may run over the new year" {
   expect Season.between(late, early).covers(date(each("2083-11-01", "2084-01-01", "2084-02-15")))
   expect not Season.between(late, early).covers(date(each("2083-10-30", "2084-02-16")))
 }
+
+test "a period begins on the day, on the first of its month, or on its day of the year" {
+  expect Cycle.day.start(date("2083-05-10")) == date("2083-05-10")
+  expect Cycle.month.start(date(each("2083-05-01", "2083-05-32"))) == date("2083-05-01")
+  year = Cycle.year(MonthDay { month: 4, day: 15 })
+  expect year.start(date(each("2083-04-15", "2083-12-32", "2084-04-14"))) == date("2083-04-15")
+  expect year.start(date("0000-04-14")) == date("0000-01-01")
+}
