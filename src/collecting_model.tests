@@ -1,8 +1,10 @@
 // Compares allowances with a plain model, on generated histories that cross days, months and years.
 // Its duties are the simplest that lead to a suspension, since model.tests has the rest.
 import ./calendar { Date }
-import ./helpers { date }
+import ./helpers { date, rows_under }
 import ./notation { read_book }
+import ./report { standing }
+import ./statement { statement }
 import ./tally { Left }
 
 // A Pick chooses among the households that exist at the time.
@@ -169,5 +171,56 @@ test "on every day, each household has left what the model says" (lines: List<Li
         expect left.get(("h{house}", good.name)) == evening.left(house, good)
       }
     }
+  }
+}
+
+// Why the household may collect none of it at all, if there's a reason.
+fn Model.bar(self, house: Int, good: Good) -> Text? {
+  if @houses[house].is_away { return "away" }
+  if @houses[house].is_owing { return "suspended" }
+  if @closed[good] { "closed" } else { none }
+}
+
+fn Model.cell(self, house: Int, good: Good) -> Text {
+  if @bar(house, good) is some(bar) { return bar.replace("suspended", "SUSPENDED") }
+  match @left(house, good) {
+    none => "yes"
+    some(Left { quantity: 0, .. }) => "used up"
+    some(left) => "{left.quantity} {good.unit} left{if left.is_shared { ", shared" } else { "" }}"
+  }
+}
+
+test "every day's notice and statements say what the model does" (lines: List<Line>) {
+  evenings = run_model(lines)
+  book = read_book(evenings[evenings.size - 1].text)
+  for evening in evenings {
+    today = on_day(evening.day)
+    rows = rows_under("Who may collect what", standing(book, today))
+    for at, house in evening.houses {
+      cells = Good.all.map(good => evening.cell(at, good))
+      balance = if house.is_owing { "owes 1 day" } else { "owes nothing" }
+      expect rows[at + 1] == "h{at} {balance} {cells.join(" ")}"
+      own = rows_under("May collect", statement(book, today, "h{at}"))
+      for column, good in Good.all {
+        expect own[column].starts_with("{good.name} {cells[column]}")
+      }
+    }
+  }
+}
+
+test "dividing, leaving or returning leaves everyone with what the family had" (
+  lines: List<Line>,
+  pick: Pick,
+) {
+  model = run_model(lines).last() else panic("there is always an evening")
+  var changed = copy model
+  changed.take_step(each(Step.divide(pick, true), Step.leave_or_return(pick)))
+  today = on_day(model.day)
+  book = read_book(model.text)
+  before = book.left_on(today, book.register_on(today))
+  changed_book = read_book(changed.text)
+  for (name, product), left in changed_book.left_on(today, changed_book.register_on(today)) {
+    had = before.get((name, product)) else before[("h{pick % model.houses.size}", product)]
+    expect left.quantity == had.quantity
   }
 }

@@ -1,4 +1,4 @@
-// Short ways to write entries in tests.
+// Short ways to write entries and read reports in tests.
 import ./calendar { Date }
 import ./entries { Call, Called, Division, Duty, Entry, Event, Share, Turn, Worker }
 
@@ -24,3 +24,9 @@ pub fn divide_equally(original: Str, names: [Text]) -> Event {
 }
 
 pub fn on(day: Str, take event: Event) -> Entry { Entry { date: date(day), event } }
+
+// The rows under a title, with one space between their words.
+pub fn rows_under(title: Str, report: Str) -> List<Text> {
+  (_, some(below)) = report.cut_text("\n{title}\n") else return []
+  below.cut_text("\n\n").0.lines().map(line => line.words().list().join(" "))
+}

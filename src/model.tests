@@ -3,7 +3,7 @@ import ./amounts { Fee }
 import ./book { Book }
 import ./calendar { Date }
 import ./entries { Decision, Duty }
-import ./helpers { date }
+import ./helpers { date, rows_under }
 import ./notation { read_book }
 import ./report { standing }
 import ./rights { right_to }
@@ -328,12 +328,6 @@ fn check_rights(book: Book, today: Date, evening: Evening) {
   }
 
   expect standing(book, today).count("SUSPENDED") == suspensions
-}
-
-// The rows under a title, with one space between their words.
-fn rows_under(title: Str, report: Str) -> List<Text> {
-  (_, some(below)) = report.cut_text("\n{title}\n") else return []
-  below.cut_text("\n\n").0.lines().map(line => line.words().list().join(" "))
 }
 
 fn number_words(half_days: Int) -> Text { half_days_text(half_days).trim_suffix(".0") }

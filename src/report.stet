@@ -7,16 +7,17 @@ import ./entries { Allowance }
 import ./meaning { approvals_in }
 import ./register { Register }
 import ./rights { Right, right_to }
+import ./tally { Left }
 
 pub fn standing(book: Book, date: Date) -> Text {
   // The rows are made from the accounts and rules that the book gives for this very day.
-  claim before household_rows(shown, day) { day == date and is_register_for(shown, book, date) }
+  claim before household_rows(shown, _, day) { day == date and is_register_for(shown, book, date) }
   claim before remedy_rows(shown, day) { day == date and is_register_for(shown, book, date) }
 
   register = book.register_on(date)
   "Standing at the end of {date}\n"
     + section("The group's rules", rule_rows(register))
-    + section("Who may collect what", household_rows(register, date))
+    + section("Who may collect what", household_rows(register, book.left_on(date, register), date))
     + section("How to regain a right", remedy_rows(register, date))
     + section("Hardship", hardship_rows(book, register, date))
 }
@@ -48,11 +49,18 @@ internal fn remedy_text(to_settle: HalfDays, fee: Fee?) -> Text {
   if fee is some(rate) { "{work}, or pay {rupees_text(price(to_settle, rate))}" } else { work }
 }
 
-internal table right_text(right: Right) -> Str {
-  :allowed       => "yes"
-  :out_of_season => "closed"
-  :suspended(_)  => "SUSPENDED"
-  :away          => "away"
+internal fn right_text(right: Right, left: Left?) -> Text {
+  match right {
+    :allowed => if left is some(capped) { left_text(capped) } else { "yes" }
+    :out_of_season => "closed"
+    :suspended(_) => "SUSPENDED"
+    :away => "away"
+  }
+}
+
+fn left_text(left: Left) -> Text {
+  if left.quantity == 0 { return "used up" }
+  "{quantity_text(left.quantity, left.unit)} left{if left.is_shared { ", shared" } else { "" }}"
 }
 
 // A product's cap and its note, if it has them.
@@ -95,8 +103,12 @@ fn rule_rows(register: Register) -> List<List<Text>> {
   ])
 }
 
-fn household_rows(register: Register, date: Date) -> List<List<Text>> {
-  // Under the heading, each household has one row, with its own balance and rights.
+fn household_rows(
+  register: Register,
+  lefts: Map<(Text, Text), Left>,
+  date: Date,
+) -> List<List<Text>> {
+  // Under the heading, each household has one row, with its own balance, rights and allowances.
   claim result.size == register.households.size + 1
   claim if not register.households.is_empty() { result[0][2..] == register.products.keys() }
   claim every at, member in register.households.entry_list() {
@@ -104,8 +116,11 @@ fn household_rows(register: Register, date: Date) -> List<List<Text>> {
     row.size == register.products.size + 2
       and row[0] == member.key
       and row[1] == balance_text(member.value.owed)
-      and every column, product in register.products.values() {
-        row[column + 2] == right_text(right_to(product, member.value, date))
+      and every column, product in register.products.entry_list() {
+        row[column + 2] == right_text(
+          right_to(product.value, member.value, date),
+          lefts.get((member.key, product.key)),
+        )
       }
   }
 
@@ -113,7 +128,10 @@ fn household_rows(register: Register, date: Date) -> List<List<Text>> {
   var rows: List<List<Text>> = [["household", "balance"] + register.products.keys()]
   for name, household in register.households {
     var row: List<Text> = [name, balance_text(household.owed)]
-    for _, product in register.products { row.push(right_text(right_to(product, household, date))) }
+    for product_name, product in register.products {
+      row.push(right_text(right_to(product, household, date), lefts.get((name, product_name))))
+    }
+
     rows.push(row)
   }
 

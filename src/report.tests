@@ -280,3 +280,81 @@ test "the rules give the cap that is in force before a product's note" {
     """
   expect notice(book).contains("The group's rules\n{rules}\n\n")
 }
+
+test "a capped product shows what is left, unless it can't be collected at all" {
+  book = """
+    2083-04-01 worth work 2
+    2083-04-01 product firewood limit 1
+    2083-04-01 product fodder limit none
+    2083-04-01 product grass limit none: Not from the nursery
+    2083-04-01 allowance firewood 4 bhari month
+    2083-04-01 allowance fodder 1 bhari day
+    2083-04-01 allowance grass any doko
+    2083-04-01 join Thapa Gurung Magar
+    2083-04-20 collect Thapa firewood 1
+    2083-05-01 collect Thapa firewood 1
+    2083-05-02 collect Gurung firewood 5
+    2083-05-03 leave Gurung
+    2083-05-04 return Gurung
+    2083-05-05 call work Magar
+    2083-05-06 product firewood limit 1: Dry wood only
+    2083-05-09 collect Gurung fodder 1
+    2083-05-10 join Pariyar
+    2083-05-10 collect Thapa fodder 1
+    2083-05-10 collect Thapa grass 30
+    2083-05-11 collect Thapa firewood 2
+    """
+  expect notice(book, "2083-05-10") == """
+    Standing at the end of 2083-05-10
+
+    The group's rules
+    firewood  open all year  suspended above 1 day owed  4 bhari a month; Dry wood only
+    fodder    open all year  never suspended             1 bhari a day
+    grass     open all year  never suspended             Not from the nursery
+
+    Who may collect what
+    household  balance       firewood      fodder        grass
+    Thapa      owes nothing  3 bhari left  used up       yes
+    Gurung     owes nothing  used up       1 bhari left  yes
+    Magar      owes 2 days   SUSPENDED     1 bhari left  yes
+    Pariyar    owes nothing  4 bhari left  1 bhari left  yes
+
+    How to regain a right
+    Magar  firewood  do 1 day of extra work
+
+    """
+}
+
+test "households share an allowance just in the period in which they divided" {
+  book = """
+    2083-04-01 product firewood limit none
+    2083-04-01 product timber limit none
+    2083-04-01 allowance firewood 4 bhari month
+    2083-04-01 allowance timber 20 cft year 04-01
+    2083-04-01 join Magar Thapa
+    2084-03-30 collect Magar timber 20
+    2084-04-01 collect Magar timber 5
+    2084-04-10 divide Magar Kanchha
+    2084-05-01 collect Kanchha firewood 1
+    2084-05-02 collect Magar firewood 2
+    2084-05-05 divide Kanchha Nati
+    2084-05-06 collect Nati firewood 2
+    2084-05-06 collect Nati timber 3
+    2084-05-07 divide Thapa Jetha
+    """
+  expect notice(book, "2084-05-06") == """
+    Standing at the end of 2084-05-06
+
+    The group's rules
+    firewood  open all year  never suspended  4 bhari a month
+    timber    open all year  never suspended  20 cft a year from 04-01
+
+    Who may collect what
+    household  balance       firewood              timber
+    Magar      owes nothing  2 bhari left          12 cft left, shared
+    Thapa      owes nothing  4 bhari left          20 cft left
+    Kanchha    owes nothing  1 bhari left, shared  12 cft left, shared
+    Nati       owes nothing  1 bhari left, shared  12 cft left, shared
+
+    """
+}

@@ -22,7 +22,7 @@ pub fn statement(book: Book, date: Date, typed_name: Str) -> Text fails NotAMemb
   household = register.households[name]
   "At the end of {date}, {name}: {balance_text(household.owed)}\n"
     + section("History, in days", history_rows(book, name, household))
-    + section("May collect", right_rows(register, household, date))
+    + section("May collect", right_rows(book, register, name, date))
 }
 
 fn find_name(register: Register, typed_name: Str) -> Text? {
@@ -100,15 +100,16 @@ fn call_remarks(call: Call, name: Str, posting: Posting) -> List<Text> {
   remarks
 }
 
-fn right_rows(register: Register, household: Household, date: Date) -> List<List<Text>> {
-  register.products.map((name, product) => {
-    right = right_to(product, household, date)
+fn right_rows(book: Book, register: Register, name: Str, date: Date) -> List<List<Text>> {
+  lefts = book.left_on(date, register)
+  register.products.map((product_name, product) => {
+    right = right_to(product, register.households[name], date)
     detail: Text = match right {
-      :allowed => terms_text(register.allowances.get(name), product.note)
+      :allowed => terms_text(register.allowances.get(product_name), product.note)
       :suspended(to_settle) => "to regain it, {remedy_text(to_settle, register.fee)}"
       :out_of_season | :away => ""
     }
 
-    [name, right_text(right), detail]
+    [product_name, right_text(right, lefts.get((name, product_name))), detail]
   })
 }

@@ -34,3 +34,25 @@ test "a household is found in any spelling, once it has joined" {
   expect statement_of("THAPA").starts_with("At the end of 2083-09-05, Thapa: 1.5 days in hand\n")
   expect statement_of("Rai", "2083-09-06 join Rai") fails NotAMember { name: "Rai", .. }
 }
+
+test "a statement gives the cap wherever it would give the product's note" {
+  book = read_book("""
+    2083-04-01 product firewood limit none: Dry wood only
+    2083-04-01 product fodder limit none
+    2083-04-01 product timber limit none closed: Marked trees only
+    2083-04-01 allowance firewood 4 bhari month
+    2083-04-01 allowance fodder 1 bhari day
+    2083-04-01 allowance timber 20 cft year 04-01
+    2083-04-01 join Magar
+    2083-05-02 divide Magar Kanchha
+    2083-05-02 collect Magar firewood 1
+    2083-05-02 collect Magar fodder 1
+    """)
+  expect statement(book, date("2083-05-02"), "Kanchha").ends_with("""
+    May collect
+    firewood  3 bhari left, shared  4 bhari a month; Dry wood only
+    fodder    used up               1 bhari a day
+    timber    closed
+
+    """)
+}
