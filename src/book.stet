@@ -1,9 +1,11 @@
 // The library's way in: a checked list of entries, and the register that it gives on any date.
 import ./calendar { Date, Period }
-import ./entries { Entry, Hardship }
+import ./entries { Collection, Entry, Hardship }
+import ./household { Source }
 import ./meaning { approvals_in, can_follow, is_sound }
 import ./problems { Problem }
 import ./register { Register }
+import ./rights { Verdict, right_to, verdict_on }
 import ./tally { Left, Tallies }
 
 pub type Book { pub readonly entries: List<Entry> }
@@ -102,6 +104,29 @@ pub fn Book.left_on(self, date: Date, register: Register) -> Map<(Text, Text), L
   }
 
   lefts
+}
+
+// A collection, with its verdict as things stood at its place in the book.
+pub data Judged { source: Source, collection: Collection, verdict: Verdict }
+
+// Returns the collections of these days, in the book's order.
+pub fn Book.collections_in(self, days: Period) -> List<Judged> {
+  last = @entries.find_last_where(entry => entry.event is :collect(_) and days.covers(entry.date))
+    else return []
+  var register = Register.new(@entries), tallies = Tallies.new(), judged = List<Judged>()
+  for index, entry in @entries[..last + 1] {
+    if entry.event is :collect(collection) and days.covers(entry.date) {
+      Collection { name, product, quantity } = collection
+      right = right_to(register.products[product], register.households[name], entry.date)
+      left = tallies.left(@entries, index, entry.date, name, product, register.allowances[product])
+      verdict = verdict_on(quantity, right, left)
+      judged.push(Judged { source: Source { index, date: entry.date }, collection, verdict })
+    }
+
+    register.apply(index, entry) catch _ { panic("Book.new accepted every entry") }
+  }
+
+  judged
 }
 
 // Returns the hardship requests that are waiting for a decision on this day, in the book's order.

@@ -11,6 +11,8 @@ pub type Day = Int where 1 <= it <= 32
 pub data MonthDay { month: Month, day: Day }
 pub data Date { year: Year, in_year: MonthDay }
 
+pub const earliest = Date { year: 0, in_year: MonthDay { month: 1, day: 1 } }
+
 pub MonthDay is Ordered
 pub Date is Ordered
 
@@ -105,6 +107,6 @@ pub fn Cycle.start(self, date: Date) -> Date {
     :month => Date { ..date, in_year: MonthDay { ..date.in_year, day: 1 } }
     :year(first) if first <= date.in_year => Date { year: date.year, in_year: first }
     :year(first) if date.year > 0 => Date { year: date.year - 1, in_year: first }
-    :year(_) => Date { year: 0, in_year: MonthDay { month: 1, day: 1 } }  // No date is earlier.
+    :year(_) => earliest
   }
 }

@@ -1,6 +1,6 @@
 // Compares allowances with a plain model, on generated histories that cross days, months and years.
 // Its duties are the simplest that lead to a suspension, since model.tests has the rest.
-import ./calendar { Date }
+import ./calendar { Date, Period }
 import ./helpers { date, rows_under }
 import ./notation { read_book }
 import ./report { standing }
@@ -54,7 +54,9 @@ data Line { step: Step, collections: List<(Pick, Good, Load)>, gap: Gap }
 
 data House { is_away: Bool = false, is_owing: Bool = false }
 data Link { day: Int, original: Int, branch: Int }
-data Taken { day: Int, house: Int, good: Good, load: Int }
+data Taken { day: Int, house: Int, good: Good, load: Int, verdict: Text }
+
+fn Taken.words(self) -> Text { "{@good.name} {@load} {@good.unit} {@verdict}" }
 
 type Model {
   day: Int = 0,
@@ -130,7 +132,11 @@ fn Model.take_step(edit self, step: Step) {
     }
     :collect(pick, good, load) => {
       @write("collect h{pick % count} {good.name} {load}")
-      @taken.push(Taken { day: @day, house: pick % count, good, load })
+      house = pick % count
+      beyond = load - (@left(house, good)?.quantity else load)
+      verdict = @bar(house, good)
+        else if beyond > 0 { "over by {beyond} {good.unit}" } else { "allowed" }
+      @taken.push(Taken { day: @day, house, good, load, verdict })
     }
   }
 }
@@ -200,7 +206,11 @@ test "every day's notice and statements say what the model does" (lines: List<Li
       cells = Good.all.map(good => evening.cell(at, good))
       balance = if house.is_owing { "owes 1 day" } else { "owes nothing" }
       expect rows[at + 1] == "h{at} {balance} {cells.join(" ")}"
-      own = rows_under("May collect", statement(book, today, "h{at}"))
+      text = statement(book, today, "h{at}")
+      expect rows_under("Collected", text) == evening.taken
+        .filter(taken => taken.house == at)
+        .map(taken => "{on_day(taken.day)} {taken.words()}")
+      own = rows_under("May collect", text)
       for column, good in Good.all {
         expect own[column].starts_with("{good.name} {cells[column]}")
       }
@@ -222,5 +232,28 @@ test "dividing, leaving or returning leaves everyone with what the family had" (
   for (name, product), left in changed_book.left_on(today, changed_book.register_on(today)) {
     had = before.get((name, product)) else before[("h{pick % model.houses.size}", product)]
     expect left.quantity == had.quantity
+  }
+}
+
+// The collection goes into the middle of the book, above all the entries of later days.
+test "collecting just what a statement says is left is allowed, and one more is over by one" (
+  lines: List<Line>,
+  pick: Pick,
+  good: Good,
+) {
+  evenings = run_model(lines)
+  text = evenings[evenings.size - 1].text
+  book = read_book(text)
+  for evening in evenings {
+    today = on_day(evening.day)
+    name = "h{pick % evening.houses.size}"
+    row = rows_under("May collect", statement(book, today, name))[Int(good)]
+    left = row.words().get(1)?.to_int() else continue
+    for more in 0..=1 {
+      entry = "{today} collect {name} {good.name} {left + more}\n"
+      longer = read_book(evening.text + entry + text[evening.text.size..])
+      expect longer.collections_in(Period { first: today, last: today }).last()?.verdict
+        == if more == 0 { :allowed } else { :over(1) }
+    }
   }
 }

@@ -1,12 +1,12 @@
 // Compares the library with a plain model, on generated histories that go through the book's text.
 import ./amounts { Fee }
 import ./book { Book }
-import ./calendar { Date }
+import ./calendar { Date, Period }
 import ./entries { Decision, Duty }
 import ./helpers { date, rows_under }
 import ./notation { read_book }
 import ./report { standing }
-import ./rights { right_to }
+import ./rights { Verdict, right_to }
 import ./statement { statement }
 
 // A Pick chooses among the households that exist at the time.
@@ -547,4 +547,46 @@ test "if everyone was exempt throughout, nobody is ever suspended" (lines: List<
 
   book = read_book(text)
   for day in 0..model.evenings.size { expect balances_on(book, day).all(owed => owed <= 0) }
+}
+
+// After each day's entries, every household collects some firewood, which has no cap.
+fn check_verdicts(model: Model) {
+  var text = "", day = 0
+  for line in model.text.lines() + ["{day_text(model.evenings.size)} fee none"] {
+    if line.starts_with("{day_text(day + 1)} ") {
+      text.add("{day_text(day)} allowance firewood any bhari\n")
+      for at in 0..model.evenings[day].houses.size {
+        text.add("{day_text(day)} collect h{at} firewood 1\n")
+      }
+
+      day += 1
+    }
+
+    text.add("{line}\n")
+  }
+
+  book = read_book(text)
+  for at, evening in model.evenings {
+    today = date(day_text(at))
+    expect book.collections_in(Period { first: today, last: today }).map(judged => judged.verdict)
+      == evening.houses.map(house => evening.verdict(house))
+    expect balances_on(book, at) == evening.balances()
+  }
+}
+
+fn Evening.verdict(self, house: House) -> Verdict {
+  if house.is_away { return :away }
+  if @limits[:firewood] is some(most) and house.owed > most { :suspended } else { :allowed }
+}
+
+test "a collection is suspended just as the model's balance says, and changes no balance" (
+  lines: List<Line>,
+) {
+  check_verdicts(run_model(opening + lines))
+}
+
+test "so is one in a book that is full of hardships and divisions" (
+  steps: List<(FamilyStep, Bool)>,
+) {
+  check_verdicts(run_model(family_history(steps)))
 }

@@ -6,7 +6,7 @@ import ./calendar { Cycle, Date, Period, Season }
 import ./entries { Allowance }
 import ./meaning { approvals_in }
 import ./register { Register }
-import ./rights { Right, right_to }
+import ./rights { Right, Verdict, right_to }
 import ./tally { Left }
 
 pub fn standing(book: Book, date: Date) -> Text {
@@ -61,6 +61,16 @@ internal fn right_text(right: Right, left: Left?) -> Text {
 fn left_text(left: Left) -> Text {
   if left.quantity == 0 { return "used up" }
   "{quantity_text(left.quantity, left.unit)} left{if left.is_shared { ", shared" } else { "" }}"
+}
+
+internal fn verdict_text(verdict: Verdict, unit: Str) -> Text {
+  match verdict {
+    :away => "away"
+    :suspended => "suspended"
+    :closed => "closed"
+    :over(quantity) => "over by {quantity_text(quantity, unit)}"
+    :allowed => "allowed"
+  }
 }
 
 // A product's cap and its note, if it has them.

@@ -1,8 +1,9 @@
 // Whether a household may collect a product, and if it's suspended, what gets the right back.
-import ./amounts { HalfDays }
+import ./amounts { HalfDays, Quantity }
 import ./calendar { Date }
 import ./entries { Product }
 import ./household { Household }
+import ./tally { Left }
 
 // A suspension shows even out of season, so that it can be settled before the forest opens.
 pub type Right = allowed | out_of_season | suspended(to_settle: HalfDays) | away
@@ -39,4 +40,18 @@ pub fn right_to(product: Product, household: Household, date: Date) -> Right {
 
 spec fn is_within_limit(product: Product, owed: Int) -> Bool {
   if product.limit is some(limit) { owed <= limit } else { true }
+}
+
+// A collection that is over has the part of it that was beyond what was left.
+pub type Verdict = away | suspended | closed | over(by: Quantity) | allowed
+
+pub fn verdict_on(quantity: Quantity, right: Right, left: Left?) -> Verdict {
+  match right {
+    :away => :away
+    :suspended(_) => :suspended
+    :out_of_season => :closed
+    :allowed if left is some(capped) and quantity > capped.quantity =>
+      :over(quantity - capped.quantity)
+    :allowed => :allowed
+  }
 }

@@ -1,12 +1,12 @@
-// One household's statement: how its balance came about, and what it may collect.
-import ./amounts { HalfDays, days_number, rupees_text }
+// One household's statement: how its balance came about, and what it may collect and has collected.
+import ./amounts { HalfDays, days_number, quantity_text, rupees_text }
 import ./book { Book }
-import ./calendar { Date }
+import ./calendar { Date, Period, earliest }
 import ./entries { Call, Duty, Entry }
 import ./household { Household, Posting }
 import ./notation { name_key }
 import ./register { Register }
-import ./report { balance_text, remedy_text, right_text, section, terms_text }
+import ./report { balance_text, remedy_text, right_text, section, terms_text, verdict_text }
 import ./rights { right_to }
 
 pub data NotAMember { name: Text, date: Date }
@@ -23,6 +23,7 @@ pub fn statement(book: Book, date: Date, typed_name: Str) -> Text fails NotAMemb
   "At the end of {date}, {name}: {balance_text(household.owed)}\n"
     + section("History, in days", history_rows(book, name, household))
     + section("May collect", right_rows(book, register, name, date))
+    + section("Collected", collected_rows(book, register, name, date))
 }
 
 fn find_name(register: Register, typed_name: Str) -> Text? {
@@ -38,18 +39,21 @@ fn history_rows(book: Book, name: Str, household: Household) -> List<List<Text>>
   for posting in household.history {
     entry = book.entries[posting.source.index]
     owed += posting.change()
-    note = if entry.note.is_empty() { "" } else { ": {entry.note}" }
     rows.push([
       "{entry.date}",
       blank_if_zero(posting.due),
       blank_if_zero(posting.settled),
       blank_if_zero(posting.shared),
       days_number(owed),
-      describe(entry, name, posting) + note,
+      describe(entry, name, posting) + note_text(entry),
     ])
   }
 
   rows
+}
+
+fn note_text(entry: Entry) -> Text {
+  if entry.note.is_empty() { "" } else { ": {entry.note}" }
 }
 
 fn blank_if_zero(days: HalfDays) -> Text {
@@ -112,4 +116,21 @@ fn right_rows(book: Book, register: Register, name: Str, date: Date) -> List<Lis
 
     [product_name, right_text(right, lefts.get((name, product_name))), detail]
   })
+}
+
+fn collected_rows(book: Book, register: Register, name: Str, date: Date) -> List<List<Text>> {
+  var rows = List<List<Text>>()
+  for judged in book.collections_in(Period { first: earliest, last: date }) {
+    collection = judged.collection
+    if collection.name != name { continue }
+    unit = register.allowances[collection.product].unit
+    rows.push([
+      "{judged.source.date}",
+      collection.product,
+      quantity_text(collection.quantity, unit),
+      verdict_text(judged.verdict, unit) + note_text(book.entries[judged.source.index]),
+    ])
+  }
+
+  rows
 }

@@ -56,3 +56,38 @@ test "a statement gives the cap wherever it would give the product's note" {
 
     """)
 }
+
+test "a statement ends with the household's own collections, each judged at its place in the book" {
+  book = """
+    2083-04-01 worth work 2
+    2083-04-01 fee 500
+    2083-04-01 product firewood limit 1: Dry wood only
+    2083-04-01 allowance firewood 4 bhari month
+    2083-04-01 join Thapa Magar
+    2083-05-05 collect Magar firewood 1: Permit 14
+    2083-05-05 call work Magar
+    2083-05-05 collect Magar firewood 1
+    2083-05-06 pay Magar 500
+    2083-05-07 collect magar Firewood ३: Wedding
+    2083-05-07 collect Thapa firewood 1
+    2083-05-08 allowance firewood 7 Bhari month
+    2083-05-20 collect Magar firewood 1
+    """
+  expect statement(read_book(book), date("2083-05-10"), "Magar") == """
+    At the end of 2083-05-10, Magar: owes 1 day
+
+    History, in days
+    date        due  settled  shared  owed  entry
+    2083-05-05  2                     2     work (missed)
+    2083-05-06       1                1     paid Rs 500
+
+    May collect
+    firewood  2 bhari left  7 bhari a month; Dry wood only
+
+    Collected
+    2083-05-05  firewood  1 bhari  allowed: Permit 14
+    2083-05-05  firewood  1 bhari  suspended
+    2083-05-07  firewood  3 bhari  over by 1 bhari: Wedding
+
+    """
+}
