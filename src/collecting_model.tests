@@ -1,6 +1,7 @@
 // Compares allowances with a plain model, on generated histories that cross days, months and years.
 // Its duties are the simplest that lead to a suspension, since model.tests has the rest.
 import ./calendar { Date, Period }
+import ./collections { collections }
 import ./helpers { date, rows_under }
 import ./notation { read_book }
 import ./report { standing }
@@ -256,4 +257,26 @@ test "collecting just what a statement says is left is allowed, and one more is 
         == if more == 0 { :allowed } else { :over(1) }
     }
   }
+}
+
+test "the committee's report has the model's totals and verdicts, for any days" (
+  lines: List<Line>,
+  one: u8,
+  other: u8,
+) {
+  evenings = run_model(lines)
+  model = evenings[evenings.size - 1]
+  days = [one, other].map(pick => evenings[pick % evenings.size].day).sorted()
+  text = collections(read_book(model.text), on_day(days[0]), on_day(days[1]))
+  covered = model.taken.filter(taken => days[0] <= taken.day <= days[1])
+  var totals = List<Text>()
+  for good in Good.all {
+    total = covered.filter(taken => taken.good == good).sum(taken => taken.load)
+    if total > 0 { totals.push("{good.name} {total} {good.unit}") }
+  }
+
+  expect rows_under("Totals", text) == totals
+  expect rows_under("Not allowed", text) == covered
+    .filter(taken => taken.verdict != "allowed")
+    .map(taken => "{on_day(taken.day)} h{taken.house} {taken.words()}")
 }

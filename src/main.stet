@@ -4,6 +4,7 @@ import io
 import system
 import ./book { Book }
 import ./calendar { Date }
+import ./collections { collections }
 import ./notation
 import ./report
 import ./statement { NotAMember, statement }
@@ -13,8 +14,12 @@ type Command =
   | check(book: cli.File)  // look for mistakes in the book
   | standing(book: cli.File, date: Date)  // print who may collect what on that day
   | statement(book: cli.File, date: Date, household: Text)  // explain one household's balance
+  | collections(book: cli.File, Days)  // print what was collected, and what wasn't allowed
+
+data Days { first: Date, last: Date } where first <= last, "FIRST-DAY is after LAST-DAY"
 
 Command is cli.Cli
+Days is cli.Cli { first as "FIRST-DAY", last as "LAST-DAY" }
 
 fn read_book(file: cli.File) -> Book { notation.read_book(io.read_text(file.path())) }
 
@@ -26,6 +31,7 @@ fn output_of(command: Command) -> Text {
     }
     :standing(file, date) => report.standing(read_book(file), date)
     :statement(file, date, name) => statement(read_book(file), date, name)
+    :collections(file, days) => collections(read_book(file), days.first, days.last)
   }
 }
 

@@ -124,3 +124,36 @@ test "a second worth under one call is a mistake, even if the two agree" with sc
     """
   with_example(() => expect_mistake("check book", entries, line: 8))
 }
+
+test "a collection with no allowance above it, or a change of unit, stops the report"
+    with scenarios {
+  no_allowance = """
+    2083-04-01 product fodder limit 2
+    2083-04-01 allowance fodder 1 bhari day
+    2083-05-01 collect Magar fodder 1000000
+    2083-05-01 collect Magar firewood 2
+    2083-05-01 allowance firewood 4 bhari month
+    """
+  other_unit = """
+    2083-04-01 allowance firewood 4 bhari month
+    2083-05-01 allowance firewood any bhari
+    2083-06-01 allowance firewood 120 kg month
+    """
+  command = each("check book", "collections book 2083-04-01 2083-04-01")
+  with_example(() => {
+    expect_mistake(command, no_allowance, line: 8)
+    expect_mistake(command, other_unit, line: 7)
+  })
+}
+
+test "the collections of one day are printed, but a first day after the last exits with 2"
+    with scenarios {
+  with_example(() => {
+    expect run_command("collections book 2083-05-01 2083-05-01")
+      == CommandResult { stdout: "Collections from 2083-05-01 to 2083-05-01\n" }
+    expect run_command("collections book 2083-05-02 2083-05-01") == CommandResult {
+      exit_code: 2,
+      stderr: "forest: FIRST-DAY is after LAST-DAY (see --help)\n",
+    }
+  })
+}
