@@ -2,7 +2,8 @@
 
 A library, and a small command, that fold a community forest group's work days, patrol turns and
 meetings into each household's standing: what it owes, what it may collect, and how to regain a
-suspended right. The secretary keeps the book as a text file, which the command only reads.
+suspended right. It also holds what is collected against each household's allowance. The secretary
+keeps the book as a text file, which the command only reads.
 
 ## Running it
 Build it with `stet build`, which writes tmp/main.
@@ -10,10 +11,13 @@ Build it with `stet build`, which writes tmp/main.
     tmp/main check example/book.txt
     tmp/main standing example/book.txt 2083-09-05
     tmp/main statement example/book.txt 2083-09-05 Magar
+    tmp/main collections example/book.txt 2083-08-01 2083-09-05
 
 `standing` prints [the notice for the group](example/standing.txt) at the end of that day, and
-`statement` prints [one household's history](example/statement.txt). The exit code is 1 for a mistake
-in the book, 2 for a wrong argument or an unreadable file, and 3 if the output was lost.
+`statement` prints [one household's history](example/statement.txt). `collections` prints
+[the totals, and what wasn't allowed](example/collections.txt), from the first day to the last. The exit
+code is 1 for a mistake in the book, 2 for a wrong argument or an unreadable file, and 3 if the output
+was lost.
 
 ## The book
 [example/book.txt](example/book.txt) is one to start from. Each entry begins with its date, in Bikram
@@ -24,7 +28,9 @@ with # is a comment. Names are single words in any script, and digits may be Dev
 |-|-|
 | `worth meeting 0.5` | The days that a `work`, `patrol` or `meeting` call counts for, from now on |
 | `fee 500` | The rupees that settle a day, or `none` |
-| `product firewood limit 1 season 09-01 11-30: 4 bhari a month` | A household that owes more than the limit is suspended. The limit may be `none`. The season may be left out, or replaced by `closed` |
+| `product firewood limit 1 season 09-01 11-30: Dry wood only` | A household that owes more than the limit is suspended. The limit may be `none`. The season may be left out, or replaced by `closed` |
+| `allowance firewood 4 bhari month` | What each household may collect in a `day`, a `month` or a `year 04-01`, which begins on that day. `allowance fodder any bhari` sets no cap |
+| `collect Magar firewood 2` | What a household took, whether or not it was allowed to |
 | `join Thapa Gurung` | New member households |
 | `leave Tamang`, `return Tamang` | While it's away, a household isn't called and collects nothing. Its balance waits for it |
 | `divide Magar=2 Kanchha=1` | Magar carries on, and Kanchha branches off with a third of the balance. A share is 1 if it's left out |
@@ -66,6 +72,19 @@ The book doesn't say whose hardship it was, so a new household gets each exempti
 that covers the day of the division. It also gets each one that begins later, if its approval is above
 the division in the book. Both pass down later divisions in the same way.
 
+### Allowances
+A product needs an allowance before it's collected. It keeps that when it's entered again, and its unit
+never changes. Amounts are whole, from 1 to 1,000,000.
+
+What is left is the allowance less all that was collected so far in the period, and never below 0.
+Nothing carries over, and a new allowance applies at once. Newcomers get the whole amount, and leaving
+and returning reset nothing. Households that are linked by divisions made in the period share one
+allowance until it ends. The notice says `3 bhari left`, `3 bhari left, shared` or `used up`.
+
+Each collection gets the first of these verdicts that applies at its place in the book: `away`,
+`suspended`, `closed`, `over by 1 bhari` and `allowed`. Whichever it is, the collection counts in full
+and changes no balance. Of the entries below it, only a hardship's approval can change the verdict.
+
 ## The library
 Everything in src/ but main.stet is the library, and does no input or output. Make a `Book` from text
 with `notation.read_book`, or from the values in entries.stet with `Book.new`. Balances are in half days.
@@ -75,8 +94,12 @@ with `notation.read_book`, or from the values in entries.stet with `Book.new`. B
     right = right_to(register.products["firewood"], register.households["Magar"], date)
     if right is :suspended(half_days) { Console.print("settle {days_text(half_days)}") }
 
-`report.standing` and `statement.statement` return the command's two reports. To use the library in
-another program, copy those modules into it and import them by path. It isn't a package for `stet add`.
+    left = book.left_on(date, register).get(("Magar", "firewood"))  // This is none if there's no cap.
+    breaches = book.collections_in(Period { first, last }).filter(each => each.verdict != :allowed)
+
+`report.standing`, `statement.statement` and `collections.collections` return the command's three
+reports. To use the library in another program, copy those modules into it and import them by path. It
+isn't a package for `stet add`.
 
 ## What is proved
 The proofs begin at a book's entries, after the text has been read, and end at the notice's rows,

@@ -10,6 +10,11 @@ date        due  settled  shared  owed  entry
 2083-08-15  1                     4     work (missed): Clearing the fire line
 
 May collect
-firewood     SUSPENDED  to regain it, do 3 days of extra work, or pay Rs 1500
-fodder       SUSPENDED  to regain it, do 2 days of extra work, or pay Rs 1000
+firewood     SUSPENDED            to regain it, do 3 days of extra work, or pay Rs 1500
+fodder       SUSPENDED            to regain it, do 2 days of extra work, or pay Rs 1000
 leaf-litter  closed
+timber       12 cft left, shared  20 cft a year from 04-01
+
+Collected
+2083-05-20  timber    8 cft    allowed: Roof beams
+2083-09-02  firewood  2 bhari  suspended

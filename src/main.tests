@@ -4,6 +4,7 @@ import server/scenarios { CommandResult, run_command, write_file }
 const example: Str = embed "../example/book.txt"
 const example_standing: Str = embed "../example/standing.txt"
 const example_statement: Str = embed "../example/statement.txt"
+const example_collections: Str = embed "../example/collections.txt"
 
 fn with_example(scene: fn()) {
   scenarios.run(main, autostart: false, () => {
@@ -16,7 +17,7 @@ test "the example's standing is printed" with scenarios {
   with_example(() => {
     expect run_command("standing book 2083-09-05") == CommandResult { stdout: example_standing }
     expect run_command("check book")
-      == CommandResult { stdout: "The book is in order, with 24 entries.\n" }
+      == CommandResult { stdout: "The book is in order, with 35 entries.\n" }
   })
 }
 
@@ -28,6 +29,13 @@ test "a member's statement is printed, and a stranger's exits with 2" with scena
       exit_code: 2,
       stderr: "forest: no household named Rai had joined by 2083-09-05\n",
     }
+  })
+}
+
+test "the example's collections are printed" with scenarios {
+  with_example(() => {
+    expect run_command("collections book 2083-08-01 2083-09-05")
+      == CommandResult { stdout: example_collections }
   })
 }
 

@@ -15,7 +15,7 @@ test "doing what the notice says regains the right, and half a day less doesn't"
   expect notice(example).contains(remedy)
   enough = each("extra Magar 2", "pay Magar 1000", "extra Thapa 2 for Magar")
   expect notice("{example}2083-10-01 {enough}")
-    .contains("Magar          owes 2 days       SUSPENDED  yes ")
+    .contains("Magar          owes 2 days       SUSPENDED     1 bhari left ")
   expect notice("{example}2083-10-01 pay Magar 750")
     .contains("Magar          fodder    do 0.5 days of extra work, or pay Rs 250")
 }
@@ -26,7 +26,7 @@ test "a remedy for more days than one entry may name is entered in parts" {
   expect notice(book).contains("fodder    do 1198 days of extra work, or pay Rs 599000")
   expect read_book("{book}2083-10-01 pay Gurung 599000") fails _
   expect notice("{book}2083-10-01 pay Gurung 500000\n2083-10-01 pay Gurung 99000")
-    .contains("Gurung         owes 2 days       SUSPENDED  yes ")
+    .contains("Gurung         owes 2 days       SUSPENDED     1 bhari left ")
 }
 
 test "with no agreed fee, only work is offered" {
@@ -41,7 +41,7 @@ test "a product that is closed shows so in the rules, and nobody may collect it"
 
 test "a household that has left is shown as away, with its balance" {
   expect notice(example, "2083-07-01")
-    .contains("Tamang     owes 1 day     away       away       away\n")
+    .contains("Tamang     owes 1 day     away       away          away         away\n")
 }
 
 test "the notice has only the hardships that are current or waiting, without their reasons" {
