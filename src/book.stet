@@ -2,11 +2,11 @@
 import ./calendar { Date, Period }
 import ./entries { Collection, Entry, Hardship }
 import ./household { Source }
-import ./meaning { approvals_in, can_follow, is_sound }
+import ./meaning { approvals_in, can_follow, is_in_order, is_sound }
 import ./problems { Problem }
 import ./register { Register }
 import ./rights { Verdict, right_to, verdict_on }
-import ./tally { Left, Tallies }
+import ./tally { Left, Tallies, is_left }
 
 pub type Book { pub readonly entries: List<Entry> }
   claim is_in_order(@entries)
@@ -37,10 +37,6 @@ spec fn is_first_mistake(entries: [Entry], at: Int) -> Bool {
   0 <= at < entries.size
     and is_sound(entries[..at], approvals)
     and not can_follow(entries[..at], approvals, entries[at])
-}
-
-spec fn is_in_order(entries: [Entry]) -> Bool {
-  every i in 1..entries.size { entries[i - 1].date <= entries[i].date }
 }
 
 // The entries that have taken effect by the end of this day.
@@ -93,10 +89,36 @@ spec fn charges_nothing_while_exempt(entries: [Entry], register: Register) -> Bo
 // Returns what is left at the end of this day, by household and product, given that day's register.
 // A product with no cap is left out.
 pub fn Book.left_on(self, date: Date, register: Register) -> Map<(Text, Text), Left> {
+  claim @leaves(result, date, register)
+
   count = @entries.count(entry => entry.date <= date)
   var tallies = Tallies.new(), lefts = Map<(Text, Text), Left>()
   for product, allowance in register.allowances {
+    invariant tallies.follows(@entries, count)
+    invariant every key, left in lefts {
+      register.allowances.get(key.1) is some(rule)
+        and is_left(left, @entries[..count], date, key.0, key.1, rule)
+    }
+
+    invariant every done, rule in register.allowances {
+      _rest.has(done)
+        or rule.cap is none
+        or every name, _ in register.households { lefts.has((name, done)) }
+    }
+
+    spec before = lefts
     for name, _ in register.households {
+      invariant tallies.follows(@entries, count)
+      invariant every key, left in lefts {
+        register.allowances.get(key.1) is some(rule)
+          and is_left(left, @entries[..count], date, key.0, key.1, rule)
+      }
+
+      invariant every key, _ in before { lefts.has(key) }
+      invariant every done, _ in register.households {
+        _rest.has(done) or allowance.cap is none or lefts.has((done, product))
+      }
+
       if tallies.left(@entries, count, date, name, product, allowance) is some(left) {
         lefts[(name, product)] = left
       }
@@ -104,6 +126,21 @@ pub fn Book.left_on(self, date: Date, register: Register) -> Map<(Text, Text), L
   }
 
   lefts
+}
+
+// Each of the register's households has just what the entries up to that day leave it.
+pub spec fn Book.leaves(
+  self,
+  lefts: Map<(Text, Text), Left>,
+  date: Date,
+  register: Register,
+) -> Bool {
+  (every key, _ in lefts { register.allowances.has(key.1) })
+    and every name, _ in register.households {
+      every product, allowance in register.allowances {
+        is_left(lefts.get((name, product)), @up_to(date), date, name, product, allowance)
+      }
+    }
 }
 
 // A collection, with its verdict as things stood at its place in the book.

@@ -100,8 +100,24 @@ pub fn Season.covers(self, date: Date) -> Bool {
 // How often an allowance starts afresh.
 pub type Cycle = day | month | year(first: MonthDay)
 
+// Two dates are in one period just if they have the same number here.
+spec fn Cycle.period_number(self, date: Date) -> Int {
+  match self {
+    :day => date.number()
+    :month => date.year * 12 + date.in_year.month
+    :year(first) => (date.number() - first.month * 100 - first.day).floor_div(10_000)
+  }
+}
+
 // Returns the first day of the period that this date is in.
 pub fn Cycle.start(self, date: Date) -> Date {
+  claim result <= date
+  claim every day: Date {
+    if day <= date {
+      (result <= day) == (@period_number(day) == @period_number(date))
+    }
+  }
+
   match self {
     :day => date
     :month => Date { ..date, in_year: MonthDay { ..date.in_year, day: 1 } }

@@ -5,7 +5,7 @@
 import ./amounts { Amount, Fee, is_price_of }
 import ./calendar { Date, Period }
 import ./entries {
-  Allowance, Approval, Call, Division, Duty, Entry, Exemption, Hardship, Product, Turn,
+  Allowance, Approval, Call, Cap, Division, Duty, Entry, Exemption, Hardship, Product, Turn,
 }
 import ./shares { left_after, share_at }
 
@@ -205,6 +205,51 @@ pub spec fn added_by_call(name: Text, account: Account, date: Date, call: Call, 
   due = if is_due { worth } else { 0 }
   turns = call.roll.count(turn => turn.credited == name)
   if call.duty != :meeting { due - turns * worth } else if turns == 0 { due } else { 0 }
+}
+
+// The household that this one was part of when the day `start` began. A newcomer is its own family.
+pub spec fn family_in(past: [Entry], start: Date, name: Text) -> Text {
+  entry = past.last() else return name
+  earlier = past[..past.size - 1]
+  family_in(earlier, start, if entry.date < start { name } else { name_before(entry, name) })
+}
+
+// The household has had a part in a division on that day or later.
+pub spec fn has_divided(past: [Entry], start: Date, name: Text) -> Bool {
+  entry = past.last() else return false
+  has_divided(past[..past.size - 1], start, name)
+    or (start <= entry.date and entry.event is :divide(division) and is_party(division, name))
+}
+
+pub spec fn is_party(division: Division, name: Text) -> Bool {
+  name == division.original.name or division.branches.any(branch => branch.name == name)
+}
+
+// All that a family has collected of a product on that day or later, whatever the verdicts.
+pub spec fn collected_in(past: [Entry], start: Date, product: Text, family: Text) -> Int {
+  claim result >= 0
+
+  entry = past.last() else return 0
+  earlier = past[..past.size - 1]
+  before = collected_in(earlier, start, product, family)
+  if start <= entry.date
+      and entry.event is :collect(collection)
+      and collection.product == product
+      and family_in(earlier, start, collection.name) == family {
+    before + collection.quantity
+  } else {
+    before
+  }
+}
+
+// What a household has left of a capped product on this day.
+pub spec fn left_in(past: [Entry], date: Date, name: Text, product: Text, cap: Cap) -> Int {
+  start = cap.cycle.start(date)
+  max(cap.quantity - collected_in(past, start, product, family_in(past, start, name)), 0)
+}
+
+pub spec fn is_in_order(entries: [Entry]) -> Bool {
+  every i in 1..entries.size { entries[i - 1].date <= entries[i].date }
 }
 
 // Every entry makes sense after those above it.

@@ -11,7 +11,10 @@ import ./tally { Left }
 
 pub fn standing(book: Book, date: Date) -> Text {
   // The rows are made from the accounts and rules that the book gives for this very day.
-  claim before household_rows(shown, _, day) { day == date and is_register_for(shown, book, date) }
+  claim before household_rows(shown, lefts, day) {
+    day == date and is_register_for(shown, book, date) and book.leaves(lefts, date, shown)
+  }
+
   claim before remedy_rows(shown, day) { day == date and is_register_for(shown, book, date) }
 
   register = book.register_on(date)
