@@ -1,10 +1,36 @@
 // What members are promised about their allowances. These are stated of the terms in meaning.stet,
 // which Book.left_on and Book.collections_in are proved to give. None of this runs.
+import ./amounts { Quantity }
+import ./book { Book }
 import ./calendar { Date }
-import ./entries { Approval, Cap, Entry }
+import ./entries { Approval, Cap, Collection, Entry }
 import ./meaning {
-  account_in, can_follow, collected_in, family_in, has_divided, is_party, is_sound, left_in,
-  name_before,
+  account_in, approvals_in, can_follow, collected_in, family_in, is_party, is_sound, left_in,
+  name_before, verdict_in,
+}
+import ./rights { right_to }
+
+// Where the day's notice shows what is left, that much or less is allowed as the day's next entry,
+// and any more is over by the difference.
+pub proof fn what_is_left_is_allowed(
+  book: Book,
+  date: Date,
+  name: Text,
+  product: Text,
+  quantity: Quantity,
+) {
+  spec register = book.register_on(date)
+  spec past = book.up_to(date)
+  spec approvals = approvals_in(book.entries)
+  spec collection = Collection { name, product, quantity }
+  claim if register.households.get(name) is some(household)
+      and register.products.get(product) is some(rule)
+      and right_to(rule, household, date) == :allowed
+      and book.left_on(date, register).get((name, product)) is some(left) {
+    can_follow(past, approvals, Entry { date, event: :collect(collection) })
+      and verdict_in(past, approvals, date, collection)
+        == if quantity <= left.quantity { :allowed } else { :over(quantity - left.quantity) }
+  }
 }
 
 // Each division since that day has all its households in the group, or none of them.

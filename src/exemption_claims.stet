@@ -1,6 +1,6 @@
 // What members are promised about hardship, across any number of divisions. These are stated of the
 // accounts in meaning.stet, which Book.register_on is proved to give. None of this runs.
-import ./book { Book }
+import ./book { Book, Judged }
 import ./calendar { Date, Period }
 import ./entries { Approval, Call, Entry, Exemption, Hardship, Product }
 import ./meaning {
@@ -160,6 +160,41 @@ pub proof fn suspended_only_for_unexcused_duties(
   } by {
     nothing_missed_while_exempt(book, date, name, day)
     nothing_missed_while_family_exempt(book, date, name, day)
+  }
+
+  owes_no_more_than_unexcused(past, approvals, name, own)
+}
+
+// Nor is a collection marked suspended unless those duties, from above it, are over the limit.
+pub proof fn collection_suspended_only_for_unexcused_duties(
+  book: Book,
+  days: Period,
+  judged: Judged,
+) {
+  require judged.source.index < book.entries.size
+
+  spec past = book.entries[..judged.source.index]
+  spec approvals = approvals_in(book.entries)
+  spec name = judged.collection.name
+  claim if book.collections_in(days).has(judged) and judged.verdict == :suspended {
+    account_in(past, approvals, name) is some(account)
+      and rules_in(past).products.get(judged.collection.product) is some(product)
+      and product.limit is some(limit)
+      and unexcused_duties(
+        past,
+        approvals,
+        name,
+        account.exemptions.map(exemption => exemption.period) + approved_for_family(past, name),
+      ) > limit
+  }
+
+  account = account_in(past, approvals, name) else return
+  own = account.exemptions.map(exemption => exemption.period) + approved_for_family(past, name)
+  prove every day: Date {
+    not (own.any(period => period.covers(day)) and missed_on(past, approvals, name, day))
+  } by {
+    missed_only_outside_exemptions(book.entries, past.size, name, day)
+    family_exemption_lasts(book.entries, past.size, name, day)
   }
 
   owes_no_more_than_unexcused(past, approvals, name, own)

@@ -5,8 +5,10 @@
 import ./amounts { Amount, Fee, is_price_of }
 import ./calendar { Date, Period }
 import ./entries {
-  Allowance, Approval, Call, Cap, Division, Duty, Entry, Exemption, Hardship, Product, Turn,
+  Allowance, Approval, Call, Cap, Collection, Division, Duty, Entry, Exemption, Hardship, Product,
+  Turn,
 }
+import ./rights { Verdict }
 import ./shares { left_after, share_at }
 
 pub spec data Rules {
@@ -246,6 +248,24 @@ pub spec fn collected_in(past: [Entry], start: Date, product: Text, family: Text
 pub spec fn left_in(past: [Entry], date: Date, name: Text, product: Text, cap: Cap) -> Int {
   start = cap.cycle.start(date)
   max(cap.quantity - collected_in(past, start, product, family_in(past, start, name)), 0)
+}
+
+// The verdict that a collection gets as the next entry, or none if the book would refuse it.
+pub spec fn verdict_in(
+  past: [Entry],
+  approvals: [Approval],
+  date: Date,
+  collection: Collection,
+) -> Verdict? {
+  account = try account_in(past, approvals, collection.name)
+  product = try rules_in(past).products.get(collection.product)
+  allowance = try rules_in(past).allowances.get(collection.product)
+  if account.is_away { return :away }
+  if product.limit is some(limit) and account.owed > limit { return :suspended }
+  if not product.season.covers(date) { return :closed }
+  cap = allowance.cap else return :allowed
+  beyond = collection.quantity - left_in(past, date, collection.name, collection.product, cap)
+  if beyond > 0 { :over(beyond) } else { :allowed }
 }
 
 pub spec fn is_in_order(entries: [Entry]) -> Bool {
