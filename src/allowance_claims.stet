@@ -72,11 +72,8 @@ pub proof fn linked_households_share(
     family_in(past, start, name) == family_in(past, start, division.original.name)
   }
 
-  :divide(division) = past[at].event else return
   prove can_follow(past[..at], approvals, past[at])
-  prove identical(past[..at + 1][..at], past[..at])
   family_stays(past, approvals, start, at + 1, name)
-  family_stays(past, approvals, start, at + 1, division.original.name)
 }
 
 // A collection counts in full for every household that shares with its own, even one that branched
@@ -103,7 +100,6 @@ pub proof fn collections_count_for_the_family(
 
   if count == 0 { return }
   collections_count_for_the_family(past, approvals, start, product, family, count - 1)
-  prove can_follow(past[..count - 1], approvals, past[count - 1])
   if past[count - 1].event is :collect(collection) {
     family_stays(past, approvals, start, count - 1, collection.name)
   }
@@ -121,8 +117,6 @@ pub proof fn family_changes_add_nothing(
   require entry.event is :divide(_) | :leave(_) | :come_back(_)
   claim left_in(past + [entry], entry.date, name, product, cap)
     == left_in(past, entry.date, name_before(entry, name), product, cap)
-
-  prove identical((past + [entry])[..past.size], past)
 }
 
 // A household that is a member keeps its family, since a branch always has a new name.
@@ -135,6 +129,5 @@ proof fn family_stays(past: [Entry], approvals: [Approval], start: Date, count: 
 
   if count == past.size { return }
   earlier = past[..past.size - 1]
-  prove can_follow(earlier, approvals, past[past.size - 1])
   family_stays(earlier, approvals, start, count, name)
 }

@@ -156,7 +156,6 @@ pub fn Book.collections_in(self, days: Period) -> List<Judged> {
   for index, entry in @entries[..last + 1] {
     invariant register.approvals() == approvals_in(@entries)
     invariant register.follows(@entries[..index], approvals_in(@entries))
-    invariant tallies.follows(@entries, index)
     invariant lists_collections(judged, @entries, index, days)
 
     if entry.event is :collect(collection) and days.covers(entry.date) {

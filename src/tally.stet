@@ -126,11 +126,7 @@ fn Tally.catch_up(edit self, entries: [Entry], count: Size) {
   claim @counted == count and @product == old @product and @start == old @start
   claim @follows(entries)
 
-  while @counted < count {
-    invariant @counted <= count and @follows(entries)
-
-    @add_next(entries)
-  }
+  while @counted < count { @add_next(entries) }
 }
 
 fn Tally.add_next(edit self, entries: [Entry]) {
