@@ -111,7 +111,8 @@ promises below are proved from that, in the files named `*_claims.stet` and besi
   names the first that doesn't. That includes the 40-year limit on a hardship's days. The line number
   and the reason that it gives are only tested.
 - **A day's register is just what the entries up to that day give:** who the members are, what each
-  owes, who is away or exempt, and the worths, fee and limits. Only approvals count from further down.
+  owes, who is away or exempt, and the worths, fee, limits and allowances. Only approvals count from
+  further down.
 - **A roll line that is accepted adds somebody to its call's roll.** Splitting the line into its words
   and its note, that the right people are added, and that a line with no date counts only for the call
   that it was written under, are only tested.
@@ -151,7 +152,7 @@ promises below are proved from that, in the files named `*_claims.stet` and besi
 
 **Rights**
 - **A household that isn't away is suspended exactly when it owes more than the limit.** Otherwise it
-  may collect exactly when the product is in season.
+  may collect, within any allowance, exactly when the product is in season.
 - **The notice's rows come from that day's register.** Each household has one row, with its own balance
   and rights. Each suspension has a remedy, with its own days and the fee in force, and there are no
   other remedies. Putting those into words and figures, and laying out the page, are only tested.
@@ -160,8 +161,23 @@ promises below are proved from that, in the files named `*_claims.stet` and besi
   the limit. Half a day less isn't enough. A payment settles exactly what it's worth at the fee. One
   entry is for at most 1,000 days, so a larger remedy is entered in parts, which is only tested.
 
-Also only tested: the rest of reading the text, the notice's list of rules, the statement, and the
-command with its exit codes. The tests draw histories with several entries a day and changes of worth,
-fee and limit. They compare each day's balances and notice, and each statement, with a plain model, and
-copy the printed remedies back into the book. Overflow is checked at run time. Thirty years of 2,000
-households take a second or two, and 330 MB.
+**Allowances**
+- **What is left is the cap in force, less all that the family has collected in the period,** and never
+  below 0. Households are one family exactly when the period's divisions so far link them. The notice's
+  rows are made from that, for each household and product. Putting it into words is only tested.
+- **Dividing, leaving or returning adds nothing to what is left.** Each household has just what it had,
+  and a branch shares what the original had.
+- **Each collection has the first verdict that applies at its place in the book,** from just the entries
+  above it and the book's approvals. The library lists each collection of the days that are asked for,
+  once and in order, and a collection changes no balance.
+- **If the notice has some left for a household, that much is allowed as the day's next entry,** and any
+  more is over by the difference. That this holds above the entries of later days too is only tested.
+- **Duties that fell during an approved exemption never get a collection marked `suspended`.** It's
+  marked so only if the other duties above it are over the limit by themselves, counted as under Hardship.
+
+Also only tested: the rest of reading the text, the notice's list of rules, the statement, the report of
+collections with its totals, and the command with its exit codes. The tests draw histories with several
+entries a day and changes of worth, fee, limit and allowance. They compare each day's balances and
+notice, each statement and the report of collections with plain models, and copy the printed remedies
+and amounts left back into the book. Overflow is checked at run time. Thirty years of 2,000 households
+take a second or two, and 330 MB. Half a million collections take about as long, and up to 360 MB.
