@@ -73,6 +73,7 @@ pub proof fn linked_households_share(
   }
 
   prove can_follow(past[..at], approvals, past[at])
+
   family_stays(past, approvals, start, at + 1, name)
 }
 
