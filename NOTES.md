@@ -1,7 +1,12 @@
 # Notes
 
 ## Open questions
-None.
+- **Should a backdated ending charge the duties that were already excused?** Say Magar is exempt, misses
+  a work day on 06-12, and on 06-20 you enter `hardship Magar ends 2083-06-10`. The ticket says that
+  Magar owes its duties after 06-10. But that work day fell during an approved exemption, and rule 3 says
+  that nothing entered afterwards lets it lead to a suspension. The rule is kept: the entry is accepted,
+  06-12 stays `exempt`, and Magar owes from the entry on. Charging it would mean changing rules 3 and 14,
+  and saying who owes it if Magar divided in between (rules 2 and 16).
 
 ## Rules that must always hold
 1. A day worked for a neighbor credits exactly one household: the neighbor's.
@@ -16,13 +21,15 @@ None.
    in the book answers it.
 8. A roll line that the book accepts counts somebody's attendance.
 9. The standing for a day comes from just the entries up to that day, and the book's approvals.
-10. If an exemption was approved for my family before it divided, no duty that fell during it leads to
-    a suspension of any of the resulting households.
+10. If an exemption was approved for my family before it divided, it goes on for each resulting
+    household until it's ended for that one, and no duty that fell during it leads to a suspension.
 11. A line with no date counts only for the call that it was written under.
 12. If the notice says that I have some left, collecting just that much as that day's next entry is
     allowed, and any more isn't.
 13. Dividing, leaving or returning never adds to what is left of a family's allowance for that period.
 14. Duties that fell during an approved exemption never get a collection marked `suspended`.
+15. Ending an exemption never makes anyone exempt on a day when they weren't.
+16. Ending my exemption changes no balance of any other household that's already in the book.
 
 ## Other rules
 - Work days, patrol turns and meetings aren't owed separately. The group says how many days each is
@@ -30,7 +37,11 @@ None.
 - An exemption that is approved late covers the past. Every standing, even one for an earlier date, is
   worked out as if the household had not been called during the exemption. Work and fees that it gave
   meanwhile settle other duties, or stay in hand.
-- No later entry ends an exemption, even one that is `onward`. To end it, change its last day.
+- An `ends` entry takes effect at its place in the book. A call above it stays excused, even one after
+  the new last day or on the entry's own date, and a notice for an earlier date shows the old period.
+- An `ends` entry can only shorten. To give the days back, approve them again below it. That covers the
+  past, as any late approval does, and has its own row on the notice.
+- A household that is away can have its exemption ended.
 - An exemption doesn't lift a suspension for duties from before it began.
 - One person's day that was entered twice is caught only on one roll, and by name. The book takes
   `Gurung` and `Gurung/Sita` for two people, and doesn't compare rolls with each other or with extra
