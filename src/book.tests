@@ -155,3 +155,70 @@ test "an exemption needs a household and some days" {
     founding() + [on("2083-01-01", hardship("ram", "2083-01-02", "2083-01-01"))]
   ) fails Refused { problem: :backward_period, .. }
 }
+
+fn ending(name: Str, last: Str) -> Event { :end_exemption(name, date(last)) }
+
+fn exempt_onward() -> List<Entry> {
+  founding() + [on("2083-02-01", hardship("ram", "2083-02-01", none))]
+}
+
+test "an ended exemption covers its new last day, and no later one" {
+  book = Book.new(
+    exempt_onward()
+      + [on(each("2083-02-01", "2083-02-10"), ending("ram", "2083-02-10"))]
+      + missed_work(["2083-02-10", "2083-02-11"])
+  )
+  expect book.balances("2083-02-10") == [0]
+  expect book.balances("2083-02-11") == [2]
+}
+
+test "a backdated ending leaves excused the calls above it, even on its own day" {
+  book = Book.new(
+    exempt_onward()
+      + missed_work(["2083-02-12", "2083-02-13"])
+      + [on("2083-02-14", divide_equally("ram", ["shyam"]))]
+      + missed_work(["2083-02-20"])
+      + [on("2083-02-20", ending("ram", "2083-02-10"))]
+      + missed_work(["2083-02-20"])
+  )
+  expect book.balances("2083-02-19") == [0, 0]
+  expect book.balances("2083-02-20") == [2, 0]
+}
+
+test "an exemption is ended for one household, and those that branch off from it afterwards" {
+  book = Book.new(
+    exempt_onward()
+      + [
+        on("2083-02-05", divide_equally("ram", ["shyam", "gita"])),
+        on("2083-02-05", ending("shyam", "2083-02-10")),
+        on("2083-02-05", divide_equally("shyam", ["maya"])),
+      ]
+      + missed_work(["2083-02-10", "2083-02-11"])
+  )
+  expect book.balances("2083-02-11") == [0, 2, 0, 2]
+}
+
+test "an ending leaves alone an exemption that begins later, or is approved below it" {
+  book = Book.new(
+    exempt_onward()
+      + [
+        on("2083-02-01", hardship("ram", "2083-02-20", "2083-02-20")),
+        on("2083-02-01", ending("ram", "2083-02-10")),
+      ]
+      + missed_work(["2083-02-12", "2083-02-13", "2083-02-20"])
+      + [on("2083-03-01", hardship("ram", "2083-02-01", "2083-02-12"))]
+  )
+  expect book.balances("2083-02-12") == [0]
+  expect book.balances("2083-03-01") == [2]
+}
+
+test "an ending needs an exemption that was approved above it, and still covers its day" {
+  ended = exempt_onward() + [on("2083-02-05", ending("ram", "2083-02-10"))]
+  _ = Book.new(ended + [on("2083-03-01", ending("ram", each("2083-02-01", "2083-02-10")))])
+  expect Book.new(
+    ended + [
+      on("2083-03-01", ending("ram", each("2083-01-32", "2083-02-11"))),
+      on("2083-03-01", hardship("ram", "2083-01-01", none)),
+    ]
+  ) fails Refused { index: 4, problem: :nothing_to_end("ram", _) }
+}

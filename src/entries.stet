@@ -18,6 +18,7 @@ pub type Event =
   | extra_work(Turn, Amount)
   | pay(Text, Rupees)
   | hardship(Hardship)
+  | end_exemption(name: Text, last: Date)  // With the last exempt day.
   | collect(Collection)
 
 // The group's rule for something that members collect, such as firewood.
@@ -42,7 +43,8 @@ pub data Share { name: Text, weight: Weight = 1 }
 pub data Hardship { name: Text, period: Period, decision: Decision }
 pub type Decision = approved | pending | declined
 
-// What an approved hardship grants, with the index of its entry in the book.
+// What an approved hardship grants, with the index of its entry in the book. Each household has
+// a copy, which is shortened when it's ended for that household.
 pub data Exemption { period: Period, approved_at: Size }
 pub data Approval { name: Text, exemption: Exemption }
 

@@ -74,6 +74,22 @@ pub fn Household.is_exempt(self, date: Date) -> Bool {
   @exemptions.any(exemption => exemption.period.covers(date))
 }
 
+pub fn Household.can_end_exemption(self, index: Size, last: Date) -> Bool {
+  @exemptions.any(exemption => is_ended_by(index, last, exemption))
+}
+
+// What is already in the history stands, so a duty that was excused stays so, even after that day.
+pub fn Household.end_exemptions(edit self, index: Size, last: Date) {
+  for edit exemption in @exemptions {
+    if is_ended_by(index, last, exemption) { exemption.period.last = last }
+  }
+}
+
+// The entry at this index ends the exemptions that cover its last day and were approved above it.
+fn is_ended_by(index: Size, last: Date, exemption: Exemption) -> Bool {
+  exemption.period.covers(last) and exemption.approved_at < index
+}
+
 fn Household.post(edit self, posting: Posting) {
   proved require posting.due == 0 or not @is_exempt(posting.source.date)
   proved require not posting.is_excused or @is_exempt(posting.source.date)

@@ -147,7 +147,20 @@ pub spec fn account_after(
       ..account,
       owed: account.owed - payment.units * 2 / (fee * 100),
     }
+    :end_exemption(ender, last) if ender == name => Account {
+      ..account,
+      exemptions: account.exemptions.map(exemption => after_ending(exemption, index, last)),
+    }
     else => account
+  }
+}
+
+// The day becomes the last of an exemption that covers it and was approved above the entry.
+pub spec fn after_ending(exemption: Exemption, index: Int, last: Date) -> Exemption {
+  if exemption.period.covers(last) and exemption.approved_at < index {
+    Exemption { ..exemption, period: Period { first: exemption.period.first, last } }
+  } else {
+    exemption
   }
 }
 
@@ -279,10 +292,15 @@ pub spec fn is_sound(past: [Entry], approvals: [Approval]) -> Bool {
 
 pub spec fn can_follow(past: [Entry], approvals: [Approval], entry: Entry) -> Bool {
   (past.is_empty() or past[past.size - 1].date <= entry.date)
-    and makes_sense(entry, rules_in(past), name => account_in(past, approvals, name))
+    and makes_sense(past.size, entry, rules_in(past), name => account_in(past, approvals, name))
 }
 
-pub spec fn makes_sense(entry: Entry, rules: Rules, account: fn(Text) -> Account?) -> Bool {
+pub spec fn makes_sense(
+  index: Int,
+  entry: Entry,
+  rules: Rules,
+  account: fn(Text) -> Account?,
+) -> Bool {
   match entry.event {
     :set_worth(_, _) | :set_fee(_) | :set_product(_, _) => true
     :set_allowance(product, allowance) => rules.products.has(product)
@@ -300,6 +318,11 @@ pub spec fn makes_sense(entry: Entry, rules: Rules, account: fn(Text) -> Account
       and hardship.period.covers(hardship.period.first)
       and is_in_calendar_of(entry.date, hardship.period)
       and fits_branching(asker, hardship)
+    :end_exemption(name, last) => account(name) is some(ender)
+      and is_in_calendar_of(entry.date, Period { first: last, last })
+      and any exemption in ender.exemptions {
+        exemption.period.covers(last) and exemption.approved_at < index
+      }
     :collect(collection) => account(collection.name) is not none
       and rules.products.has(collection.product)
       and rules.allowances.has(collection.product)

@@ -22,6 +22,8 @@ pub type Problem =
   | backward_period
   | before_branching(name: Text, date: Date)
   | missed_before_branching(name: Text, date: Date)
+  | ending_in_other_calendar
+  | nothing_to_end(name: Text, last: Date)
 
 pub Problem is Shown {
   fn text(self) -> Text {
@@ -53,6 +55,11 @@ pub Problem is Shown {
         + "Enter the days before that for the household that it came from"
       :missed_before_branching(name, date) => "a duty was missed on {date} before {name} branched off, and this exemption wouldn't reach it. "
         + "Approve that day for the household that was called, or begin on the next day"
+      :ending_in_other_calendar =>
+        "the last exempt day has to be within {max_years_apart} years of its entry. "
+          + "Keep to one calendar"
+      :nothing_to_end(name, last) =>
+        "{name} has no exemption that covers {last} and was approved above this entry"
     }
   }
 }

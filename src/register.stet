@@ -50,7 +50,7 @@ pub fn Register.new(entries: [Entry]) -> Register {
 // Applies the entry that is at this index in the book. If it fails, the entry may be partly
 // applied, and the register has to be dropped.
 pub fn Register.apply(edit self, index: Size, entry: Entry) {
-  claim succeeds == makes_sense(entry, (old self).rules(), name => (old self).account(name))
+  claim succeeds == makes_sense(index, entry, (old self).rules(), name => (old self).account(name))
   claim if succeeds { keeps_exemptions(old self, self) }
   claim if succeeds { @rules() == rules_after((old self).rules(), entry) }
   claim if succeeds { follows_entry(old self, self, index, entry) }
@@ -96,6 +96,7 @@ pub fn Register.apply(edit self, index: Size, entry: Entry) {
     :extra_work(turn, amount) => @credit_work(source, turn, amount)
     :pay(name, payment) => @take_payment(source, name, payment)
     :hardship(hardship) => @check_hardship(entry.date, hardship)
+    :end_exemption(name, last) => @end_exemption(source, name, last)
     :collect(collection) => @check_collection(collection)
   }
 }
@@ -301,6 +302,13 @@ fn Register.check_hardship(self, entered: Date, hardship: Hardship) {
       and period.covers(date) {
     fail Problem.missed_before_branching(hardship.name, date)
   }
+}
+
+fn Register.end_exemption(edit self, source: Source, name: Str, last: Date) {
+  if last.is_far_from(source.date) { fail Problem.ending_in_other_calendar }
+  edit household = @household(name)
+  if not household.can_end_exemption(source.index, last) { fail Problem.nothing_to_end(name, last) }
+  household.end_exemptions(source.index, last)
 }
 
 // A collection that wasn't allowed still happened, so it's accepted.

@@ -79,6 +79,7 @@ fn describe(entry: Entry, name: Str, posting: Posting) -> Text {
       | :set_allowance(_, _)
       | :join(_)
       | :hardship(_)
+      | :end_exemption(_, _)
       | :collect(_) => panic("this kind of entry makes no posting")
   }
 }
