@@ -38,6 +38,7 @@ with # is a comment. Names are single words in any script, and digits may be Dev
 | `extra Thapa 1.5`, `extra Thapa 1 for Magar` | Extra work, for one's own household or a neighbor's |
 | `pay Gurung 750` | A payment for whole or half days, at the current fee |
 | `hardship Pariyar 2083-07-01 2083-09-30 approved` | A request that is `pending`, or a decision, `approved` or `declined`. Its last day may be `onward` |
+| `hardship Pariyar ends 2083-09-14` | Ends that household's exemption early. The date is the last exempt day |
 
 A call's roll goes on the lines under it, with no date. Whoever was called and isn't covered by the
 roll owes the duty. If a household sends two people, name at least one of them. The names go before any
@@ -60,8 +61,8 @@ with the days that were approved or declined.
     2083-05-10 hardship Magar 2083-05-01 2083-05-30 approved
 
 Keep to one calendar. A hardship entry, whatever its decision, is a mistake if the year of its first or
-last day is more than 40 from the year of the entry's date, either way. For no end, write `onward`. No
-other date gets this check.
+last day is more than 40 from the year of the entry's date, either way. For no end, write `onward`. The
+day in an `ends` entry gets this check too, and no other date does.
 
 A decision answers each of that household's requests above it that shares at least one day with it.
 Both ends of a period count, and `onward` has no end. An answered request is never shown as waiting,
@@ -71,6 +72,22 @@ even on a notice for a date before the decision. Only approved days are exempt, 
 The book doesn't say whose hardship it was, so a new household gets each exemption of the dividing one
 that covers the day of the division. It also gets each one that begins later, if its approval is above
 the division in the book. Both pass down later divisions in the same way.
+
+### Ending an exemption
+Leave the approval as it is, and add an entry with the last exempt day.
+
+    2083-06-10 hardship Magar ends 2083-06-14: Back from hospital
+
+That day becomes the last of each of Magar's exemptions, its own or handed down, that covers it and was
+approved above the entry. It's a mistake if there is none. From the entry's date on, the notice shows the
+shortened period. The entry has no row on the statement, and answers no request.
+
+The day may be before the entry's date, but **a call above the entry that was excused stays excused,**
+since it fell during an approved exemption. Magar owes the calls below the entry that are after that day,
+unless another exemption covers them.
+
+The entry is for the named household alone. One that has already branched off keeps its exemption until
+it gets an entry of its own, and one that branches off below the entry inherits from the shortened period.
 
 ### Allowances
 A product needs an allowance before it's collected. It keeps that when it's entered again, and its unit
@@ -87,7 +104,8 @@ and changes no balance. Of the entries below it, only a hardship's approval can 
 
 ## The library
 Everything in src/ but main.stet is the library, and does no input or output. Make a `Book` from text
-with `notation.read_book`, or from the values in entries.stet with `Book.new`. Balances are in half days.
+with `notation.read_book`, or from the values in entries.stet with `Book.new`. Balances are in half days,
+and an `ends` entry is the event `:end_exemption(name, last)`.
 
     book = read_book(text)
     register = book.register_on(date)

@@ -165,3 +165,26 @@ test "the collections of one day are printed, but a first day after the last exi
     }
   })
 }
+
+test "an ending that no exemption approved above it covers stops the report" with scenarios {
+  already_ended = """
+    2083-05-01 hardship Magar 2083-05-01 2083-06-30 approved
+    2083-05-10 hardship Magar ends 2083-06-30
+    2083-05-11 hardship Magar ends 2083-06-14
+    2083-05-12 hardship Magar ends 2083-06-15
+    """
+  not_yet_approved = """
+    2083-05-01 hardship Magar 2083-05-01 2083-06-30 pending
+    2083-05-10 hardship Magar ends 2083-06-14
+    2083-05-12 hardship Magar 2083-05-01 2083-06-30 approved
+    """
+  too_far = """
+    2083-05-01 hardship Magar 2083-05-01 onward approved
+    2083-05-10 hardship Magar ends 2124-01-01
+    """
+  with_example(() => {
+    expect_mistake("check book", already_ended, line: 8)
+    expect_mistake("check book", not_yet_approved, line: 6)
+    expect_mistake("check book", too_far, line: 6)
+  })
+}

@@ -30,7 +30,7 @@ table Keyword | word: Str   | form: Str {
   call        | "call"      | "call work|patrol|meeting all|HOUSEHOLD..."
   extra       | "extra"     | "extra WORKER DAYS [for HOUSEHOLD]"
   pay         | "pay"       | "pay HOUSEHOLD RUPEES"
-  hardship    | "hardship"  | "hardship HOUSEHOLD FIRST-DAY LAST-DAY|onward approved|pending|declined"
+  hardship    | "hardship"  | "hardship HOUSEHOLD FIRST-DAY LAST-DAY|onward approved|pending|declined, or hardship HOUSEHOLD ends LAST-DAY"
   allowance   | "allowance" | "allowance PRODUCT AMOUNT UNIT day|month|year MM-DD, or allowance PRODUCT any UNIT"
   collect     | "collect"   | "collect HOUSEHOLD PRODUCT AMOUNT"
 }
@@ -157,7 +157,8 @@ fn Reader.read_event(edit self, keyword: Keyword, words: [Str], note: Str) -> Ev
     (:extra, [worker, days]) => :extra_work(@turn(worker, none), read_days(days))
     (:extra, [worker, days, "for", name]) => :extra_work(@turn(worker, name), read_days(days))
     (:pay, [name, rupees]) => :pay(@name(name), try amounts.read_rupees(rupees))
-    (:hardship, [name, first, last, decision]) => :hardship(Hardship {
+    (:hardship, [name, "ends", last]) => :end_exemption(@name(name), read_date(last))
+    (:hardship, [name, first, last, decision]) if first != "ends" => :hardship(Hardship {
       name: @name(name),
       period: Period {
         first: read_date(first),

@@ -409,3 +409,35 @@ test "a collection needs its household, its product and an allowance above it" {
     == "line 5: no allowance has been entered for firewood. "
       + "If it has no cap, enter allowance firewood any UNIT"
 }
+
+// Reads an entry on line 5 of a book in which ram is exempt.
+fn while_exempt(entry: Str) -> Text {
+  "hardship ram 2043-01-01 onward approved\n2083-02-01 {entry}"
+}
+
+test "an ending is read, with a last day up to 40 years before or after its entry" {
+  last = each("2043-01-01", "2083-02-01", "२०८३-०६-१४", "2123-12-30")
+  expect read_entry(while_exempt("hardship RAM ends {last}: Back from hospital")) == Entry {
+    date: date("2083-02-01"),
+    event: :end_exemption("ram", date(last)),
+    note: "Back from hospital",
+  }
+}
+
+test "an ending in another form is a mistake" {
+  rest = each("ends", "end 2083-06-14", "ends 2083-06-14 approved", "ends 2083-02-01 2083-06-14")
+  expect mistake(while_exempt("hardship ram {rest}"))
+    == "line 5: expected DATE hardship HOUSEHOLD FIRST-DAY LAST-DAY|onward approved|pending|declined, "
+      + "or hardship HOUSEHOLD ends LAST-DAY"
+  expect mistake(while_exempt("hardship ram ends onward"))
+    == `line 5: expected a date such as 2083-04-01, but found "onward"`
+}
+
+test "an ending needs its household above it, its calendar, and an exemption to end" {
+  expect mistake(while_exempt("hardship gita ends 2083-06-14\n2083-02-01 divide ram gita"))
+    == "line 5: no household named gita has joined"
+  expect mistake(while_exempt("hardship ram ends {each("2042-12-30", "2124-01-01")}"))
+    == "line 5: the last exempt day has to be within 40 years of its entry. Keep to one calendar"
+  expect mistake(while_exempt("hardship hari ends 2083-06-14"))
+    == "line 5: hari has no exemption that covers 2083-06-14 and was approved above this entry"
+}

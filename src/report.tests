@@ -1,4 +1,4 @@
-import ./helpers { date }
+import ./helpers { date, rows_under }
 import ./notation { read_book }
 
 const example: Str = embed "../example/book.txt"
@@ -357,4 +357,58 @@ test "households share an allowance just in the period in which they divided" {
     Nati       owes nothing  1 bhari left, shared  12 cft left, shared
 
     """
+}
+
+test "from an ending's date the notice has the shortened period, and a request still waits" {
+  book = """
+    {group}2083-05-01 hardship Magar 2083-05-01 onward approved: In hospital
+    2083-06-08 hardship Magar 2083-06-01 2083-06-30 pending
+    2083-06-10 hardship Magar ends 2083-06-14: Back from hospital
+    """
+  waiting: Text = "Magar 2083-06-01 to 2083-06-30 waiting for a decision"
+  expect rows_under("Hardship", notice(book, "2083-06-09"))
+    == ["Magar 2083-05-01 onward exempt", waiting]
+  expect rows_under("Hardship", notice(book, each("2083-06-10", "2083-06-14")))
+    == ["Magar 2083-05-01 to 2083-06-14 exempt", waiting]
+  expect rows_under("Hardship", notice(book, "2083-06-15")) == [waiting]
+}
+
+test "a backdated ending changes no notice from before its date" {
+  book = """
+    {group}2083-05-01 hardship Magar 2083-05-01 onward approved
+    2083-06-12 call work all
+
+    """
+  ended = "{book}2083-06-20 hardship Magar ends 2083-06-10"
+  day = each("2083-06-10", "2083-06-12", "2083-06-19")
+  expect notice(ended, day) == notice(book, day)
+  expect rows_under("Hardship", notice(ended, "2083-06-20")) == []
+}
+
+test "a family's exemption goes on for each household until it's ended for that one" {
+  book = """
+    {group}2083-05-01 hardship Magar 2083-05-01 onward approved
+    2083-05-10 divide Magar Kanchha Saila
+    2083-05-10 hardship Kanchha ends 2083-05-10: It is the father who is ill
+    2083-05-12 hardship Magar ends 2083-06-30
+    2083-05-15 divide Magar Maila
+    2083-05-20 call work all
+      present Thapa
+    """
+  rows = """
+    Magar      owes nothing  yes
+    Thapa      owes nothing  yes
+    Kanchha    owes 1 day    SUSPENDED
+    Saila      owes nothing  yes
+    Maila      owes nothing  yes
+
+    How to regain a right
+    Kanchha  firewood  do 1 day of extra work, or pay Rs 500
+
+    Hardship
+    Magar  2083-05-01 to 2083-06-30  exempt
+    Saila  2083-05-01 onward         exempt
+    Maila  2083-05-01 to 2083-06-30  exempt
+    """
+  expect notice(book, "2083-05-20") == group_notice("2083-05-20", rows)
 }

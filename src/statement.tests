@@ -91,3 +91,96 @@ test "a statement ends with the household's own collections, each judged at its 
 
     """
 }
+
+const group = """
+  2083-04-01 worth work 1
+  2083-04-01 fee 500
+  2083-04-01 product firewood limit 1
+  2083-04-01 join Magar Thapa
+
+  """
+
+test "an ending has no row, and the duties after its last day are owed" {
+  book = """
+    {group}2083-05-01 hardship Magar 2083-05-01 onward approved: In hospital
+    2083-05-10 call work all
+      present Thapa
+    2083-06-08 hardship Magar 2083-06-01 2083-06-30 pending
+    2083-06-10 hardship Magar ends 2083-06-14: Back from hospital
+    2083-06-14 call work all
+      present Thapa
+    2083-06-15 call work all
+      worth 2
+      present Thapa
+    """
+  expect statement(read_book(book), date("2083-06-15"), "Magar") == """
+    At the end of 2083-06-15, Magar: owes 2 days
+
+    History, in days
+    date        due  settled  shared  owed  entry
+    2083-05-10                        0     work (exempt)
+    2083-06-14                        0     work (exempt)
+    2083-06-15  2                     2     work (missed)
+
+    May collect
+    firewood  SUSPENDED  to regain it, do 1 day of extra work, or pay Rs 500
+
+    """
+}
+
+test "an ending shortens each exemption above it that covers its day, and no other" {
+  book = """
+    {group}2083-05-01 hardship Magar 2083-05-01 2083-07-30 approved
+    2083-05-05 hardship Magar 2083-05-05 onward approved
+    2083-05-06 hardship Magar 2083-07-01 2083-07-10 approved
+    2083-05-10 call work Magar
+    2083-05-25 hardship Magar ends 2083-05-20
+    2083-06-01 call work Magar
+    2083-06-10 call work Magar
+    2083-06-12 hardship Magar 2083-05-15 2083-06-05 approved
+    2083-07-05 call work Magar
+    2083-07-11 call work Magar
+    """
+  expect statement(read_book(book), date("2083-07-11"), "Magar") == """
+    At the end of 2083-07-11, Magar: owes 2 days
+
+    History, in days
+    date        due  settled  shared  owed  entry
+    2083-05-10                        0     work (exempt)
+    2083-06-01                        0     work (exempt)
+    2083-06-10  1                     1     work (missed)
+    2083-07-05                        1     work (exempt)
+    2083-07-11  1                     2     work (missed)
+
+    May collect
+    firewood  SUSPENDED  to regain it, do 1 day of extra work, or pay Rs 500
+
+    """
+}
+
+test "a duty that was excused stays so after a backdated ending, and suspends nothing" {
+  book = """
+    {group}2083-05-01 allowance firewood any bhari
+    2083-05-01 hardship Magar 2083-05-01 onward approved
+    2083-06-12 call work all
+      worth 2
+    2083-06-20 hardship Magar ends 2083-06-10
+    2083-06-20 call work all
+    2083-06-21 collect Magar firewood 1
+    """
+  expect statement(read_book(book), date("2083-06-21"), "Magar") == """
+    At the end of 2083-06-21, Magar: owes 1 day
+
+    History, in days
+    date        due  settled  shared  owed  entry
+    2083-06-12                        0     work (exempt)
+    2083-06-20  1                     1     work (missed)
+
+    May collect
+    firewood  yes
+
+    Collected
+    2083-06-21  firewood  1 bhari  allowed
+
+    """
+}
