@@ -28,6 +28,7 @@ type Step =
   | extra(worker: Pick, credited: Pick, half_days: Small)
   | pay(Pick, half_days: Share)
   | hardship(Pick, start: Offset, length: Small?, Decision)  // With no length, it's onward.
+  | end_exemption(Pick, last: Offset)
 
 // A step, on the day of the one above it or on the next.
 data Line { step: Step, is_same_day: Bool = false }
@@ -55,6 +56,7 @@ fn half_days_text(half_days: Int) -> Text { "{half_days / 2}.{half_days % 2 * 5}
 const far_day = 100_000
 
 data Exemption { house: Int, first: Int, last: Int, line: Int }
+data Ending { house: Int, last: Int, line: Int }
 data Request { entered: Int, asked: Exemption, words: Text }
 
 fn Exemption.period_words(self) -> Text {
@@ -72,16 +74,18 @@ data House {
 }
 
 // Nobody came for a household that was called, whether or not it was exempt.
-data Absence { house: Int, day: Int }
+data Absence { house: Int, day: Int, is_excused: Bool }
 
 // How things stand at the end of a day.
-data Evening { houses: List<House>, fee: Int?, limits: Map<Good, Int?> }
+data Evening { houses: List<House>, fee: Int?, limits: Map<Good, Int?>, endings: List<Ending> }
 
 fn Evening.balances(self) -> List<Int> { @houses.map(house => house.owed) }
 
 type Model {
   exemptions: List<Exemption>,     // Those of the whole history, from an earlier run.
   approved: List<Exemption> = [],  // Those that this run has met.
+  endings: List<Ending> = [],
+  refused: List<Text> = [],  // The book as far as each ending that had nothing to end.
   unanswered: List<Request> = [],
   houses: List<House> = [],
   worths: Map<Duty, Int> = Map(),
@@ -108,22 +112,35 @@ fn Model.run(take self, lines: [Line]) -> Model {
 }
 
 fn Model.end_day(edit self) {
-  @evenings.push(Evening { houses: @houses, fee: @fee, limits: @limits })
+  @evenings.push(Evening { houses: @houses, fee: @fee, limits: @limits, endings: @endings })
 }
 
-// Those approved for the household by name, and then those handed down to it.
-fn Model.exemptions_of(self, house: Int) -> List<Exemption> {
-  own = @exemptions.filter(e => e.house == house)
+// Those approved for the household by name, and then those handed down to it, after these endings.
+fn Model.exemptions_of(
+  self,
+  house: Int,
+  approved: [Exemption],
+  endings: [Ending],
+) -> List<Exemption> {
+  var held = approved.filter(e => e.house == house)
   branch = @houses[house]
-  parent = branch.parent else return own
-  own + @exemptions_of(parent).filter(e => {
-    e.first <= branch.founded <= e.last
-      or (e.first > branch.founded and e.line < branch.founding_line)
+  if branch.parent is some(parent) {
+    above = endings.filter(ending => ending.line < branch.founding_line)
+    held += @exemptions_of(parent, approved, above).filter(e => {
+      e.first <= branch.founded <= e.last
+        or (e.first > branch.founded and e.line < branch.founding_line)
+    })
+  }
+
+  held.map(e => {
+    own = endings.filter(ending => ending.house == house and ending.line > e.line)
+    days = own.map(ending => ending.last).filter(day => e.first <= day <= e.last)
+    Exemption { ..e, last: days.min() else e.last }
   })
 }
 
 fn Model.is_exempt(self, house: Int, day: Int) -> Bool {
-  @exemptions_of(house).any(e => e.first <= day <= e.last)
+  @exemptions_of(house, @exemptions, @endings).any(e => e.first <= day <= e.last)
 }
 
 // The absences on this day of the households that this one came from, while it was part of them.
@@ -186,6 +203,21 @@ fn Model.take_step(edit self, day: Int, line: Int, step: Step) {
       last = if length is some(days) { first + days * 3 } else { far_day }
       @hardship(day, Exemption { house, first, last, line }, decision)
     }
+    :end_exemption(pick, offset) =>
+      @end_exemption(Ending { house: pick % count, last: max(day + offset, 0), line })
+  }
+}
+
+// In place of an ending that is a mistake, the book gets an entry that changes nothing.
+fn Model.end_exemption(edit self, ending: Ending) {
+  entry = "hardship h{ending.house} ends {day_text(ending.last)}\n"
+  held = @exemptions_of(ending.house, @approved, @endings)
+  if held.any(e => e.first <= ending.last <= e.last) {
+    @text.add(entry)
+    @endings.push(ending)
+  } else {
+    @refused.push(@text + entry)
+    @text.add("worth work {half_days_text(@worths[:work])}\n")
   }
 }
 
@@ -256,8 +288,12 @@ fn Model.call(
 
   for house in 0..@houses.size {
     if @houses[house].is_away or (only is not none and only != house) { continue }
-    if worth > 0 and not came.has(house) { @houses[house].absences.push(Absence { house, day }) }
-    if @is_exempt(house, day) { continue }
+    is_excused = @is_exempt(house, day)
+    if worth > 0 and not came.has(house) {
+      @houses[house].absences.push(Absence { house, day, is_excused })
+    }
+
+    if is_excused { continue }
     if duty != :meeting or not came.has(house) { @houses[house].owed += worth }
   }
 }
@@ -273,6 +309,7 @@ test "every day's balances and rights are the model's" (lines: List<Line>) {
 // With only these steps, most hardships meet a division.
 type FamilyStep =
   | hardship(Pick, start: Offset, length: Small?, Decision)
+  | end_exemption(Pick, last: Offset)
   | divide(Pick)
   | missed_work
 
@@ -281,6 +318,7 @@ fn family_history(steps: [(FamilyStep, Bool)]) -> List<Line> {
   lines = steps.map(((step, is_same_day)) => Line {
     step: match step {
       :hardship(pick, start, length, decision) => :hardship(pick, start, length, decision)
+      :end_exemption(pick, last) => :end_exemption(pick, last)
       :divide(pick) => :divide(pick, 1, 1, none)
       :missed_work => :missed_work
     },
@@ -379,7 +417,7 @@ fn Evening.remedy_rows(self) -> List<Text> {
 fn Model.exempt_rows(self, day: Int) -> List<Text> {
   var rows = List<Text>()
   for at in 0..@evenings[day].houses.size {
-    for e in @exemptions_of(at) {
+    for e in @exemptions_of(at, @exemptions, @evenings[day].endings) {
       if e.first <= day <= e.last { rows.push_unique("h{at} {e.period_words()} exempt") }
     }
   }
@@ -405,10 +443,11 @@ test "every day's notice has the model's balances, remedies and exempt periods" 
   check_notices(run_model(opening + lines))
 }
 
+// An approval below an ending gives the days back, so this book has no endings.
 test "entering every approval again changes no balance, remedy or exempt row" (
   steps: List<(FamilyStep, Bool)>,
 ) {
-  model = run_model(family_history(steps))
+  model = run_model(family_history(steps.filter(((step, _)) => step is not :end_exemption(_, _))))
   var text = copy model.text
   for line in model.text.lines() {
     if line.ends_with(" approved") and line.cut(' ').1 is some(entry) {
@@ -516,7 +555,7 @@ test "an approval from a branch's first day is refused just if it inherited a du
   for at, house in model.houses {
     text = "{model.text}2099-01-01 hardship h{at} {day_text(house.founded)} onward approved"
     absences = model.inherited_absences(at, house.founded)
-    if absences.all(absence => model.is_exempt(absence.house, absence.day)) {
+    if absences.all(absence => absence.is_excused) {
       _ = read_book(text)
     } else {
       expect read_book(text) fails _
@@ -589,4 +628,77 @@ test "so is one in a book that is full of hardships and divisions" (
   steps: List<(FamilyStep, Bool)>,
 ) {
   check_verdicts(run_model(family_history(steps)))
+}
+
+// Both households begin with an exemption, so that most endings have one to end.
+fn exempt_family(steps: [(FamilyStep, Bool)]) -> Model {
+  approvals: List<(FamilyStep, Bool)> = [
+    (:hardship(0, 0, none, :approved), false),
+    (:hardship(1, 0, 4, :approved), true),
+  ]
+  run_model(family_history(approvals + steps))
+}
+
+test "a book that is full of endings has the model's notices, requests and verdicts" (
+  steps: List<(FamilyStep, Bool)>,
+) {
+  model = exempt_family(steps)
+  check_notices(model)
+  check_waiting(model)
+  check_verdicts(model)
+}
+
+test "an ending with nothing to end is a mistake, even if its day is approved below it" (
+  steps: List<(FamilyStep, Bool)>,
+) {
+  for text in exempt_family(steps).refused {
+    _ = read_book("{text}2099-01-01 hardship h0 2083-01-01 onward approved") catch mistake {
+      expect mistake.line == text.lines().size and mistake.message.contains("has no exemption")
+      continue
+    }
+
+    panic("the book was accepted")
+  }
+}
+
+// Compares a book with the same one without that entry.
+test "an ending exempts nobody, and changes no balance of another household that is in the book" (
+  steps: List<(FamilyStep, Bool)>,
+) {
+  model = exempt_family(steps)
+  book = read_book(model.text)
+  days = List.filled_by(model.evenings.size, day => date(day_text(day)))
+  for at, entry in book.entries {
+    :end_exemption(ender, _) = entry.event else continue
+    members = Book.new(copy book.entries[..at]).register_on(entry.date).households
+    without = Book.new(book.entries[..at] + book.entries[at + 1..])
+    for today in days {
+      before = without.register_on(today).households
+      for name, household in book.register_on(today).households {
+        expect days.all(day => before[name].is_exempt(day) or not household.is_exempt(day))
+        if today < entry.date or (name != ender and members.has(name)) {
+          expect household.owed == before[name].owed
+        }
+      }
+    }
+  }
+}
+
+test "ending every exemption afterwards, on its first day, changes no statement" (
+  steps: List<(FamilyStep, Bool)>,
+) {
+  model = exempt_family(steps)
+  var text = copy model.text
+  for at in 0..model.houses.size {
+    held = model.exemptions_of(at, model.exemptions, model.endings)
+    for e in reverse held.sorted_by(e => e.first) {
+      text.add("2099-01-01 hardship h{at} ends {day_text(e.first)}\n")
+    }
+  }
+
+  (book, ended) = (read_book(model.text), read_book(text))
+  today = date("2099-01-01")
+  for at in 0..model.houses.size {
+    expect statement(ended, today, "h{at}") == statement(book, today, "h{at}")
+  }
 }
