@@ -2,9 +2,9 @@
 import ./calendar { Date, Period }
 import ./entries { Collection, Entry, Hardship }
 import ./household { Source }
-import ./meaning { approvals_in, can_follow, is_in_order, is_sound, verdict_in }
+import ./meaning { account_in, approvals_in, can_follow, is_in_order, is_sound, verdict_in }
 import ./problems { Problem }
-import ./register { Register }
+import ./register { Register, heeds }
 import ./rights { Verdict, right_to, verdict_on }
 import ./tally { Left, Tallies, is_left }
 
@@ -72,16 +72,14 @@ pub fn Book.register_on(self, date: Date) -> Register {
   }
 }
 
-// No household has had anything due on a day for which the book approves its exemption, wherever in
-// the book that approval is.
+// A household has had something due only when it wasn't exempt, and its statement says "exempt"
+// only when it was. That goes by its exemptions at the duty's place in the book, whatever was ended
+// below.
 spec fn charges_nothing_while_exempt(entries: [Entry], register: Register) -> Bool {
-  every entry in entries {
-    if entry.event is :hardship(hardship)
-        and hardship.decision == :approved
-        and register.households.get(hardship.name) is some(household) {
-      every posting in household.history {
-        posting.due == 0 or not hardship.period.covers(posting.source.date)
-      }
+  every name, household in register.households {
+    every posting in household.history {
+      at = posting.source.index
+      at < entries.size and heeds(posting, account_in(entries[..at], approvals_in(entries), name))
     }
   }
 }
@@ -259,7 +257,7 @@ fn replay(entries: [Entry], count: Size) -> Register {
 
   var register = Register.new(entries)
   for index, entry in entries[..count] {
-    invariant register.honors_exemptions()
+    invariant charges_nothing_while_exempt(entries, register)
     invariant is_in_order(entries[..index]) and is_sound(entries[..index], approvals_in(entries))
     invariant register.approvals() == approvals_in(entries)
     invariant register.follows(entries[..index], approvals_in(entries))

@@ -3,9 +3,10 @@
 import ./book { Book, Judged }
 import ./calendar { Date, Period }
 import ./entries { Approval, Call, Entry, Exemption, Hardship, Product }
+import ./household { Source }
 import ./meaning {
-  Account, account_in, added_by_call, approvals_in, approves, can_follow, exemptions_for,
-  fits_branching, is_called, is_sound, name_before, rules_in, worth_of,
+  Account, account_in, added_by_call, after_ending, approvals_in, approves, can_follow,
+  exemptions_for, fits_branching, is_called, is_sound, name_before, rules_in, worth_of,
 }
 import ./rights { right_to }
 import ./shares { less_gives_no_more, shares_are_within_total }
@@ -16,11 +17,45 @@ spec fn forebear(past: [Entry], at: Int, name: Text) -> Text {
   forebear(past[..past.size - 1], at, name_before(past[past.size - 1], name))
 }
 
-// At each division that led to the household, from this entry on, the exemption was in force, or
-// was still to come and had been approved.
+// An entry below the approval gave the exemption an earlier last day than this one, for the
+// household or for one that it came from while it was still part of it.
+spec fn is_ended_before(past: [Entry], name: Text, approved: Exemption, day: Date) -> Bool {
+  entry = past.last() else return false
+  earlier = past[..past.size - 1]
+  is_ended_before(earlier, name_before(entry, name), approved, day)
+    or (entry.event is :end_exemption(ender, last)
+      and ender == name
+      and approved.approved_at < earlier.size
+      and approved.period.covers(last)
+      and last < day)
+}
+
+// What those entries leave of an approved exemption.
+spec fn as_ended(past: [Entry], name: Text, approved: Exemption) -> Exemption {
+  claim result.approved_at == approved.approved_at and result.period.first == approved.period.first
+  claim past.size > approved.approved_at or result == approved
+  claim every day: Date {
+    result.period.covers(day)
+      == (approved.period.covers(day) and not is_ended_before(past, name, approved, day))
+  }
+
+  entry = past.last() else return approved
+  earlier = past[..past.size - 1]
+  before = as_ended(earlier, name_before(entry, name), approved)
+  if entry.event is :end_exemption(ender, last) and ender == name {
+    after_ending(before, earlier.size, last)
+  } else {
+    before
+  }
+}
+
+// At each division that led to the household, from this entry on, what was left of the exemption
+// was in force, or was still to come and had been approved.
 spec fn is_handed_down(past: [Entry], at: Int, name: Text, exemption: Exemption) -> Bool {
   every i in max(at, 0)..past.size {
-    forebear(past, i, name) == forebear(past, i + 1, name) or reaches(exemption, i, past[i].date)
+    parent = forebear(past, i, name)
+    parent == forebear(past, i + 1, name)
+      or reaches(as_ended(past[..i], parent, exemption), i, past[i].date)
   }
 }
 
@@ -40,30 +75,76 @@ spec fn is_granted(book: [Entry], past: [Entry], name: Text, exemption: Exemptio
 }
 
 // A household has an exemption exactly when the book approves it, either for the household itself,
-// or for one that it came from and it was handed down at each division since.
-pub proof fn exempt_just_as_approved(
-  book: [Entry],
-  past: [Entry],
-  name: Text,
-  exemption: Exemption,
-) {
-  require is_sound(past, approvals_in(book))
-  claim if account_in(past, approvals_in(book), name) is some(account) {
-    account.exemptions.has(exemption) == is_granted(book, past, name, exemption)
+// or for one that it came from and it was handed down at each division since. It has the days that
+// were approved, up to any ending.
+pub proof fn exempt_just_as_approved(book: Book, count: Int, name: Text) {
+  require 0 <= count <= book.entries.size
+
+  spec past = book.entries[..count]
+  claim if account_in(past, approvals_in(book.entries), name) is some(account) {
+    (every approved: Exemption {
+      if is_granted(book.entries, past, name, approved) {
+        account.exemptions.has(as_ended(past, name, approved))
+      }
+    })
+      and every held in account.exemptions {
+        approved = as_approved(book.entries, held)
+        is_granted(book.entries, past, name, approved) and held == as_ended(past, name, approved)
+      }
   }
 
-  approvals = approvals_in(book)
-  entry = past.last() else return
-  earlier = past[..past.size - 1]
-  parent = name_before(entry, name)
-  sound_so_far(past, approvals)
-  exempt_just_as_approved(book, earlier, parent, exemption)
-  granted_step(book, past, name, exemption)
-  newcomer_has_no_forebear(earlier, approvals, name)
-  prove exemptions_for(approvals, name).has(exemption) == approves(book, name, exemption)
-  prove if approves(book, parent, exemption) { is_granted(book, earlier, parent, exemption) } by {
-    prove forebear(earlier, earlier.size, parent) == parent
-      and is_handed_down(earlier, earlier.size, parent, exemption)
+  account = account_in(past, approvals_in(book.entries), name) else return
+  prove every approved: Exemption {
+    if is_granted(book.entries, past, name, approved) {
+      account.exemptions.has(as_ended(past, name, approved))
+    }
+  } by {
+    granted_is_held(book.entries, count, name, approved)
+  }
+
+  prove every held in account.exemptions {
+    approved = as_approved(book.entries, held)
+    is_granted(book.entries, past, name, approved) and held == as_ended(past, name, approved)
+  } by {
+    held_is_granted(book.entries, count, name, held)
+  }
+}
+
+// The exemption with the period that its approval gave it.
+spec fn as_approved(book: [Entry], held: Exemption) -> Exemption {
+  some(Entry { event: :hardship(hardship), .. }) = book.get(held.approved_at) else return held
+  Exemption { ..held, period: hardship.period }
+}
+
+// Nothing is ever due for a day that the book approves for the household, wherever that approval
+// is, unless the exemption was ended above the call.
+pub proof fn nothing_due_unless_ended_above(
+  book: Book,
+  date: Date,
+  name: Text,
+  approved: Exemption,
+) {
+  require approves(book.entries, name, approved)
+  claim if book.register_on(date).households.get(name) is some(household) {
+    every posting in household.history {
+      Source { index, date: day } = posting.source
+      posting.due == 0
+        or not approved.period.covers(day)
+        or (index < book.entries.size
+          and is_ended_before(book.entries[..index], name, approved, day))
+    }
+  }
+
+  household = book.register_on(date).households.get(name) else return
+  prove every posting in household.history {
+    Source { index, date: day } = posting.source
+    posting.due == 0
+      or not approved.period.covers(day)
+      or (index < book.entries.size and is_ended_before(book.entries[..index], name, approved, day))
+  } by {
+    if posting.source.index < book.entries.size {
+      keeps_own_exemption(book.entries, posting.source.index, name, approved)
+    }
   }
 }
 
@@ -92,7 +173,8 @@ pub proof fn nothing_missed_while_exempt(book: Book, date: Date, name: Text, day
 }
 
 // The periods that were approved for this household, or for one that it came from while it was
-// still part of it. This doesn't look at what a division hands down.
+// still part of it, less what was ended for any of those. This doesn't look at what a division
+// hands down.
 spec fn approved_for_family(past: [Entry], name: Text) -> [Period] {
   entry = past.last() else return []
   before = approved_for_family(past[..past.size - 1], name_before(entry, name))
@@ -100,13 +182,15 @@ spec fn approved_for_family(past: [Entry], name: Text) -> [Period] {
       and hardship.decision == :approved
       and hardship.name == name {
     before + [hardship.period]
+  } else if entry.event is :end_exemption(ender, last) and ender == name {
+    before.map(period => if period.covers(last) { Period { ..period, last } } else { period })
   } else {
     before
   }
 }
 
 // If an exemption was approved for a family before it divided, none of the resulting households
-// ever misses a duty during it, or has a share of one.
+// misses a duty during it, or has a share of one, until it's ended for that household.
 pub proof fn nothing_missed_while_family_exempt(book: Book, date: Date, name: Text, day: Date) {
   spec past = book.up_to(date)
   claim if approved_for_family(past, name).any(period => period.covers(day)) {
@@ -329,19 +413,10 @@ proof fn missed_only_outside_exemptions(book: [Entry], count: Int, name: Text, d
   }
 }
 
-// Until that day has passed, the household has an exemption for it that any division will hand
-// down.
 proof fn family_exemption_lasts(book: [Entry], count: Int, name: Text, day: Date) {
   require is_sound(book, approvals_in(book)), 0 <= count <= book.size
-
-  spec approvals = approvals_in(book)
   claim if approved_for_family(book[..count], name).any(period => period.covers(day)) {
-    count > 0
-      and not missed_on(book[..count], approvals, name, day)
-      and account_in(book[..count], approvals, name) is some(account)
-      and (day < book[count - 1].date or any exemption in account.exemptions {
-        exemption.period.covers(day) and exemption.approved_at < count
-      })
+    not missed_on(book[..count], approvals_in(book), name, day)
   }
 
   if count == 0 { return }
@@ -352,22 +427,116 @@ proof fn family_exemption_lasts(book: [Entry], count: Int, name: Text, day: Date
       and hardship.name == name {
     exemption = Exemption { period: hardship.period, approved_at: count - 1 }
     prove approves(book, name, exemption)
-    keeps_own_exemption(book[..count], approvals, name, exemption)
+    keeps_own_exemption(book, count, name, exemption)
+  } else if book[count - 1].event is :call(_)
+      and approved_for_family(book[..count], name).first_where(period => period.covers(day))
+        is some(period) {
+    family_period_is_held(book, count, name, period)
   }
 }
 
-proof fn keeps_own_exemption(
-  past: [Entry],
-  approvals: [Approval],
-  name: Text,
-  exemption: Exemption,
-) {
-  require approvals.has(Approval { name, exemption })
-  claim if account_in(past, approvals, name) is some(account) { account.exemptions.has(exemption) }
+// Until the period is over, the household has an exemption for it that any division will hand down.
+spec fn is_held_or_over(book: [Entry], count: Int, name: Text, period: Period) -> Bool {
+  0 < count <= book.size
+    and account_in(book[..count], approvals_in(book), name) is some(account)
+    and ((period.last is some(last) and last < book[count - 1].date)
+      or any exemption in account.exemptions {
+        exemption.period == period and exemption.approved_at < count
+      })
+}
 
-  if past.size > 0 {
-    keeps_own_exemption(past[..past.size - 1], approvals, name, exemption)
+proof fn family_period_is_held(book: [Entry], count: Int, name: Text, period: Period) {
+  require is_sound(book, approvals_in(book)), 0 <= count <= book.size
+  claim if approved_for_family(book[..count], name).has(period) {
+    is_held_or_over(book, count, name, period)
   }
+
+  if count == 0 { return }
+  parent = name_before(book[count - 1], name)
+  prove can_follow(book[..count - 1], approvals_in(book), book[count - 1])
+  prove every before in approved_for_family(book[..count - 1], parent) {
+    is_held_or_over(book, count - 1, parent, before)
+  } by {
+    family_period_is_held(book, count - 1, parent, before)
+  }
+
+  if book[count - 1].event is :hardship(hardship)
+      and hardship.decision == :approved
+      and hardship.name == name {
+    exemption = Exemption { period: hardship.period, approved_at: count - 1 }
+    prove approves(book, name, exemption)
+    keeps_own_exemption(book, count, name, exemption)
+  }
+}
+
+proof fn keeps_own_exemption(book: [Entry], count: Int, name: Text, approved: Exemption) {
+  require is_sound(book, approvals_in(book)), 0 <= count <= book.size
+  require approves(book, name, approved)
+  claim if account_in(book[..count], approvals_in(book), name) is some(account) {
+    account.exemptions.has(as_ended(book[..count], name, approved))
+  }
+
+  if count == 0 { return }
+  prove can_follow(book[..count - 1], approvals_in(book), book[count - 1])
+  keeps_own_exemption(book, count - 1, name, approved)
+  approved_after_joining(book, count - 1, name, approved)
+}
+
+proof fn granted_is_held(book: [Entry], count: Int, name: Text, approved: Exemption) {
+  require is_sound(book, approvals_in(book)), 0 <= count <= book.size
+
+  spec past = book[..count]
+  claim if account_in(past, approvals_in(book), name) is some(account)
+      and is_granted(book, past, name, approved) {
+    account.exemptions.has(as_ended(past, name, approved))
+  }
+
+  if count == 0 { return }
+  if approves(book, name, approved) {
+    keeps_own_exemption(book, count, name, approved)
+    return
+  }
+
+  sound_so_far(past, approvals_in(book))
+  granted_is_held(book, count - 1, name_before(book[count - 1], name), approved)
+  granted_step(book, past, name, approved)
+  newcomer_has_no_forebear(book[..count - 1], approvals_in(book), name)
+}
+
+proof fn held_is_granted(book: [Entry], count: Int, name: Text, held: Exemption) {
+  require is_sound(book, approvals_in(book)), 0 <= count <= book.size
+
+  spec past = book[..count]
+  spec approved = as_approved(book, held)
+  claim if account_in(past, approvals_in(book), name) is some(account)
+      and account.exemptions.has(held) {
+    is_granted(book, past, name, approved) and held == as_ended(past, name, approved)
+  }
+
+  if count == 0 { return }
+  earlier = book[..count - 1]
+  parent = name_before(book[count - 1], name)
+  prove can_follow(earlier, approvals_in(book), book[count - 1])
+  granted_step(book, past, name, approved)
+  if approves(book, name, held) { approved_after_joining(book, count - 1, name, held) }
+  account = account_in(earlier, approvals_in(book), parent) else return
+  prove every before in account.exemptions {
+    is_granted(book, earlier, parent, as_approved(book, before))
+      and before == as_ended(earlier, parent, as_approved(book, before))
+  } by {
+    held_is_granted(book, count - 1, parent, before)
+  }
+}
+
+// So no ending from before a household existed can touch one of its own exemptions.
+proof fn approved_after_joining(book: [Entry], count: Int, name: Text, approved: Exemption) {
+  require is_sound(book, approvals_in(book)), 0 <= count <= book.size
+  require approves(book, name, approved)
+  claim account_in(book[..count], approvals_in(book), name) is not none
+    or count < approved.approved_at
+
+  at = approved.approved_at
+  if at <= count { branching_stays(book, approvals_in(book), at, count, name) }
 }
 
 // An approval is checked where it's entered, but a household's branching is the same at any point.
@@ -403,7 +572,8 @@ proof fn granted_step(book: [Entry], past: [Entry], name: Text, exemption: Exemp
   claim is_granted(book, past, name, exemption)
     == (approves(book, name, exemption)
       or (is_granted(book, earlier, parent, exemption)
-        and (parent == name or reaches(exemption, earlier.size, entry.date))))
+        and (parent == name
+          or reaches(as_ended(earlier, parent, exemption), earlier.size, entry.date))))
 }
 
 proof fn newcomer_has_no_forebear(past: [Entry], approvals: [Approval], name: Text) {

@@ -2,6 +2,7 @@
 import ./amounts { Amount, HalfDays }
 import ./calendar { Date }
 import ./entries { Exemption }
+import ./meaning { after_ending }
 
 // Where an entry stands in the book, and its date.
 pub data Source { index: Size, date: Date }
@@ -41,12 +42,6 @@ pub type Household {
     }
   }
 
-  // A statement says "exempt" only of a day that an exemption covers.
-  claim every posting in @history {
-    not posting.is_excused
-      or any exemption in @exemptions { exemption.period.covers(posting.source.date) }
-  }
-
 pub fn Household.new(take exemptions: List<Exemption>) -> Household { Household { exemptions } }
 
 // Returns a household that branches off from this one, with nothing posted to it yet. Besides its
@@ -80,6 +75,8 @@ pub fn Household.can_end_exemption(self, index: Size, last: Date) -> Bool {
 
 // What is already in the history stands, so a duty that was excused stays so, even after that day.
 pub fn Household.end_exemptions(edit self, index: Size, last: Date) {
+  claim @exemptions == (old @exemptions).map(exemption => after_ending(exemption, index, last))
+
   for edit exemption in @exemptions {
     if is_ended_by(index, last, exemption) { exemption.period.last = last }
   }

@@ -7,7 +7,7 @@ import ./entries {
   Allowance, Approval, Call, Collection, Division, Duty, Entry, Exemption, Hardship, Product, Turn,
   Worker,
 }
-import ./household { Household, Part, Source }
+import ./household { Household, Part, Posting, Source }
 import ./meaning {
   Account, Rules, account_after, account_in, added_by_call, after_call, after_division,
   approvals_in, can_call, can_divide, exemptions_for, has_no_worker_twice, is_sound_roll,
@@ -29,7 +29,7 @@ pub type Register {
 // once, so that one that was approved late counts just as if it had been approved beforehand.
 pub fn Register.new(entries: [Entry]) -> Register {
   claim result.approvals() == approvals_in(entries) and result.follows([], approvals_in(entries))
-  claim result.honors_exemptions()
+  claim result.households.is_empty()
   claim every at, entry in entries {
     if entry.event is :hardship(hardship) and hardship.decision == :approved {
       result.approves(hardship.name, Exemption { period: hardship.period, approved_at: at })
@@ -51,7 +51,10 @@ pub fn Register.new(entries: [Entry]) -> Register {
 // applied, and the register has to be dropped.
 pub fn Register.apply(edit self, index: Size, entry: Entry) {
   claim succeeds == makes_sense(index, entry, (old self).rules(), name => (old self).account(name))
-  claim if succeeds { keeps_exemptions(old self, self) }
+  claim if succeeds {
+    heeds_exemptions(old self, self, Source { index, date: entry.date })
+  }
+
   claim if succeeds { @rules() == rules_after((old self).rules(), entry) }
   claim if succeeds { follows_entry(old self, self, index, entry) }
 
@@ -138,7 +141,7 @@ fn Register.set_away(edit self, source: Source, name: Str, is_away: Bool) {
 fn Register.divide(edit self, source: Source, division: Division) {
   claim succeeds == can_divide(division, name => (old self).account(name))
   claim if succeeds {
-    follows_division(old self, self, division) and keeps_exemptions(old self, self)
+    follows_division(old self, self, division) and heeds_exemptions(old self, self, source)
   }
 
   claim if succeeds { follows_weights(old self, self, division) }
@@ -156,7 +159,7 @@ fn Register.divide(edit self, source: Source, division: Division) {
   household.add_share(source, shares.kept - household.owed)
   for at, branch in division.branches {
     invariant @households.has(original.name) and @owed_by(original.name) == shares.kept
-    invariant keeps_exemptions(old self, self)
+    invariant heeds_exemptions(old self, self, source)
     invariant @total_owed() == (old self).total_owed() - shares.given[at..].sum()
     invariant every name, before in old @households {
       @households.has(name) and (name == original.name or @owed_by(name) == before.owed)
@@ -196,7 +199,7 @@ fn Register.divide(edit self, source: Source, division: Division) {
 fn Register.hold_call(edit self, source: Source, call: Call) {
   claim succeeds == can_call(call, (old self).rules(), name => (old self).account(name))
   claim if succeeds {
-    follows_call(old self, self, source.date, call) and keeps_exemptions(old self, self)
+    follows_call(old self, self, source.date, call) and heeds_exemptions(old self, self, source)
   }
 
   claim if succeeds {
@@ -225,6 +228,10 @@ fn Register.hold_call(edit self, source: Source, call: Call) {
               == before.owed + added_by_call(other, account_of(before), source.date, call, worth)
             and account_of(@households[other])
               == after_call(account_of(before), source.date, @households[other].owed - before.owed)
+            and every posting in @households[other].history {
+              before.history.has(posting)
+                or (posting.source == source and heeds(posting, account_of(before)))
+            }
         }
     }
 

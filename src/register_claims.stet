@@ -74,18 +74,21 @@ pub spec fn Register.approves(self, name: Text, exemption: Exemption) -> Bool {
   @approved.has(Approval { name, exemption })
 }
 
-// Every household has each exemption that was approved for it.
-pub spec fn Register.honors_exemptions(self) -> Bool {
-  every name, household in @households {
-    every approval in @approved {
-      approval.name != name or household.exemptions.has(approval.exemption)
-    }
-  }
+// Something is due only if this account isn't exempt on the day, and is excused only if it is.
+pub spec fn heeds(posting: Posting, account: Account?) -> Bool {
+  day = posting.source.date
+  (posting.due == 0 or (account is some(charged) and not charged.is_exempt(day)))
+    and (not posting.is_excused or (account is some(excused) and excused.is_exempt(day)))
 }
 
-spec fn keeps_exemptions(before: Register, after: Register) -> Bool {
-  after.approved == before.approved
-    and (after.honors_exemptions() or not before.honors_exemptions())
+// Each posting was there before, or else is this entry's and heeds the exemptions as they stood.
+spec fn heeds_exemptions(before: Register, after: Register, source: Source) -> Bool {
+  after.approved == before.approved and every name, household in after.households {
+    every posting in household.history {
+      (before.households.get(name) is some(was) and was.history.has(posting))
+        or (posting.source == source and heeds(posting, before.account(name)))
+    }
+  }
 }
 
 // What a household owes, for claims. One that hasn't joined owes nothing.
