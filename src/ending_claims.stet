@@ -57,10 +57,7 @@ pub proof fn ending_changes_no_other_account(
   claim rules_in(past) == rules_in(other)
 
   count = past.size - 1
-  if count == at {
-    prove identical(past[..at], other[..at])
-    return
-  }
+  if count == at { return }
 
   prove can_follow(past[..count], approvals, past[count])
   ending_changes_no_other_account(past[..count], other[..count], approvals, at, ender, name)

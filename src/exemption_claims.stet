@@ -426,7 +426,6 @@ proof fn family_exemption_lasts(book: [Entry], count: Int, name: Text, day: Date
       and hardship.decision == :approved
       and hardship.name == name {
     exemption = Exemption { period: hardship.period, approved_at: count - 1 }
-    prove approves(book, name, exemption)
     keeps_own_exemption(book, count, name, exemption)
   } else if book[count - 1].event is :call(_)
       and approved_for_family(book[..count], name).first_where(period => period.covers(day))
@@ -534,9 +533,6 @@ proof fn approved_after_joining(book: [Entry], count: Int, name: Text, approved:
   require approves(book, name, approved)
   claim account_in(book[..count], approvals_in(book), name) is not none
     or count < approved.approved_at
-
-  at = approved.approved_at
-  if at <= count { branching_stays(book, approvals_in(book), at, count, name) }
 }
 
 // An approval is checked where it's entered, but a household's branching is the same at any point.
