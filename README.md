@@ -126,8 +126,8 @@ promises below are proved from that, in the files named `*_claims.stet` and besi
 
 **The book**
 - **A book is accepted exactly when its entries are in order and each makes sense,** and a refusal
-  names the first that doesn't. That includes the 40-year limit on a hardship's days. The line number
-  and the reason that it gives are only tested.
+  names the first that doesn't. That includes the 40-year limit on a hardship's days, and that an ending
+  has an exemption to end. The line number and the reason that it gives are only tested.
 - **A day's register is just what the entries up to that day give:** who the members are, what each
   owes, who is away or exempt, and the worths, fee, limits and allowances. Only approvals count from
   further down.
@@ -150,23 +150,30 @@ promises below are proved from that, in the files named `*_claims.stet` and besi
   with the right entry beside each row, is only tested.
 
 **Hardship**
-- **A household is exempt on just the days that were approved,** wherever the approval is in the book.
-  It was approved either for the household itself, or for one that it came from. In that case, at each
-  division since, it was in force, or was still to come and had been approved above the division. A
-  pending or declined request excuses nothing, and takes nothing back.
+- **A household is exempt on just the days that were approved, and haven't been ended for it so far,**
+  wherever the approval is in the book. It was approved either for the household itself, or for one that
+  it came from. In that case, at each division since, what was left of it was in force, or was still to
+  come and had been approved above the division. A pending or declined request excuses nothing, and
+  takes nothing back.
 - **Duties that fell during an approved exemption never lead to a suspension, even across divisions.**
-  Nothing is due for such a day, and whether an exempt household was called makes no difference to
-  anyone's balance, then or later. Nobody is suspended unless the duties outside exemptions are over the
-  limit by themselves, counting a household's own and those of the ones that it came from, up to the
-  division. No branch has a share of a duty that was missed on a day of its own exemption: a book that
-  would give it one is refused.
-- **An exemption that was approved for a family before it divided protects every resulting household.**
-  None of them owes a duty that fell during it, or has a share of one, after any number of divisions.
-  Those days are left out of the duties that can lead to a suspension.
+  An exemption counts as it stood at the call, so an ending below the call takes nothing back. Nothing
+  is due for such a duty, and whether an exempt household was called makes no difference to anyone's
+  balance, then or later. Nobody is suspended unless the duties outside exemptions are over the limit by
+  themselves, counting a household's own and those of the ones that it came from, up to the division. No
+  branch has a share of a duty that was missed on a day of its own exemption: a book that would give it
+  one is refused.
+- **An exemption that was approved for a family before it divided protects every resulting household,**
+  until it's ended for that household, or for one that it was still part of. None of them owes a duty
+  that fell during it, or has a share of one, after any number of divisions. Those days are left out of
+  the duties that can lead to a suspension.
+- **Ending an exemption never makes anyone exempt on a day when they weren't, and changes no balance of
+  any other household that's already in the book,** whatever is entered below it. The proof compares
+  the book with one that has a pending request in that entry's place. Taking the entry out altogether
+  is only tested.
 - **Approving a hardship never leaves anyone owing more,** on any day.
 - **A hardship request is waiting exactly when it had been entered by that day, and no decision in
   the book answers it.** That the notice prints just those, once each and in the book's order, is only
-  tested, as is its one row for each exempt period.
+  tested, as is its one row for each exempt period, shortened or not.
 
 **Rights**
 - **A household that isn't away is suspended exactly when it owes more than the limit.** Otherwise it
@@ -195,7 +202,7 @@ promises below are proved from that, in the files named `*_claims.stet` and besi
 
 Also only tested: the rest of reading the text, the notice's list of rules, the statement, the report of
 collections with its totals, and the command with its exit codes. The tests draw histories with several
-entries a day and changes of worth, fee, limit and allowance. They compare each day's balances and
-notice, each statement and the report of collections with plain models, and copy the printed remedies
+entries a day, endings, and changes of worth, fee, limit and allowance. They compare each day's balances
+and notice, each statement and the report of collections with plain models, and copy the printed remedies
 and amounts left back into the book. Overflow is checked at run time. Thirty years of 2,000 households
 take a second or two, and 330 MB. Half a million collections take about as long, and up to 360 MB.
