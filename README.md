@@ -120,20 +120,22 @@ reports. To use the library in another program, copy those modules into it and i
 isn't a package for `stet add`.
 
 ## What is proved
-The proofs begin at a book's entries, after the text has been read, and end at the notice's rows,
-before they are laid out. [src/meaning.stet](src/meaning.stet) says what the entries mean, and the
-promises below are proved from that, in the files named `*_claims.stet` and beside the code.
+The proofs cover the way from a book's entries to each household's balance, rights and remedies on the
+notice. **Reading the text, and putting the answers into words and figures, are only tested.** So are the
+statement, the report of collections with its totals, the notice's lists of rules and of hardships, the
+line and reason given for a mistake, and the command with its exit codes.
+
+[src/meaning.stet](src/meaning.stet) says what the entries mean. The promises below are proved from
+that, in the files named `*_claims.stet` and beside the code.
 
 **The book**
 - **A book is accepted exactly when its entries are in order and each makes sense,** and a refusal
-  names the first that doesn't. That includes the 40-year limit on a hardship's days, and that an ending
-  has an exemption to end. The line number and the reason that it gives are only tested.
-- **A day's register is just what the entries up to that day give:** who the members are, what each
-  owes, who is away or exempt, and the worths, fee, limits and allowances. Only approvals count from
-  further down.
-- **A roll line that is accepted adds somebody to its call's roll.** Splitting the line into its words
-  and its note, that the right people are added, and that a line with no date counts only for the call
-  that it was written under, are only tested.
+  names the first that doesn't. For example, a household has to have joined, a hardship's days have to be
+  within 40 years, and an ending needs an exemption to end.
+- **A day's standing comes from just the entries up to that day, and the book's approvals.** That goes
+  for who the members are, what each owes, who is away or exempt, and the rules in force.
+- **A roll line that is accepted adds somebody to a roll.** That it adds the right people, and only to
+  the call that it was written under, is only tested.
 
 **Balances**
 - **A day worked for a neighbor credits exactly one household.** A turn at a work day or a patrol,
@@ -142,67 +144,61 @@ promises below are proved from that, in the files named `*_claims.stet` and besi
   another roll, as extra work, or under another name.
 - **A division gains and loses no days.** The resulting households together owe what the original
   did, and nobody else's balance changes.
-- **The shares follow the weights.** Each new household in turn takes its part of what is left, to the
-  nearest half day. No share is off its exact proportion by more than a quarter day for each new
-  household, and a weight of 0 gets nothing.
+- **A division follows the shares that were entered.** Each new household in turn takes its part of what
+  is left, to the nearest half day. Nobody's part is off by more than a quarter day for each new
+  household, and a share of 0 gets nothing.
 - **Leaving and returning change no balance,** and nothing falls due while a household is away.
-- **A balance is always the sum of the household's history.** That the statement prints that history,
-  with the right entry beside each row, is only tested.
+- **A payment settles exactly what it's worth at the fee.**
+- **A balance is always the sum of the household's history.**
 
 **Hardship**
-- **A household is exempt on just the days that were approved, and haven't been ended for it so far,**
-  wherever the approval is in the book. It was approved either for the household itself, or for one that
-  it came from. In that case, at each division since, what was left of it was in force, or was still to
-  come and had been approved above the division. A pending or declined request excuses nothing, and
-  takes nothing back.
+- **A household is exempt on just the days that were approved for it or handed down to it, less those
+  that were ended.** A division hands down an exemption that covers its day, and a later one that was
+  approved above it. A pending or declined request excuses nothing, and takes nothing back.
+- **An approval counts for calls anywhere in the book, but an ending only for the calls below it.** So a
+  call above a backdated ending stays excused, even if it's after the last exempt day.
 - **Duties that fell during an approved exemption never lead to a suspension, even across divisions.**
-  An exemption counts as it stood at the call, so an ending below the call takes nothing back. Nothing
-  is due for such a duty, and whether an exempt household was called makes no difference to anyone's
-  balance, then or later. Nobody is suspended unless the duties outside exemptions are over the limit by
-  themselves, counting a household's own and those of the ones that it came from, up to the division. No
-  branch has a share of a duty that was missed on a day of its own exemption: a book that would give it
-  one is refused.
-- **An exemption that was approved for a family before it divided protects every resulting household,**
-  until it's ended for that household, or for one that it was still part of. None of them owes a duty
-  that fell during it, or has a share of one, after any number of divisions. Those days are left out of
-  the duties that can lead to a suspension.
+  Nothing is due for such a duty, and calling an exempt household changes nobody's balance. No branch has
+  a share of a duty that was missed on a day of its own exemption: a book that would give it one is refused.
+- **An exemption that was approved for a family before it divided protects every resulting household.**
+  None of them owes a duty that fell during it, or has a share of one, after any number of divisions.
+  That lasts until it's ended for that household, or for the family before the household branched off.
 - **Ending an exemption never makes anyone exempt on a day when they weren't, and changes no balance of
   any other household that's already in the book,** whatever is entered below it. The proof compares
   the book with one that has a pending request in that entry's place. Taking the entry out altogether
   is only tested.
 - **Approving a hardship never leaves anyone owing more,** on any day.
 - **A hardship request is waiting exactly when it had been entered by that day, and no decision in
-  the book answers it.** That the notice prints just those, once each and in the book's order, is only
-  tested, as is its one row for each exempt period, shortened or not.
+  the book answers it.**
 
 **Rights**
 - **A household that isn't away is suspended exactly when it owes more than the limit.** Otherwise it
   may collect, within any allowance, exactly when the product is in season.
-- **The notice's rows come from that day's register.** Each household has one row, with its own balance
-  and rights. Each suspension has a remedy, with its own days and the fee in force, and there are no
-  other remedies. Putting those into words and figures, and laying out the page, are only tested.
-- **Doing what the notice says gets the right back.** The extra work that it names, or the price of just
+- **Each household has one row on the notice, with its own balance and rights for that day.** Each
+  suspension has a remedy, with its own days and the fee in force, and there are no other remedies.
+- **Doing what the notice says lifts the suspension.** The extra work that it names, or the price of just
   those days, is accepted as the next entry after that day's, and leaves the household owing exactly
-  the limit. Half a day less isn't enough. A payment settles exactly what it's worth at the fee. One
-  entry is for at most 1,000 days, so a larger remedy is entered in parts, which is only tested.
+  the limit. Half a day less isn't enough. The season and the allowance still apply. A remedy of more
+  than 1,000 days is entered in parts, which is only tested.
 
 **Allowances**
 - **What is left is the cap in force, less all that the family has collected in the period,** and never
   below 0. Households are one family exactly when the period's divisions so far link them. The notice's
-  rows are made from that, for each household and product. Putting it into words is only tested.
+  rows are made from that, for each household and product.
 - **Dividing, leaving or returning adds nothing to what is left.** Each household has just what it had,
   and a branch shares what the original had.
 - **Each collection has the first verdict that applies at its place in the book,** from just the entries
   above it and the book's approvals. The library lists each collection of the days that are asked for,
   once and in order, and a collection changes no balance.
 - **If the notice has some left for a household, that much is allowed as the day's next entry,** and any
-  more is over by the difference. That this holds above the entries of later days too is only tested.
-- **Duties that fell during an approved exemption never get a collection marked `suspended`.** It's
-  marked so only if the other duties above it are over the limit by themselves, counted as under Hardship.
+  more is over by the difference. The proof leaves out the entries of later days, so adding it above
+  those is only tested.
+- **Duties that fell during an approved exemption never get a collection marked `suspended`.**
 
-Also only tested: the rest of reading the text, the notice's list of rules, the statement, the report of
-collections with its totals, and the command with its exit codes. The tests draw histories with several
-entries a day, endings, and changes of worth, fee, limit and allowance. They compare each day's balances
-and notice, each statement and the report of collections with plain models, and copy the printed remedies
-and amounts left back into the book. Overflow is checked at run time. Thirty years of 2,000 households
-take a second or two, and 330 MB. Half a million collections take about as long, and up to 360 MB.
+The tests draw histories with several entries a day, endings, and changes of worth, fee, limit and
+allowance. They compare each day's balances and notice, each statement and the report of collections
+with plain models, and copy the printed remedies and amounts left back into the book. Overflow is checked
+at run time.
+
+Thirty years of 2,000 households, all called twice a month, take a second or two, and 330 MB. More calls
+take more of both. Half a million collections take about as long, and up to 360 MB.
