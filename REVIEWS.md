@@ -61,3 +61,53 @@ come first.
 9. **A wrong year on the last entries is accepted.** `2084-05-02 extra Magar 1`, meant for 2083, leaves
    Magar suspended until the next entry shows the slip. A notice for `2027-01-07` from a Bikram Sambat
    book says "No household has joined yet."
+
+## 2027-01-07, a second review, at fe955ad
+**No bug found.** This one looked where the first didn't, and adds seven cases for the owner to decide.
+
+### What was tried
+- 4,000 random books, with all three reports compared character for character against a new model, about
+  45,000 runs. That covers the statement's remarks and notes, its "May collect" and the notice's rules.
+  Households had names such as `present`, `ends` and `2083-01-01`, and notes looked like entries. Each book
+  was run again with mixed digits, case, joiners, spaces, comments and line endings.
+- About 3,400 printed remedies, entered at the end of their day and above any later entries, and one of
+  1,500.5 days paid in parts. Each lifted the suspension.
+- `Book.new` from values that no text can give, such as an empty name, a call of nobody and a negative
+  payment, and from the first and last possible dates. Odd arguments, and a closed output. Nothing panicked.
+- Books with a separate call for each guard or absent household. Thirty years of 2,000 households, with
+  288,000 such calls, took 6 s for the notice and 10 s for a statement.
+
+### For the owner to decide
+Each was seen on the built program, with a book that begins as in the first review. The numbers go on from
+there, and the likeliest to hurt come first.
+
+10. **A visarga (ः) typed for the colon turns a note into households.** The two look alike. If Magar owes
+    6 days, `divide Magar कान्छाः छोरा छुट्टियो` is accepted. It leaves Magar 1.5 days, and gives 1.5 each to
+    `कान्छाः`, `छोरा` and `छुट्टियो`. This is another way into 3.
+11. **A decision answers a request that it touches by one day.**
+
+        2083-05-01 hardship Magar 2083-05-01 2083-05-30 pending
+        2083-05-02 hardship Magar 2083-05-30 2083-09-30 pending
+        2083-05-10 hardship Magar 2083-05-01 2083-05-30 approved
+
+    The second request leaves the notice, though nobody decided its other four months. That follows the
+    owner's rule. The reverse also happens: a branch's request stays waiting for good, even when a late
+    approval for its parent has made it exempt on all of those days.
+12. **An accepted ending can leave an `onward` exemption running.** Both of these follow the ticket, and
+    show only as a row under "Hardship".
+    - Magar is approved for 05-01 to 05-30, and then for 05-25 `onward`. On 06-01, `ends 2083-05-20` ends
+      just the first, so Magar never owes a duty again.
+    - Magar is approved for 05-01 `onward`, and Kanchha branches off on 06-01. On 06-20, Magar's
+      `ends 2083-05-15` says that the hardship was over before the division. Kanchha is still exempt in 2090.
+13. **A rule that is put after the colon is only a note, but prints like a rule.** After
+    `extra Thapa 1: for Magar`, Thapa has the day and Magar stays suspended. Thapa's statement says
+    `extra work: for Magar`. After `product firewood limit 0: closed`, the notice's rule ends in `closed`,
+    and every household has `yes`.
+14. **A misspelled product is a new product.** `product firewod limit 0 closed` is accepted. Firewood stays
+    open, and collecting it is `allowed`.
+15. **A wrong year in an approval can wipe a household's whole debt.** On 2084-05-01,
+    `hardship Magar 2048-05-01 2084-05-30 approved` is within the 40 years. It excuses every duty since Magar
+    joined, though it begins 35 years before that.
+16. **An unknown name on a roll is reported at its call's line.** For `present Magra` on line 6, under a call
+    on line 4, the message is "line 4: no household named Magra has joined". On a long roll, the secretary
+    has to search for it.
