@@ -188,3 +188,13 @@ test "an ending that no exemption approved above it covers stops the report" wit
     expect_mistake("check book", too_far, line: 6)
   })
 }
+
+test "a division into three or more without every share stops the report" with scenarios {
+  words = each("Magar 2 Kanchha 1", "Magar into Kanchha and Jetha", "Magar Kanchha Saila")
+  entries = """
+    2083-05-01 call work Magar
+      worth 6
+    2083-05-10 divide {words}
+    """
+  with_example(() => expect_mistake("standing book 2083-06-01", entries, line: 7))
+}
