@@ -441,3 +441,30 @@ test "an ending needs its household above it, its calendar, and an exemption to 
   expect mistake(while_exempt("hardship hari ends 2083-06-14"))
     == "line 5: hari has no exemption that covers 2083-06-14 and was approved above this entry"
 }
+
+// Any word may be a name, so nothing but its share tells a household from a slip.
+const dividing: List<Text> = ["ram", "2", "into", "Kanchha", "and", "१"]
+
+type WrittenShare = Int where 1 <= it <= 3
+
+test "a division makes more than one household only if every share is written" (
+  shares: [WrittenShare; 6],
+  bare: List<u8>,
+) {
+  names = dividing[..each(2..=dividing.size)]
+  var line = "divide", parties = List<Share>()
+  for at, name in names {
+    is_bare = bare.any(pick => pick % names.size == at)
+    line.add(if is_bare { " {name}" } else { " {name}={shares[at]}" })
+    parties.push(Share { name, weight: if is_bare { 1 } else { shares[at] } })
+  }
+
+  line.add(each("", ": ram=1 is the eldest"))
+  if names.size == 2 or bare.is_empty() {
+    expect event(line) == :divide(Division { original: parties[0], branches: parties[1..] })
+  } else {
+    expect mistake(line)
+      == "line 4: a division into three or more households has to give "
+        + "every one its share, as in divide Magar=1 Kanchha=1 Saila=1"
+  }
+}
