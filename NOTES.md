@@ -30,6 +30,7 @@
 14. Duties that fell during an approved exemption never get a collection marked `suspended`.
 15. Ending an exemption never makes anyone exempt on a day when they weren't.
 16. Ending my exemption changes no balance of any other household that's already in the book.
+17. A division gives days to more than one new household only when I wrote every share.
 
 ## Other rules
 - Work days, patrol turns and meetings aren't owed separately. The group says how many days each is

@@ -33,7 +33,7 @@ with # is a comment. Names are single words in any script, and digits may be Dev
 | `collect Magar firewood 2` | What a household took, whether or not it was allowed to |
 | `join Thapa Gurung` | New member households |
 | `leave Tamang`, `return Tamang` | While it's away, a household isn't called and collects nothing. Its balance waits for it |
-| `divide Magar=2 Kanchha=1` | Magar carries on, and Kanchha branches off with a third of the balance. A share is 1 if it's left out |
+| `divide Magar=2 Kanchha=1` | Magar carries on, and Kanchha branches off with a third of the balance. In a division into two, a share is 1 if it's left out. Three or more all need theirs, as in `divide Magar=1 Kanchha=1 Saila=1` |
 | `call work all`, `call patrol Magar Tamang` | A duty for everyone, or for those named |
 | `extra Thapa 1.5`, `extra Thapa 1 for Magar` | Extra work, for one's own household or a neighbor's |
 | `pay Gurung 750` | A payment for whole or half days, at the current fee |

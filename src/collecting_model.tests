@@ -117,7 +117,7 @@ fn Model.take_step(edit self, step: Step) {
     }
     :divide(pick, in_three) => {
       // The original keeps any debt.
-      @write("divide h{pick % count} h{count}=0{if in_three { " h{count + 1}=0" } else { "" }}")
+      @write("divide h{pick % count}=1 h{count}=0{if in_three { " h{count + 1}=0" } else { "" }}")
       for branch in count..count + if in_three { 2 } else { 1 } {
         @houses.push(House { is_away: @houses[pick % count].is_away })
         @links.push(Link { day: @day, original: pick % count, branch })

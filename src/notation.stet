@@ -148,10 +148,7 @@ fn Reader.read_event(edit self, keyword: Keyword, words: [Str], note: Str) -> Ev
     })
     (:leave, [name]) => :leave(@name(name))
     (:come_back, [name]) => :come_back(@name(name))
-    (:divide, [original, _, ..]) => :divide(Division {
-      original: @share(original),
-      branches: words[1..].map(word => @share(word)),
-    })
+    (:divide, [_, _, ..]) => :divide(@division(words))
     (:call, [duty, _, ..]) =>
       :call(Call { duty: try Duty.from_name(duty), called: @called(words[1..]) })
     (:extra, [worker, days]) => :extra_work(@turn(worker, none), read_days(days))
@@ -240,6 +237,20 @@ fn Reader.turn(edit self, word: Str, neighbor: Str?) -> Turn {
   worker = Worker { household: @name(household), person: person.map(name => @name(name)) }
   credited = if neighbor is some(name) { @name(name) } else { worker.household }
   Turn { worker, credited }
+}
+
+// Any word may be a name, so only its share tells a third household from a slip.
+fn Reader.division(edit self, words: [Str]) -> Division {
+  original = @share(words[0])
+  branches = words[1..].map(word => @share(word))
+  if branches.size > 1 and not words.all(word => word.has('=')) {
+    fail Unreadable {
+      message: "a division into three or more households has to give every one its share, "
+        + "as in divide Magar=1 Kanchha=1 Saila=1",
+    }
+  }
+
+  Division { original, branches }
 }
 
 fn Reader.share(edit self, word: Str) -> Share {

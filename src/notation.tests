@@ -33,7 +33,7 @@ test "rules are read" {
 test "household changes are read" {
   expect event("join थापा") == :join("थापा") and event("leave ram") == :leave("ram")
   expect event("leave ram\n2083-02-02 return ram") == :come_back("ram")
-  expect event("divide ram=2 shyam gita=0") == :divide(Division {
+  expect event("divide ram=2 shyam=1 gita=0") == :divide(Division {
     original: Share { name: "ram", weight: 2 },
     branches: [Share { name: "shyam" }, Share { name: "gita", weight: 0 }],
   })

@@ -388,7 +388,7 @@ test "a backdated ending changes no notice from before its date" {
 test "a family's exemption goes on for each household until it's ended for that one" {
   book = """
     {group}2083-05-01 hardship Magar 2083-05-01 onward approved
-    2083-05-10 divide Magar Kanchha Saila
+    2083-05-10 divide Magar=1 Kanchha=1 Saila=1
     2083-05-10 hardship Kanchha ends 2083-05-10: It is the father who is ill
     2083-05-12 hardship Magar ends 2083-06-30
     2083-05-15 divide Magar Maila
