@@ -198,3 +198,11 @@ test "a division into three or more without every share stops the report" with s
     """
   with_example(() => expect_mistake("standing book 2083-06-01", entries, line: 7))
 }
+
+test "a visarga typed for the colon stops the report" with scenarios {
+  entries = """
+    2083-05-01 join दुःखी: नयाँ घरः
+    2083-05-10 join कान्छाः नयाँ घर
+    """
+  with_example(() => expect_mistake("check book", entries, line: 6))
+}
