@@ -468,3 +468,86 @@ test "a division makes more than one household only if every share is written" (
         + "every one its share, as in divide Magar=1 Kanchha=1 Saila=1"
   }
 }
+
+// A book with something of every kind to refer to, which ends in a call on line 9.
+const stocked = """
+  {founding}2083-01-01 product firewood limit 1
+  2083-01-01 allowance firewood 4 bhari month
+  2083-01-01 product fodder limit 1
+  2083-01-01 hardship ram 2083-01-01 onward approved
+  2083-01-01 join gita
+  2083-01-01 call work all
+
+  """
+
+// Each place for a name is marked by an underscore.
+const name_places: List<Text> = [
+  "2083-02-01 join _",
+  "2083-02-01 join maya _ sita",
+  "2083-02-01 leave _",
+  "2083-02-01 return _",
+  "2083-02-01 divide _ maya",
+  "2083-02-01 divide ram _",
+  "2083-02-01 divide ram=1 _=1 maya=1",
+  "2083-02-01 product _ limit 1",
+  "2083-02-01 allowance _ any doko",
+  "2083-02-01 allowance _ 1 doko day",
+  "2083-02-01 allowance fodder any _",
+  "2083-02-01 allowance fodder 1 _ day",
+  "2083-02-01 collect _ firewood 1",
+  "2083-02-01 collect ram _ 1",
+  "2083-02-01 call work ram _",
+  "2083-02-01 extra _ 1",
+  "2083-02-01 extra ram/_ 1",
+  "2083-02-01 extra ram 1 for _",
+  "2083-02-01 pay _ 500",
+  "2083-02-01 hardship _ 2083-02-01 onward pending",
+  "2083-02-01 hardship _ ends 2083-02-01",
+  "present ram _",
+  "present _/Sita",
+  "present ram/_",
+  "stand-in _ for ram",
+  "stand-in hari/_ for ram",
+  "stand-in hari for _",
+]
+
+table Letter | text: Str {
+  consonant  | "ख"
+  vowel      | "ा"
+  visarga    | "ः"
+  joiner     | "\u{200d}"
+  non_joiner | "\u{200c}"
+}
+
+test "a name of any kind may have a visarga anywhere but at its end" (letters: List<Letter>) {
+  name = "द" + letters.map(letter => letter.text).join("")
+  last = letters.last_where(letter => letter is not :joiner | :non_joiner)
+  for place in name_places {
+    found = mistake_in(stocked + place.replace("_", name))
+    if last == :visarga {
+      expect found
+        == "line 10: \"{name}\" can't be a name, since it ends in a visarga (ः). "
+          + "Write a colon (:) before a note, or spell the name without it"
+    } else {
+      expect found is "no mistake" or found.contains("named {name} has")
+    }
+  }
+}
+
+test "a line whose colon is typed as a visarga is never accepted" (words: List<Letter>) {
+  line = each(
+    "2083-02-01 join maya",
+    "2083-02-01 leave gita",
+    "2083-02-01 divide ram maya",
+    "2083-02-01 divide ram=2 maya=1",
+    "2083-02-01 product timber limit none",
+    "2083-02-01 allowance fodder any doko",
+    "2083-02-01 call work all",
+    "2083-02-01 extra ram 1 for hari",
+    "present ram/Sita",
+    "stand-in hari for ram",
+  )
+  note = words.map(letter => " द{letter.text}").join("")
+  expect mistake_in("{stocked}{line}:{note}\n# {line}ः{note}") == "no mistake"
+  expect mistake_in("{stocked}{line}ः{each("", "\u{200c}")}{note}").starts_with("line 10: ")
+}
