@@ -22,7 +22,9 @@ was lost.
 ## The book
 [example/book.txt](example/book.txt) is one to start from. Each entry begins with its date, in Bikram
 Sambat or Gregorian, and entries go in order of date. A note may follow a colon, and a line that begins
-with # is a comment. Names are single words in any script, and digits may be Devanagari.
+with # is a comment. Names are single words in any script, and digits may be Devanagari. No name of a
+household, person, product or unit may end in a visarga (ः), invisible joiners aside, since it looks like
+the colon. One inside a name, as in `दुःखी`, is fine, and so is any in a note or a comment.
 
 | After the date | What it means |
 |-|-|

@@ -224,6 +224,14 @@ fn Reader.name(edit self, word: Str) -> Text {
     }
   }
 
+  // A visarga looks like a colon, and the note after one would be read as more names.
+  if key.ends_with("ः") {
+    fail Unreadable {
+      message: "\"{word}\" can't be a name, since it ends in a visarga (ः). "
+        + "Write a colon (:) before a note, or spell the name without it",
+    }
+  }
+
   @spellings.get_or_insert(key, word)
 }
 
