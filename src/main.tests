@@ -206,3 +206,13 @@ test "a visarga typed for the colon stops the report" with scenarios {
     """
   with_example(() => expect_mistake("check book", entries, line: 6))
 }
+
+test "changing only the limit of a product that is closed or has a season stops the report"
+    with scenarios {
+  entries = """
+    2083-05-01 product firewood limit 1 {each("closed", "season 09-01 11-30")}
+    2083-05-02 product fodder limit 2
+    2083-05-02 product Firewood limit 2
+    """
+  with_example(() => expect_mistake("standing book 2083-06-01", entries, line: 7))
+}
