@@ -551,3 +551,47 @@ test "a line whose colon is typed as a visarga is never accepted" (words: List<L
   expect mistake_in("{stocked}{line}:{note}\n# {line}ः{note}") == "no mistake"
   expect mistake_in("{stocked}{line}ः{each("", "\u{200c}")}{note}").starts_with("line 10: ")
 }
+
+const winter = Season.between(MonthDay { month: 9, day: 1 }, MonthDay { month: 11, day: 30 })
+
+table Opening | words: Str            | season: Season? {
+  left_out    | ""                    | none
+  open        | " open"               | :all_year
+  closed      | " closed"             | :closed
+  in_winter   | " season 09-01 11-30" | winter
+}
+
+// Two products, of which one has several spellings, and the other is named by a keyword.
+table Spelled | text: Str          | product: Str {
+  plain       | "firewood"         | "firewood"
+  capital     | "FireWood"         | "firewood"
+  joined      | "fire\u{200d}wood" | "firewood"
+  other       | "open"             | "open"
+}
+
+test "a product's season is the last that was written, and no entry drops it in silence" (
+  lines: List<(Spelled, Opening, Bool)>,
+) {
+  var text = "2083-01-01 product firewood limit 0\n"
+  var products = Map<Text, Product>()
+  products["firewood"] = Product { limit: 0 }
+  for at, (name, opening, has_note) in lines {
+    days = at % 5
+    note = if has_note { "open to talks {at}" } else { "" }
+    written = "2083-02-01 product {name.text} limit {days}{opening.words}: {note}\n"
+    before = products.get(name.product)?.season else :all_year
+
+    // The secretary comments out a line that is refused, and carries on.
+    if opening == :left_out and before != :all_year {
+      expect mistake_in(text + written)
+        == "line {at + 2}: {name.product} is closed or has a season, "
+          + "so write season MM-DD MM-DD, closed or open after its limit"
+      text.add("#")
+    } else {
+      products[name.product] = Product { limit: days * 2, season: opening.season else before, note }
+    }
+
+    text.add(written)
+    expect read_book(text).register_on(date("2083-02-01")).products == products
+  }
+}
