@@ -31,6 +31,7 @@
 15. Ending an exemption never makes anyone exempt on a day when they weren't.
 16. Ending my exemption changes no balance of any other household that's already in the book.
 17. A division gives days to more than one new household only when I wrote every share.
+18. A product that's closed or has a season opens all year only by an entry that says `open`.
 
 ## Other rules
 - Work days, patrol turns and meetings aren't owed separately. The group says how many days each is
@@ -69,6 +70,7 @@
 - The notice has one row for each of a household's periods that covers its day, however often that was
   approved: first its own, in the book's order, and then those handed down. Periods that only overlap
   have a row each, and so does every waiting request, even a repeated one.
+- A season that is written out is a season, even `season 01-01 12-32`, which covers every day.
 - A suspension is shown even out of season. The notice leaves out the reason for a hardship.
 - The allowance in force sets the period, for divisions as for collections. So after a change from
   `month` to `year`, households that divided earlier in that year share again, and what was collected

@@ -30,7 +30,7 @@ the colon. One inside a name, as in `दुःखी`, is fine, and so is any in
 |-|-|
 | `worth meeting 0.5` | The days that a `work`, `patrol` or `meeting` call counts for, from now on |
 | `fee 500` | The rupees that settle a day, or `none` |
-| `product firewood limit 1 season 09-01 11-30: Dry wood only` | A household that owes more than the limit is suspended. The limit may be `none`. The season may be left out, or replaced by `closed` |
+| `product firewood limit 1 season 09-01 11-30: Dry wood only` | A household that owes more than the limit is suspended. The limit may be `none`. The season may be replaced by `closed`, or by `open` for all year. Leaving it out means `open`, but is a mistake if the product is now closed or has a season. The note is the newest entry's |
 | `allowance firewood 4 bhari month` | What each household may collect in a `day`, a `month` or a `year 04-01`, which begins on that day. `allowance fodder any bhari` sets no cap |
 | `collect Magar firewood 2` | What a household took, whether or not it was allowed to |
 | `join Thapa Gurung` | New member households |

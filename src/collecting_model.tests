@@ -103,7 +103,8 @@ fn Model.take_step(edit self, step: Step) {
       @caps[good] = cap
     }
     :set_product(good, is_closed) => {
-      @write("product {good.name} limit 0{if is_closed { " closed" } else { "" }}")
+      opening = if is_closed { " closed" } else if @closed.get(good) == true { " open" } else { "" }
+      @write("product {good.name} limit 0{opening}")
       @closed[good] = is_closed
     }
     :join => {

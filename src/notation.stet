@@ -22,7 +22,7 @@ type Unreadable { message: Text }
 table Keyword | word: Str   | form: Str {
   worth       | "worth"     | "worth work|patrol|meeting DAYS"
   fee         | "fee"       | "fee RUPEES|none"
-  product     | "product"   | "product NAME limit DAYS|none [season MM-DD MM-DD|closed]"
+  product     | "product"   | "product NAME limit DAYS|none [season MM-DD MM-DD|closed|open]"
   join        | "join"      | "join HOUSEHOLD..."
   leave       | "leave"     | "leave HOUSEHOLD"
   come_back   | "return"    | "return HOUSEHOLD"
@@ -64,6 +64,7 @@ type Reader {
   entries: List<Entry> = [],
   line_numbers: List<Int> = [],
   spellings: Map<Text, Text> = Map(),     // The first spelling of each name, by its key.
+  seasons: Map<Text, Season> = Map(),     // Each product's, as the entries so far leave it.
   is_under_cancelled_call: Bool = false,  // There has been one since the last entry.
 }
 
@@ -96,6 +97,7 @@ fn Reader.read_line(edit self, number: Int, line: Str) {
   date = read_date(words[0])
   @is_under_cancelled_call = false
   for event in @read_events(read_keyword(words[1]), words[2..], note) {
+    if event is :set_product(name, product) { @seasons[name] = product.season }
     @entries.push(Entry { date, event, note })
     @line_numbers.push(number)
   }
@@ -127,11 +129,12 @@ fn Reader.read_event(edit self, keyword: Keyword, words: [Str], note: Str) -> Ev
     (:worth, [duty, days]) => :set_worth(try Duty.from_name(duty), read_days(days))
     (:fee, ["none"]) => :set_fee(none)
     (:fee, [rupees]) => :set_fee(read_fee(rupees))
-    (:product, [name, "limit", days, ..]) => :set_product(@name(name), Product {
-      limit: if days == "none" { none } else { read_days(days) },
-      season: try read_season(words[3..]),
-      note,
-    })
+    (:product, [word, "limit", days, ..]) => {
+      name = @name(word)
+      limit = if days == "none" { none } else { read_days(days) }
+      if words.size == 3 { @check_without_season(name) }
+      :set_product(name, Product { limit, season: try read_season(words[3..]), note })
+    }
     (:allowance, [product, "any", unit]) =>
       :set_allowance(@name(product), Allowance { unit: @name(unit), cap: none })
     (:allowance, [product, amount, unit, ..]) if amount != "any" => :set_allowance(
@@ -164,6 +167,16 @@ fn Reader.read_event(edit self, keyword: Keyword, words: [Str], note: Str) -> Ev
       decision: try Decision.from_name(decision),
     })
     else => none
+  }
+}
+
+// A product entry that gives no season means all year, so refuse it where that may be a slip.
+fn Reader.check_without_season(self, product: Str) {
+  if @seasons.get(product) is some(:closed | :between(_, _)) {
+    fail Unreadable {
+      message: "{product} is closed or has a season, "
+        + "so write season MM-DD MM-DD, closed or open after its limit",
+    }
   }
 }
 
@@ -311,7 +324,7 @@ fn read_cycle(words: [Str]) -> Cycle? {
 
 fn read_season(words: [Str]) -> Season? {
   match words {
-    [] => :all_year
+    [] | ["open"] => :all_year
     ["closed"] => :closed
     ["season", first, last] => :between(try MonthDay.parse(first), try MonthDay.parse(last))
     else => none
