@@ -216,3 +216,66 @@ test "changing only the limit of a product that is closed or has a season stops 
     """
   with_example(() => expect_mistake("standing book 2083-06-01", entries, line: 7))
 }
+
+test "a neighbor put after the colon of extra work stops the report" with scenarios {
+  entries = """
+    2083-05-02 call work all
+      present Thapa
+    2083-05-03 extra Thapa 1: for Gurung
+    2083-05-04 extra Thapa/Sita 1: For magar
+    2083-05-05 join Gurung
+    """
+  with_example(() => expect_mistake("statement book 2083-06-01 Thapa", entries, line: 8))
+}
+
+test "a closing or a season put after a product's colon stops the report" with scenarios {
+  entries = "2083-05-02 product firewood limit 0: {each("closed", "season 09-01 11-30")}"
+  with_example(() => expect_mistake("check book", entries, line: 5))
+}
+
+test "entries that only look like slips are printed" with scenarios {
+  book = """
+    2083-04-01 worth work 1
+    2083-04-01 product firewood limit 0
+    2083-04-01 join Magar Thapa
+    2083-04-01 product fodder limit 2 season 09-01 11-30
+    2083-04-01 product timber limit none closed
+    2083-05-01 call work Magar Thapa
+      worth 6
+      present Thapa
+    2083-05-10 divide Magar=2 17=1 दुःखी=1: भाइः छुट्टियो
+    2083-05-11 extra Thapa 1: For the nursery
+    2083-05-12 extra Thapa/Sita 1: for Thapa
+    2083-05-13 extra Thapa 1 for 17: for Magar
+    2083-05-20 product firewood limit 1: Not closed this year
+    2083-05-20 product fodder limit 2 open: Closed on Saturdays
+    2083-05-20 product timber limit 1 closed
+    """
+  notice = """
+    Standing at the end of 2083-06-01
+
+    The group's rules
+    firewood  open all year  suspended above 1 day owed   Not closed this year
+    fodder    open all year  suspended above 2 days owed  Closed on Saturdays
+    timber    closed         suspended above 1 day owed
+
+    Who may collect what
+    household  balance         firewood   fodder     timber
+    Magar      owes 3 days     SUSPENDED  SUSPENDED  SUSPENDED
+    Thapa      2 days in hand  yes        yes        closed
+    17         owes 0.5 days   yes        yes        closed
+    दुःखी       owes 1.5 days   SUSPENDED  yes        SUSPENDED
+
+    How to regain a right
+    Magar  firewood  do 2 days of extra work
+    Magar  fodder    do 1 day of extra work
+    Magar  timber    do 2 days of extra work
+    दुःखी   firewood  do 0.5 days of extra work
+    दुःखी   timber    do 0.5 days of extra work
+
+    """
+  with_example(() => {
+    write_file("book", book)
+    expect run_command("standing book 2083-06-01") == CommandResult { stdout: notice }
+  })
+}
