@@ -595,3 +595,71 @@ test "a product's season is the last that was written, and no entry drops it in 
     expect read_book(text).register_on(date("2083-02-01")).products == products
   }
 }
+
+// Around an entry on line 9 are a branch, a household that is away, one that joins below it, and
+// names that aren't households. It has index 9 too, since line 3 is two entries.
+fn among_names(entry: Str) -> Text {
+  """
+    {founding}2083-01-01 divide ram Shyam
+    2083-01-01 leave hari
+    2083-01-01 product firewood limit 1
+    2083-01-01 allowance firewood any bhari
+    2083-01-01 extra ram/Sita 1
+    2083-02-01 {entry}
+    2083-02-01 join gita
+    """
+}
+
+table NoteWord | text: Str      | means: Str {
+  for_lower    | "for"          | "for"
+  for_upper    | "FOR"          | "for"
+  forest       | "forest"       | ""
+  ram          | "Ram"          | "ram"
+  away         | "ha\u{200d}ri" | "hari"
+  branch       | "shyam"        | "Shyam"
+  possessive   | "hari's"       | ""
+  newcomer     | "gita"         | ""
+  person       | "Sita"         | ""
+  product      | "firewood"     | ""
+  unit         | "bhari"        | ""
+  closed       | "Closed"       | "closed"
+  season       | "SEASON"       | "season"
+  seasonal     | "seasonal"     | ""
+}
+
+test "extra work never goes to its worker while its note says that it's for a neighbor" (
+  rest: List<NoteWord>,
+) {
+  (worker, own) = each(("ram", "ram"), ("RAM/Sita", "ram"), ("shyam", "Shyam"))
+  neighbor = each("", " for ram", " for hari")
+  words = each(List<NoteWord>(), [NoteWord.for_lower], [NoteWord.for_upper]) + rest
+  note = words.map(word => word.text).join(" ")
+  book = among_names("extra {worker} 1{neighbor}:{note}")
+  meant = words.map(word => word.means)
+  if neighbor == "" and meant is ["for", "ram" | "hari" | "Shyam", ..] and meant[1] != own {
+    expect mistake_in(book)
+      == "line 9: a note doesn't credit {meant[1]}. "
+        + "Write \"for {meant[1]}\" before the colon, or reword the note"
+  } else {
+    entry = read_book(book).entries[9]
+    :extra_work(turn, _) = entry.event else panic("line 9 is extra work")
+    expect turn.credited == (neighbor.strip_prefix(" for ") else own) and entry.note == note
+  }
+}
+
+test "a product is never open by default while its note begins like a season" (
+  words: List<NoteWord>,
+) {
+  name = each("firewood", "timber")
+  opening = each(Opening.all)
+  note = words.map(word => word.text).join(" ")
+  book = among_names("product {name} limit 1{opening.words}:{note}")
+  if opening == :left_out and words is [:closed | :season, ..] {
+    expect mistake_in(book)
+      == "line 9: a note doesn't close a product or give it a season. "
+        + "Write season MM-DD MM-DD, closed or open before the colon"
+  } else {
+    expect read_book(book).entries[9].event
+      == :set_product(name, Product { limit: 2, season: opening.season else :all_year, note })
+  }
+}
