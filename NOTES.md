@@ -1,6 +1,10 @@
 # Notes
 
 ## Open questions
+- **Should punctuation count as part of a note's word?** The ticket refuses just the notes whose whole
+  words match, and a word in the book ends only at a space. So `extra Thapa 1: for Magar, who is ill` and
+  `product firewood limit 0: Closed.` are accepted, and their notes do nothing. Refusing them would
+  stop some books that print today.
 - **Should a backdated ending charge the duties that were already excused?** Say Magar is exempt, misses
   a work day on 06-12, and on 06-20 you enter `hardship Magar ends 2083-06-10`. The ticket says that
   Magar owes its duties after 06-10. But that work day fell during an approved exemption, and rule 3 says

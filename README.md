@@ -42,6 +42,11 @@ the colon. One inside a name, as in `दुःखी`, is fine, and so is any in
 | `hardship Pariyar 2083-07-01 2083-09-30 approved` | A request that is `pending`, or a decision, `approved` or `declined`. Its last day may be `onward` |
 | `hardship Pariyar ends 2083-09-14` | Ends that household's exemption early. The date is the last exempt day |
 
+A note changes nothing, so two notes that read like rules are mistakes. They match by whole words, in any case.
+- An `extra` entry with no `for`, whose note begins with `for` and a household entered above, other than
+  the worker's own. Write `extra Thapa 1 for Magar`, and not `extra Thapa 1: for Magar`.
+- A `product` entry with none of `season`, `closed` and `open`, whose note begins with `closed` or `season`.
+
 A call's roll goes on the lines under it, with no date. Whoever was called and isn't covered by the
 roll owes the duty. If a household sends two people, name at least one of them. The names go before any
 colon, and a `present` line that names nobody is a mistake. When nobody came, leave the line out.

@@ -65,6 +65,7 @@ type Reader {
   line_numbers: List<Int> = [],
   spellings: Map<Text, Text> = Map(),     // The first spelling of each name, by its key.
   seasons: Map<Text, Season> = Map(),     // Each product's, as the entries so far leave it.
+  households: Set<Text> = Set(),          // Those that have joined or branched off so far.
   is_under_cancelled_call: Bool = false,  // There has been one since the last entry.
 }
 
@@ -97,9 +98,19 @@ fn Reader.read_line(edit self, number: Int, line: Str) {
   date = read_date(words[0])
   @is_under_cancelled_call = false
   for event in @read_events(read_keyword(words[1]), words[2..], note) {
-    if event is :set_product(name, product) { @seasons[name] = product.season }
+    @remember(event)
     @entries.push(Entry { date, event, note })
     @line_numbers.push(number)
+  }
+}
+
+// Keeps what it takes to tell whether a line below is a slip.
+fn Reader.remember(edit self, event: Event) {
+  match event {
+    :set_product(name, product) => @seasons[name] = product.season
+    :join(name) => @households.add(name)
+    :divide(division) => for branch in division.branches { @households.add(branch.name) }
+    else => {}
   }
 }
 
@@ -132,7 +143,7 @@ fn Reader.read_event(edit self, keyword: Keyword, words: [Str], note: Str) -> Ev
     (:product, [word, "limit", days, ..]) => {
       name = @name(word)
       limit = if days == "none" { none } else { read_days(days) }
-      if words.size == 3 { @check_without_season(name) }
+      if words.size == 3 { @check_without_season(name, note) }
       :set_product(name, Product { limit, season: try read_season(words[3..]), note })
     }
     (:allowance, [product, "any", unit]) =>
@@ -154,7 +165,12 @@ fn Reader.read_event(edit self, keyword: Keyword, words: [Str], note: Str) -> Ev
     (:divide, [_, _, ..]) => :divide(@division(words))
     (:call, [duty, _, ..]) =>
       :call(Call { duty: try Duty.from_name(duty), called: @called(words[1..]) })
-    (:extra, [worker, days]) => :extra_work(@turn(worker, none), read_days(days))
+    (:extra, [worker, days]) => {
+      turn = @turn(worker, none)
+      amount = read_days(days)
+      @check_without_neighbor(turn.worker, note)
+      :extra_work(turn, amount)
+    }
     (:extra, [worker, days, "for", name]) => :extra_work(@turn(worker, name), read_days(days))
     (:pay, [name, rupees]) => :pay(@name(name), try amounts.read_rupees(rupees))
     (:hardship, [name, "ends", last]) => :end_exemption(@name(name), read_date(last))
@@ -171,11 +187,32 @@ fn Reader.read_event(edit self, keyword: Keyword, words: [Str], note: Str) -> Ev
 }
 
 // A product entry that gives no season means all year, so refuse it where that may be a slip.
-fn Reader.check_without_season(self, product: Str) {
+fn Reader.check_without_season(self, product: Str, note: Str) {
+  if unicode.words(note) is [first, ..] and name_key(first) is "closed" | "season" {
+    fail Unreadable {
+      message: "a note doesn't close a product or give it a season. "
+        + "Write season MM-DD MM-DD, closed or open before the colon",
+    }
+  }
+
   if @seasons.get(product) is some(:closed | :between(_, _)) {
     fail Unreadable {
       message: "{product} is closed or has a season, "
         + "so write season MM-DD MM-DD, closed or open after its limit",
+    }
+  }
+}
+
+// Extra work with no `for` is the worker's own, so refuse it if its note says that it's a
+// neighbor's.
+fn Reader.check_without_neighbor(self, worker: Worker, note: Str) {
+  if unicode.words(note) is [first, second, ..]
+      and name_key(first) == "for"
+      and @spellings.get(name_key(second)) is some(name)
+      and @households.has(name)
+      and name != worker.household {
+    fail Unreadable {
+      message: "a note doesn't credit {name}. Write \"for {name}\" before the colon, or reword the note",
     }
   }
 }
