@@ -279,3 +279,20 @@ test "entries that only look like slips are printed" with scenarios {
     expect run_command("standing book 2083-06-01") == CommandResult { stdout: notice }
   })
 }
+
+test "an unknown household on a roll is reported at its own line" with scenarios {
+  entries = """
+    2083-05-02 call work all
+      present Thapa
+      # The upper hamlet.
+      present Magra
+      stand-in Thapa for Magar
+    """
+  with_example(() => {
+    write_file("book", "{group}{entries}")
+    expect run_command("check book") == CommandResult {
+      exit_code: 1,
+      stderr: "forest: line 8: no household named Magra has joined\n",
+    }
+  })
+}

@@ -76,7 +76,7 @@ test "a roll line counts the workers before its colon, or is a mistake" (pieces:
   if roll is some(turns) {
     expect event(lines) == :call(Call { duty: :work, called: :everyone, roll: turns })
   } else if keyword == "present" and named.size > 1 and not named.has(:for_ram) {
-    expect mistake(lines).starts_with("line 4: ") and mistake(lines).contains("on the roll twice")
+    expect mistake(lines).starts_with("line 5: ") and mistake(lines).contains("on the roll twice")
   } else {
     expect mistake(lines).starts_with("line 5: ")
   }
@@ -104,7 +104,7 @@ test "another spelling of a name is the same name" {
   expect mistake("join Hari") == "line 4: there is already a household named hari"
   expect event("join आचार्य\n2083-02-01 leave आचार्\u{200d}य") == :leave("आचार्य")
   expect mistake("call work all\npresent hari/Sita\nstand-in Hari/sita for ram")
-    .starts_with("line 4: hari/Sita is on the roll twice")
+    .starts_with("line 6: hari/Sita is on the roll twice")
 }
 
 test "an entry that makes no sense says why" {
@@ -116,7 +116,7 @@ test "an entry that makes no sense says why" {
   expect mistake("call patrol all")
     == "line 4: no rule says yet how many days a patrol call is worth"
   expect mistake("call meeting all\nworth 1\nstand-in ram for hari")
-    == "line 4: ram can't stand in for a neighbor at a meeting"
+    == "line 6: ram can't stand in for a neighbor at a meeting"
   expect mistake("fee none\n2083-02-01 pay ram 500")
     == "line 5: the group has no agreed fee, so days can only be settled by work"
   expect mistake("pay ram 300")
