@@ -1,6 +1,6 @@
 // The library's way in: a checked list of entries, and the register that it gives on any date.
 import ./calendar { Date, Period }
-import ./entries { Collection, Entry, Hardship }
+import ./entries { Call, Collection, Entry, Hardship }
 import ./household { Source }
 import ./meaning { account_in, approvals_in, can_follow, is_in_order, is_sound, verdict_in }
 import ./problems { Problem }
@@ -12,8 +12,9 @@ pub type Book { pub readonly entries: List<Entry> }
   claim is_in_order(@entries)
   claim is_sound(@entries, approvals_in(@entries))
 
-// The first entry that was refused, counting from 0.
-pub data Refused { index: Size, problem: Problem }
+// The first entry that was refused, counting from 0. If the fault is on a call's roll, `turn` is
+// the first that has one, also from 0.
+pub data Refused { index: Size, problem: Problem, turn: Size? = none }
 
 pub Refused is Shown {
   fn text(self) -> Text { "entry {@index + 1}: {@problem}" }
@@ -27,6 +28,7 @@ pub fn Book.new(take entries: List<Entry>) -> Book {
   // Every sound book is accepted, and a refusal names the first entry that makes no sense.
   claim succeeds == is_sound(old entries, approvals_in(old entries))
   claim if fails refused { is_first_mistake(old entries, refused.index) }
+  claim if fails refused { is_first_bad_turn(old entries, refused.index, refused.turn) }
 
   _ = replay(entries, entries.size)
   Book { entries }
@@ -37,6 +39,24 @@ spec fn is_first_mistake(entries: [Entry], at: Int) -> Bool {
   0 <= at < entries.size
     and is_sound(entries[..at], approvals)
     and not can_follow(entries[..at], approvals, entries[at])
+}
+
+// The call could be entered with its roll cut off above this turn, but not below it. With no turn,
+// the entry would be refused even with nobody on a roll.
+spec fn is_first_bad_turn(entries: [Entry], index: Size, turn: Size?) -> Bool {
+  if index >= entries.size { return false }
+  :call(call) = entries[index].event else return turn is none
+  at = turn else return not can_follow_with(entries, index, Call { ..call, roll: [] })
+  at < call.roll.size
+    and can_follow_with(entries, index, Call { ..call, roll: call.roll[..at] })
+    and not can_follow_with(entries, index, Call { ..call, roll: call.roll[..at + 1] })
+}
+
+spec fn can_follow_with(entries: [Entry], index: Size, call: Call) -> Bool {
+  index < entries.size and can_follow(entries[..index], approvals_in(entries), Entry {
+    ..entries[index],
+    event: :call(call),
+  })
 }
 
 // The entries that have taken effect by the end of this day.

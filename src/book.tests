@@ -29,11 +29,13 @@ test "a book with a bad entry is refused, and says which" {
   expect Book.new(founding() + [on("2082-01-01", :join("hari"))]) fails Refused {
     index: 2,
     problem: :out_of_order(_),
+    turn: none,
   }
 
   expect Book.new(founding() + [on("2099-01-01", :leave("hari"))]) fails Refused {
     index: 2,
     problem: :unknown_household("hari"),
+    turn: none,
   }
 }
 
@@ -135,7 +137,7 @@ test "a call above a division on the same day was the original's, and its exempt
 test "a branch can't be approved for a day whose missed duty it would still have a share of" {
   expect Book.new(
     divided_after_missed_work() + [on("2083-04-01", hardship("shyam", "2083-03-01", none))]
-  ) fails Refused { index: 4, problem: :missed_before_branching("shyam", _) }
+  ) fails Refused { index: 4, problem: :missed_before_branching("shyam", _), turn: none }
 }
 
 test "it can be once that day is approved for the original, or from the next day" {
@@ -220,5 +222,5 @@ test "an ending needs an exemption that was approved above it, and still covers 
       on("2083-03-01", ending("ram", each("2083-01-32", "2083-02-11"))),
       on("2083-03-01", hardship("ram", "2083-01-01", none)),
     ]
-  ) fails Refused { index: 4, problem: :nothing_to_end("ram", _) }
+  ) fails Refused { index: 4, problem: :nothing_to_end("ram", _), turn: none }
 }

@@ -663,3 +663,87 @@ test "a product is never open by default while its note begins like a season" (
       == :set_product(name, Product { limit: 2, season: opening.season else :all_year, note })
   }
 }
+
+type Member = ram | hari | gita  // Of these, gita hasn't joined.
+
+// A worker is a household, with or without a person's name.
+type RollStep =
+  | present(first: (Member, Bool), second: (Member, Bool)?)
+  | stand_in(worker: (Member, Bool), credited: Member)
+  | comment
+  | worth
+  | next_call(is_meeting: Bool)
+
+fn worker_text(worker: (Member, Bool)) -> Text {
+  if worker.1 { "{worker.0.name}/Sita" } else { worker.0.name }
+}
+
+test "each mistake on a roll is reported at its own line, from the top down" (
+  is_first_a_meeting: Bool,
+  steps: List<RollStep>,
+) {
+  var lines = List<Text>(), mistakes = List<(Int, Text)>()
+  var seen = List<Text>(), is_meeting = false, has_worth = false
+  for at, step in [RollStep.next_call(is_first_a_meeting)] + steps {
+    var turns = List<((Member, Bool), Member)>()
+    match step {
+      :present(first, second) => {
+        turns.push((first, first.0))
+        if second is some(worker) { turns.push((worker, worker.0)) }
+        lines.push("present " + turns.map(turn => worker_text(turn.0)).join(" "))
+      }
+      :stand_in(worker, credited) => {
+        turns.push((worker, credited))
+        lines.push("stand-in {worker_text(worker)} for {credited.name}")
+      }
+      :comment => lines.push("# The upper hamlet")
+      :worth => {
+        lines.push(if has_worth { "" } else { "worth 2" })
+        has_worth = true
+      }
+      :next_call(meeting) => {
+        lines.push("2083-02-01 call {if meeting { "meeting" } else { "work" }} all")
+        seen = []
+        is_meeting = meeting
+        has_worth = false
+      }
+    }
+
+    // A line that is refused gets commented out, so its workers aren't on the roll.
+    var roll = seen, refusal: Text? = none
+    for (worker, credited) in turns {
+      name = worker_text(worker)
+      if worker.0 == :gita or credited == :gita {
+        refusal = "no household named gita has joined"
+      } else if roll.has(name) {
+        refusal = "{name} is on the roll twice, but one person's day counts for one household. "
+          + "If two people came, name them, as in {worker.0.name}/Sita"
+      } else if is_meeting and credited != worker.0 {
+        refusal = "{name} can't stand in for a neighbor at a meeting"
+      }
+
+      if refusal is not none { break }
+      roll.push(name)
+    }
+
+    if refusal is some(message) { mistakes.push((at, message)) } else { seen = roll }
+  }
+
+  opening = "{founding}2083-01-01 worth meeting 1\n"
+  for (at, message) in mistakes {
+    expect mistake_in(opening + lines.join("\n")) == "line {at + 5}: {message}"
+    lines[at] = "# {lines[at]}"
+  }
+
+  expect mistake_in(opening + lines.join("\n")) == "no mistake"
+}
+
+test "a mistake in a call's own line comes before one on its roll" {
+  (call, message) = each(
+    ("2083-02-01 call work gita", "no household named gita has joined"),
+    ("2083-02-01 call work hari", "hari has left and not returned"),
+    ("2083-02-01 call patrol all", "no rule says yet how many days a patrol call is worth"),
+    ("2083-01-01 call work all", "entries go in order of date, and the one above is of 2083-02-01"),
+  )
+  expect mistake("leave hari\n{call}\npresent gita") == "line 5: {message}"
+}
