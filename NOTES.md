@@ -36,6 +36,7 @@
 16. Ending my exemption changes no balance of any other household that's already in the book.
 17. A division gives days to more than one new household only when I wrote every share.
 18. A product that's closed or has a season opens all year only by an entry that says `open`.
+19. A mistake on a roll names the line that has it.
 
 ## Other rules
 - Work days, patrol turns and meetings aren't owed separately. The group says how many days each is
@@ -55,6 +56,8 @@
 - Dates are in either Bikram Sambat or Gregorian. They are only compared, never counted, so any month
   may have up to 32 days, and a date such as 2027-02-31 is not caught.
 - Entries of one day take effect in the book's order. A mistake anywhere in the book stops every report.
+- One mistake is reported at a time: the first line that can't be read, or else the first that makes no
+  sense. A missing share or season, a name that ends in a visarga and a rule in a note are of the first kind.
 - A duty is owed from the day of its call, with no grace period, even if no roll has been entered yet.
 - A comment is a cancelled call only if its date and `call` read as they would in an entry. So
   `# 2083-05-12 call: Rained off` is one, but not `# 2083-05-12 called off` or `# 2083-05-12: call Ram`.

@@ -50,6 +50,7 @@ A note changes nothing, so two notes that read like rules are mistakes. They mat
 A call's roll goes on the lines under it, with no date. Whoever was called and isn't covered by the
 roll owes the duty. If a household sends two people, name at least one of them. The names go before any
 colon, and a `present` line that names nobody is a mistake. When nobody came, leave the line out.
+A mistake on a roll is reported at the line that has it.
 
     2083-05-02 call work all: Planting the landslide
       worth 2
@@ -112,7 +113,9 @@ and changes no balance. Of the entries below it, only a hardship's approval can 
 ## The library
 Everything in src/ but main.stet is the library, and does no input or output. Make a `Book` from text
 with `notation.read_book`, or from the values in entries.stet with `Book.new`. Balances are in half days,
-and an `ends` entry is the event `:end_exemption(name, last)`.
+and an `ends` entry is the event `:end_exemption(name, last)`. A `Refused` has the entry's `index`, and
+for a mistake on a roll, the `turn`. The checks on missing shares and seasons, visargas and notes are
+`read_book`'s, so `Book.new` takes its values as meant.
 
     book = read_book(text)
     register = book.register_on(date)
@@ -139,6 +142,8 @@ that, in the files named `*_claims.stet` and beside the code.
 - **A book is accepted exactly when its entries are in order and each makes sense,** and a refusal
   names the first that doesn't. For example, a household has to have joined, a hardship's days have to be
   within 40 years, and an ending needs an exemption to end.
+- **When a call is refused for its roll, the refusal names the earliest turn that is wrong,** and only if
+  the call itself makes sense. Finding that turn's line in the text is only tested.
 - **A day's standing comes from just the entries up to that day, and the book's approvals.** That goes
   for who the members are, what each owes, who is away or exempt, and the rules in force.
 - **A roll line that is accepted adds somebody to a roll.** That it adds the right people, and only to

@@ -3,7 +3,7 @@ import ./calendar { Date, Period }
 import ./entries { Call, Collection, Entry, Hardship }
 import ./household { Source }
 import ./meaning { account_in, approvals_in, can_follow, is_in_order, is_sound, verdict_in }
-import ./problems { Problem }
+import ./problems { BadTurn, Problem }
 import ./register { Register, heeds }
 import ./rights { Verdict, right_to, verdict_on }
 import ./tally { Left, Tallies, is_left }
@@ -270,6 +270,7 @@ fn replay(entries: [Entry], count: Size) -> Register {
     refused.index < count and is_first_mistake(entries, refused.index)
   }
 
+  claim if fails refused { is_first_bad_turn(entries, refused.index, refused.turn) }
   claim if succeeds { charges_nothing_while_exempt(entries, result) }
   claim if succeeds {
     is_in_order(entries[..count]) and result.follows(entries[..count], approvals_in(entries))
@@ -286,7 +287,12 @@ fn replay(entries: [Entry], count: Size) -> Register {
       fail Refused { index, problem: :out_of_order(entries[index - 1].date) }
     }
 
-    register.apply(index, entry) catch problem { fail Refused { index, problem } }
+    register.apply(index, entry) catch e {
+      fail match e {
+        Problem(problem) => Refused { index, problem }
+        BadTurn(bad) => Refused { index, problem: bad.problem, turn: bad.at }
+      }
+    }
   }
 
   register

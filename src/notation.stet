@@ -9,8 +9,8 @@ import ./entries {
 }
 import ./shares { Weight, max_weight }
 
-// The first line that can't be read, or else the first entry that makes no sense. A fault in a roll
-// as a whole has its call's line.
+// The first line that can't be read, or else the first entry that makes no sense. A fault on a
+// call's roll has the line of its turn.
 pub data Mistake { line: Int, message: Text }
 
 pub Mistake is Shown {
@@ -43,10 +43,24 @@ pub fn read_book(text: Str) -> Book fails Mistake {
     }
   }
 
-  Reader { entries, line_numbers, .. } = take reader
+  Reader { entries, line_numbers, roll_lines, .. } = take reader
   Book.new(entries) catch e {
-    fail Mistake { line: line_numbers[e.index], message: "{e.problem}" }
+    line = if e.turn is some(turn) {
+      line_of_turn(roll_lines, e.index, turn)
+    } else {
+      line_numbers[e.index]
+    }
+
+    fail Mistake { line, message: "{e.problem}" }
   }
+}
+
+// A line under the call that has this index, and how many turns its roll had by the end of it.
+type RollLine { number: Int, index: Int, turns: Int }
+
+fn line_of_turn(lines: [RollLine], index: Int, turn: Int) -> Int {
+  lines.first_where(line => line.index == index and line.turns > turn)?.number
+    else panic("every turn was read from a line")
 }
 
 // Names match whatever their case, the way their accents were typed, or their invisible joiners,
@@ -63,6 +77,7 @@ pub fn name_key(name: Str) -> Text {
 type Reader {
   entries: List<Entry> = [],
   line_numbers: List<Int> = [],
+  roll_lines: List<RollLine> = [],
   spellings: Map<Text, Text> = Map(),     // The first spelling of each name, by its key.
   seasons: Map<Text, Season> = Map(),     // Each product's, as the entries so far leave it.
   households: Set<Text> = Set(),          // Those that have joined or branched off so far.
@@ -90,7 +105,12 @@ fn Reader.read_line(edit self, number: Int, line: Str) {
   (fields, after_colon) = trimmed.cut(':')
   note = unicode.words(after_colon else "").join(" ")
   words = unicode.words(fields)
-  if words is ["present" | "stand-in" | "worth", ..] { return @read_call_detail(words) }
+  if words is ["present" | "stand-in" | "worth", ..] {
+    @read_call_detail(words)
+    @roll_lines.push(RollLine { number, index: @entries.size - 1, turns: @last_call().roll.size })
+    return
+  }
+
   if words.size < 2 {
     fail Unreadable { message: "expected a date and an entry, as in 2083-04-01 join thapa" }
   }

@@ -25,6 +25,9 @@ pub type Problem =
   | ending_in_other_calendar
   | nothing_to_end(name: Text, last: Date)
 
+// A problem on a call's roll, with the turn that has it, counting from 0.
+pub data BadTurn { at: Size, problem: Problem }
+
 pub Problem is Shown {
   fn text(self) -> Text {
     match self {

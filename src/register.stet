@@ -13,7 +13,7 @@ import ./meaning {
   approvals_in, can_call, can_divide, exemptions_for, has_no_worker_twice, is_sound_roll,
   makes_sense, name_before, rules_after, rules_in, worth_of,
 }
-import ./problems { Problem }
+import ./problems { BadTurn, Problem }
 import ./shares { left_after, share_at, share_out }
 
 pub type Register {
@@ -51,6 +51,11 @@ pub fn Register.new(entries: [Entry]) -> Register {
 // applied, and the register has to be dropped.
 pub fn Register.apply(edit self, index: Size, entry: Entry) {
   claim succeeds == makes_sense(index, entry, (old self).rules(), name => (old self).account(name))
+  claim if fails BadTurn(bad) {
+    entry.event is :call(call) and (old self).stops_at(call, bad.at)
+  }
+
+  claim if fails Problem(_) and entry.event is :call(call) { not (old self).can_hold(call, 0) }
   claim if succeeds {
     heeds_exemptions(old self, self, Source { index, date: entry.date })
   }
@@ -198,6 +203,8 @@ fn Register.divide(edit self, source: Source, division: Division) {
 
 fn Register.hold_call(edit self, source: Source, call: Call) {
   claim succeeds == can_call(call, (old self).rules(), name => (old self).account(name))
+  claim if fails BadTurn(bad) { (old self).stops_at(call, bad.at) }
+  claim if fails Problem(_) { not (old self).can_hold(call, 0) }
   claim if succeeds {
     follows_call(old self, self, source.date, call) and heeds_exemptions(old self, self, source)
   }
@@ -246,17 +253,32 @@ fn Register.hold_call(edit self, source: Source, call: Call) {
 
 fn Register.check_roll(self, call: Call) {
   claim succeeds == is_sound_roll(call, name => @account(name))
+  claim if fails bad {
+    bad.at < call.roll.size
+      and is_sound_roll(Call { ..call, roll: call.roll[..bad.at] }, name => @account(name))
+      and not is_sound_roll(Call { ..call, roll: call.roll[..bad.at + 1] }, name => @account(name))
+  }
+
   claim if succeeds { has_no_worker_twice(call.roll) }
   claim if succeeds {
     every turn in call.roll { @households.has(turn.credited) }
   }
 
   var seen = Set<Worker>()
-  for turn in call.roll {
-    @check_turn(turn)
-    if not seen.add(turn.worker) { fail Problem.counted_twice(turn.worker) }
+  for at, turn in call.roll {
+    invariant every worker: Worker {
+      seen.has(worker) == any earlier in 0..at { call.roll[earlier].worker == worker }
+    }
+
+    @check_turn(turn) catch problem { fail BadTurn { at, problem } }
+    if not seen.add(turn.worker) {
+      spec so_far = call.roll[..at + 1]
+      prove any earlier in 0..at { so_far[earlier].worker == so_far[at].worker }
+      fail BadTurn { at, problem: :counted_twice(turn.worker) }
+    }
+
     if call.duty == :meeting and turn.is_stand_in() {
-      fail Problem.stand_in_at_meeting(turn.worker)
+      fail BadTurn { at, problem: :stand_in_at_meeting(turn.worker) }
     }
   }
 }

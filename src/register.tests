@@ -48,7 +48,11 @@ test "a stand-in credits the neighbor, and leaves the worker's own duty undone" 
 test "one person's day can't count twice" {
   var register = village()
   first = each(own_turn("hari"), turn_for("hari", "ram"), turn_for("hari", "maya"))
-  expect register.enter(call_all(:work, [first, turn_for("hari", "maya")])) fails :counted_twice(_)
+  expect register.enter(call_all(:work, [first, turn_for("hari", "maya")])) fails BadTurn {
+    at: 1,
+    problem: :counted_twice(_),
+  }
+
   expect register.balances() == [0, 0, 0]
 }
 
@@ -86,9 +90,20 @@ test "entries that make no sense are refused" {
   expect register.enter(:come_back("ram")) fails :not_away("ram")
   expect register.enter(:leave("gita")) fails :unknown_household("gita")
   expect register.enter(:call(Call { duty: :patrol, called: only(["hari"]) })) fails :away("hari")
-  expect register.enter(call_all(:work, [turn_for("ram", "gita")])) fails :unknown_household("gita")
-  expect register.enter(call_all(:work, [turn_for("gita", "ram")])) fails :unknown_household("gita")
-  expect register.enter(call_all(:meeting, [turn_for("ram", "maya")])) fails :stand_in_at_meeting(_)
+  expect register.enter(call_all(:work, [turn_for("ram", "gita")])) fails BadTurn {
+    at: 0,
+    problem: :unknown_household("gita"),
+  }
+
+  expect register.enter(call_all(:work, [turn_for("gita", "ram")])) fails BadTurn {
+    at: 0,
+    problem: :unknown_household("gita"),
+  }
+
+  expect register.enter(call_all(:meeting, [turn_for("ram", "maya")])) fails BadTurn {
+    at: 0,
+    problem: :stand_in_at_meeting(_),
+  }
 
   var empty = Register.new([])
   expect empty.enter(call_all(:patrol)) fails :no_worth(:patrol)
