@@ -5,12 +5,6 @@
   words match, and a word in the book ends only at a space. So `extra Thapa 1: for Magar, who is ill` and
   `product firewood limit 0: Closed.` are accepted, and their notes do nothing. Refusing them would
   stop some books that print today.
-- **Should a backdated ending charge the duties that were already excused?** Say Magar is exempt, misses
-  a work day on 06-12, and on 06-20 you enter `hardship Magar ends 2083-06-10`. The ticket says that
-  Magar owes its duties after 06-10. But that work day fell during an approved exemption, and rule 3 says
-  that nothing entered afterwards lets it lead to a suspension. The rule is kept: the entry is accepted,
-  06-12 stays `exempt`, and Magar owes from the entry on. Charging it would mean changing rules 3 and 14,
-  and saying who owes it if Magar divided in between (rules 2 and 16).
 
 ## Rules that must always hold
 1. A day worked for a neighbor credits exactly one household: the neighbor's.

@@ -110,6 +110,12 @@ Each collection gets the first of these verdicts that applies at its place in th
 `suspended`, `closed`, `over by 1 bhari` and `allowed`. Whichever it is, the collection counts in full
 and changes no balance. Of the entries below it, only a hardship's approval can change the verdict.
 
+### Limits
+- `join Ram Bahadur` is two households, and a misspelled product is a new one.
+- A request that's approved after a division, for days that begin after it, needs approving for the branch too.
+- To extend a parent's exemption and not a branch's, approve only added days after the division. An
+  approval that covers the day of the division is handed down whole.
+
 ## The library
 Everything in src/ but main.stet is the library, and does no input or output. Make a `Book` from text
 with `notation.read_book`, or from the values in entries.stet with `Book.new`. Balances are in half days,

@@ -111,3 +111,8 @@ there, and the likeliest to hurt come first.
 16. **An unknown name on a roll is reported at its call's line.** For `present Magra` on line 6, under a call
     on line 4, the message is "line 4: no household named Magra has joined". On a long roll, the secretary
     has to search for it.
+
+## The owner's decisions on both reviews
+The book now refuses the slips in 4, 10 and 13, and a division into three or more that lacks a share (3).
+A mistake on a roll has its own line (16). The other cases stand, so a backdated ending charges none of
+the calls above it (1). README.md gives what is left of 3, and 2, 7 and 14, under "Limits".

@@ -412,3 +412,30 @@ test "a family's exemption goes on for each household until it's ended for that 
     """
   expect notice(book, "2083-05-20") == group_notice("2083-05-20", rows)
 }
+
+// Who is suspended after a work day on 07-05 that only Thapa came to.
+fn suspended_after(entries: Str) -> List<Text> {
+  book = "{group}{entries}\n2083-07-05 call work all\n  present Thapa"
+  rows_under("How to regain a right", notice(book, "2083-07-05")).map(row => row.cut(' ').0)
+}
+
+test "a request that is approved after a division, for later days, needs approving for the branch" {
+  entries = """
+    2083-05-01 hardship Magar 2083-07-01 2083-09-30 pending
+    2083-05-05 divide Magar Kanchha
+    2083-05-10 hardship Magar 2083-07-01 2083-09-30 approved
+    """
+  for_branch = "2083-05-10 hardship Kanchha 2083-07-01 2083-09-30 approved"
+  expect suspended_after(entries) == ["Kanchha"]
+  expect suspended_after("{entries}\n{for_branch}") == []
+}
+
+test "approving only the added days extends a parent's exemption, and not its branch's" {
+  entries = """
+    2083-05-01 hardship Magar 2083-05-01 2083-05-30 approved
+    2083-05-10 divide Magar Kanchha
+    2083-05-20 hardship Magar
+    """
+  expect suspended_after("{entries} 2083-05-31 2083-07-30 approved") == ["Kanchha"]
+  expect suspended_after("{entries} 2083-05-01 2083-07-30 approved") == []
+}
