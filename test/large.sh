@@ -40,3 +40,13 @@ test "$(grep -c 'waiting for a decision$' out)" = 30
 
 "$PROGRAM" statement book.txt 2083-01-01 घर0 > out
 test "$(grep -c '(missed)' out)" = 720
+
+# A mistake at the foot of one more roll, with a line for each household, has its own line.
+awk 'BEGIN {
+  print "2083-01-01 call work all"
+  for (h = 0; h <= 2000; h++) print "  present घर" h
+}' >> book.txt
+code=0
+"$PROGRAM" check book.txt 2> err || code=$?
+test "$code" = 1
+grep -qF "line $(grep -c '' book.txt): no household named घर2000 has joined" err
