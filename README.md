@@ -115,6 +115,15 @@ and changes no balance. Of the entries below it, only a hardship's approval can 
 - A request that's approved after a division, for days that begin after it, needs approving for the branch too.
 - To extend a parent's exemption and not a branch's, approve only added days after the division. An
   approval that covers the day of the division is handed down whole.
+- A note's word ends only at a space. So `extra Thapa 1: for Magar, who is ill` is accepted, and the day
+  goes to Thapa. `product firewood limit 0: Closed.` is accepted too, and leaves firewood open.
+- A comment cancels a call only if it begins with the date and the whole word `call`, before any colon.
+  A roll under `# Rained off 2083-05-12 call work all` or `# 2083-05-12 called off` goes to the call above.
+- One person's day that is entered twice is caught only on one roll, and by name. `Gurung` and
+  `Gurung/Sita` are two people, and a roll isn't compared with other rolls or with extra work.
+- Dates are only compared, so any month may have up to 32 days, and 2027-02-31 isn't caught.
+- One entry is for at most 1,000 days, so a larger remedy is entered in parts. A share is at most 1,000,
+  and the fee is at most Rs 1,000,000.
 
 ## The library
 Everything in src/ but main.stet is the library, and does no input or output. Make a `Book` from text
