@@ -115,6 +115,14 @@ and changes no balance. Of the entries below it, only a hardship's approval can 
 - A request that's approved after a division, for days that begin after it, needs approving for the branch too.
 - To extend a parent's exemption and not a branch's, approve only added days after the division. An
   approval that covers the day of the division is handed down whole.
+- An approved exemption that hasn't begun can't be withdrawn: `ends` refuses a day before its first, so
+  that first day stays exempt unless you change the approval's own line.
+- An accepted ending can leave an `onward` exemption running, if that one begins after the ending's day or
+  belongs to a branch that has already divided off, so look under "Hardship" on the notice afterwards.
+- A wrong year in an approval is accepted if it's within 40 years, so a first day of `2048-05-01`, typed for
+  `2084-05-01`, excuses every duty since the household joined.
+- A wrong year on the book's last entries is accepted, so `2084-05-02 extra Magar 1`, meant for 2083,
+  counts on no notice of 2083, and the slip shows only when the next entry is out of order.
 - A note's word ends only at a space. So `extra Thapa 1: for Magar, who is ill` is accepted, and the day
   goes to Thapa. `product firewood limit 0: Closed.` is accepted too, and leaves firewood open.
 - A comment cancels a call only if it begins with the date and the whole word `call`, before any colon.
