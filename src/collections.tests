@@ -1,4 +1,4 @@
-import ./helpers { date }
+import ./helpers { date, group }
 import ./notation { read_book }
 
 fn report_of(book: Str, first: Str, last: Str) -> Text {
@@ -70,11 +70,7 @@ test "a new allowance counts all the collections and divisions of its own period
 }
 
 const missed = """
-  2083-04-01 worth work 1
-  2083-04-01 fee 500
-  2083-04-01 product firewood limit 0
-  2083-04-01 allowance firewood 4 bhari month
-  2083-04-01 join Magar
+  {group}2083-04-01 allowance firewood 4 bhari month
   2083-05-01 call work all
   2083-05-02 collect Magar firewood 2
 

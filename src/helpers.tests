@@ -2,6 +2,15 @@
 import ./calendar { Date }
 import ./entries { Call, Called, Division, Duty, Entry, Event, Share, Turn, Worker }
 
+// The four lines that most tests' books begin with.
+pub const group = """
+  2083-04-01 worth work 1
+  2083-04-01 fee 500
+  2083-04-01 product firewood limit 0
+  2083-04-01 join Magar Thapa
+
+  """
+
 pub fn date(text: Str) -> Date { Date.parse(text) else panic("the test has a bad date") }
 
 pub fn turn_for(worker: Str, credited: Str) -> Turn {

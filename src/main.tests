@@ -1,5 +1,6 @@
 // These tests run the real main on a simulated machine.
 import server/scenarios { CommandResult, run_command, write_file }
+import ./helpers { group }
 
 const example: Str = embed "../example/book.txt"
 const example_standing: Str = embed "../example/standing.txt"
@@ -79,14 +80,6 @@ test "a missing book or a bad date exits with 2" with scenarios {
     }
   })
 }
-
-const group = """
-  2083-04-01 worth work 1
-  2083-04-01 fee 500
-  2083-04-01 product firewood limit 0
-  2083-04-01 join Magar Thapa
-
-  """
 
 // The command prints nothing but a mistake on this line of the group's book.
 fn expect_mistake(command: Str, entries: Str, line: Int) {

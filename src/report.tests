@@ -1,9 +1,24 @@
-import ./helpers { date, rows_under }
+import ./helpers { date, group, rows_under }
 import ./notation { read_book }
 
 const example: Str = embed "../example/book.txt"
 
 fn notice(book: Str, day: Str = "2083-10-01") -> Text { standing(read_book(book), date(day)) }
+
+// The group's notice, given what comes under the heading of its households.
+fn group_notice(day: Str, rows: Str) -> Text {
+  """
+    Standing at the end of {day}
+
+    The group's rules
+    firewood  open all year  suspended above 0 days owed
+
+    Who may collect what
+    household  balance       firewood
+    {rows}
+
+    """
+}
 
 test "an empty book has a notice" {
   expect notice("")
@@ -34,9 +49,9 @@ test "with no agreed fee, only work is offered" {
 }
 
 test "a product that is closed shows so in the rules, and nobody may collect it" {
-  shown = notice("{village}2083-05-01 product firewood limit 1 closed")
+  shown = notice("{group}2083-05-01 product firewood limit 1 closed")
   expect shown.contains("firewood  closed  suspended above 1 day owed\n")
-  expect shown.ends_with("Thapa      owes nothing  closed\nMagar      owes nothing  closed\n")
+  expect shown.ends_with("Magar      owes nothing  closed\nThapa      owes nothing  closed\n")
 }
 
 test "a household that has left is shown as away, with its balance" {
@@ -50,61 +65,45 @@ test "the notice has only the hardships that are current or waiting, without the
     .ends_with("Hardship\nMagar  2083-08-10 to 2083-08-30  waiting for a decision\n")
 }
 
-const village = """
-  2083-04-01 worth work 2
-  2083-04-01 product firewood limit 1
-  2083-04-01 join Thapa Magar
-
-  """
-
 // Magar asks to be exempt, and then misses a work day.
 const asked = """
-  {village}2083-05-01 hardship Magar 2083-05-01 2083-06-30 pending
+  {group}2083-05-01 hardship Magar 2083-05-01 2083-06-30 pending
   2083-05-05 call work all
     present Thapa: came late
 
   """
 
-// The village's notice as far as its hardships.
-fn rights(day: Str, is_magar_suspended: Bool) -> Text {
-  magar = if is_magar_suspended {
-    "owes 2 days   SUSPENDED\n\nHow to regain a right\nMagar  firewood  do 1 day of extra work"
-  } else {
-    "owes nothing  yes"
-  }
-
+const nobody_owes = """
+  Magar      owes nothing  yes
+  Thapa      owes nothing  yes
   """
-    Standing at the end of {day}
 
-    The group's rules
-    firewood  open all year  suspended above 1 day owed
+const magar_is_suspended = """
+  Magar      owes 1 day    SUSPENDED
+  Thapa      owes nothing  yes
 
-    Who may collect what
-    household  balance       firewood
-    Thapa      owes nothing  yes
-    Magar      {magar}
-
-    """
-}
+  How to regain a right
+  Magar  firewood  do 1 day of extra work, or pay Rs 500
+  """
 
 test "an approved request is shown only as exempt" {
   book = "{asked}2083-05-10 hardship Magar 2083-05-01 2083-06-30 approved\n"
   expect notice(book, "2083-05-20")
-    == rights("2083-05-20", is_magar_suspended: false)
+    == group_notice("2083-05-20", nobody_owes)
       + "\nHardship\nMagar  2083-05-01 to 2083-06-30  exempt\n"
-  expect notice(book, "2090-01-01") == rights("2090-01-01", is_magar_suspended: false)
+  expect notice(book, "2090-01-01") == group_notice("2090-01-01", nobody_owes)
 }
 
 test "a declined request isn't shown" {
   book = "{asked}2083-05-10 hardship Magar 2083-05-01 2083-06-30 declined\n"
   day = each("2083-05-20", "2090-01-01")
-  expect notice(book, day) == rights(day, is_magar_suspended: true)
+  expect notice(book, day) == group_notice(day, magar_is_suspended)
 }
 
 test "one shared day answers a request, even on a notice from before the decision" {
   period = each("2083-06-30 2083-07-15", "2083-06-30 onward", "2083-04-20 2083-05-01")
   expect notice("{asked}2083-05-10 hardship Magar {period} approved\n", "2083-05-07")
-    == rights("2083-05-07", is_magar_suspended: true)
+    == group_notice("2083-05-07", magar_is_suspended)
 }
 
 test "a decision leaves waiting the requests for other days, of other households, and below it" {
@@ -114,7 +113,7 @@ test "a decision leaves waiting the requests for other days, of other households
     2083-05-10 hardship Thapa 2083-05-06 2083-05-30 declined
     2083-05-10 hardship Thapa 2083-05-20 2083-05-25 pending
     """
-  expect notice(book, "2083-05-20") == rights("2083-05-20", is_magar_suspended: true) + """
+  expect notice(book, "2083-05-20") == group_notice("2083-05-20", magar_is_suspended) + """
 
     Hardship
     Magar  2083-05-01 to 2083-06-30  waiting for a decision
@@ -125,7 +124,7 @@ test "a decision leaves waiting the requests for other days, of other households
 
 test "one refusal answers several requests, and takes back nothing that was approved" {
   book = """
-    {village}2083-05-01 hardship Magar 2083-05-01 2083-05-30 approved
+    {group}2083-05-01 hardship Magar 2083-05-01 2083-05-30 approved
     2083-05-05 call work all
       present Thapa
     2083-05-08 hardship Magar 2083-05-01 onward pending
@@ -133,31 +132,8 @@ test "one refusal answers several requests, and takes back nothing that was appr
     2083-05-10 hardship magar 2083-05-01 onward declined
     """
   expect notice(book, "2083-05-20")
-    == rights("2083-05-20", is_magar_suspended: false)
+    == group_notice("2083-05-20", nobody_owes)
       + "\nHardship\nMagar  2083-05-01 to 2083-05-30  exempt\n"
-}
-
-const group = """
-  2083-04-01 worth work 1
-  2083-04-01 fee 500
-  2083-04-01 product firewood limit 0
-  2083-04-01 join Magar Thapa
-
-  """
-
-// The group's notice, given what comes under the heading of its households.
-fn group_notice(day: Str, rows: Str) -> Text {
-  """
-    Standing at the end of {day}
-
-    The group's rules
-    firewood  open all year  suspended above 0 days owed
-
-    Who may collect what
-    household  balance       firewood
-    {rows}
-
-    """
 }
 
 test "an extension that was approved before a division passes down to every branch" {

@@ -1,4 +1,4 @@
-import ./helpers { date }
+import ./helpers { date, group }
 import ./notation { read_book }
 
 const example: Str = embed "../example/book.txt"
@@ -92,17 +92,10 @@ test "a statement ends with the household's own collections, each judged at its 
     """
 }
 
-const group = """
-  2083-04-01 worth work 1
-  2083-04-01 fee 500
-  2083-04-01 product firewood limit 1
-  2083-04-01 join Magar Thapa
-
-  """
-
 test "an ending has no row, and the duties after its last day are owed" {
   book = """
-    {group}2083-05-01 hardship Magar 2083-05-01 onward approved: In hospital
+    {group}2083-05-01 product firewood limit 1
+    2083-05-01 hardship Magar 2083-05-01 onward approved: In hospital
     2083-05-10 call work all
       present Thapa
     2083-06-08 hardship Magar 2083-06-01 2083-06-30 pending
@@ -130,7 +123,8 @@ test "an ending has no row, and the duties after its last day are owed" {
 
 test "an ending shortens each exemption above it that covers its day, and no other" {
   book = """
-    {group}2083-05-01 hardship Magar 2083-05-01 2083-07-30 approved
+    {group}2083-05-01 product firewood limit 1
+    2083-05-01 hardship Magar 2083-05-01 2083-07-30 approved
     2083-05-05 hardship Magar 2083-05-05 onward approved
     2083-05-06 hardship Magar 2083-07-01 2083-07-10 approved
     2083-05-10 call work Magar
@@ -160,7 +154,8 @@ test "an ending shortens each exemption above it that covers its day, and no oth
 
 test "a duty that was excused stays so after a backdated ending, and suspends nothing" {
   book = """
-    {group}2083-05-01 allowance firewood any bhari
+    {group}2083-05-01 product firewood limit 1
+    2083-05-01 allowance firewood any bhari
     2083-05-01 hardship Magar 2083-05-01 onward approved
     2083-06-12 call work all
       worth 2
