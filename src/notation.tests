@@ -1,15 +1,13 @@
-import ./helpers { date, only, own_turn, turn_for }
+import ./helpers { date, group, only, own_turn, turn_for }
 
-const founding = "2083-01-01 worth work 1\n2083-01-01 fee 500\n2083-01-01 join ram hari\n"
-
-// Reads an entry of 2083-02-01, on line 4 of a book.
+// Reads an entry of 2083-05-01, on line 5 of the group's book.
 fn read_entry(lines: Str) -> Entry {
-  read_book("{founding}2083-02-01 {lines}").entries.last() else panic("the book has entries")
+  read_book("{group}2083-05-01 {lines}").entries.last() else panic("the book has entries")
 }
 
 fn event(lines: Str) -> Event { read_entry(lines).event }
 
-fn mistake(lines: Str) -> Text { mistake_in("{founding}2083-02-01 {lines}") }
+fn mistake(lines: Str) -> Text { mistake_in("{group}2083-05-01 {lines}") }
 
 fn mistake_in(book: Str) -> Text {
   _ = read_book(book) catch e { return "{e}" }
@@ -31,33 +29,33 @@ test "rules are read" {
 }
 
 test "household changes are read" {
-  expect event("join थापा") == :join("थापा") and event("leave ram") == :leave("ram")
-  expect event("leave ram\n2083-02-02 return ram") == :come_back("ram")
-  expect event("divide ram=2 shyam=1 gita=0") == :divide(Division {
-    original: Share { name: "ram", weight: 2 },
+  expect event("join थापा") == :join("थापा") and event("leave Magar") == :leave("Magar")
+  expect event("leave Magar\n2083-05-02 return Magar") == :come_back("Magar")
+  expect event("divide Magar=2 shyam=1 gita=0") == :divide(Division {
+    original: Share { name: "Magar", weight: 2 },
     branches: [Share { name: "shyam" }, Share { name: "gita", weight: 0 }],
   })
 }
 
 test "a call is read with the lines under it" {
-  sita = Turn { worker: Worker { household: "hari", person: "Sita" }, credited: "hari" }
+  sita = Turn { worker: Worker { household: "Thapa", person: "Sita" }, credited: "Thapa" }
   expect event(
-    "call work ram hari\n  worth 2\n  present ram hari/Sita\n\n# late\n  stand-in hari for ram"
+    "call work Magar Thapa\n  worth 2\n  present Magar Thapa/Sita\n\n# late\n  stand-in Thapa for Magar"
   )
     == :call(Call {
       duty: :work,
-      called: only(["ram", "hari"]),
+      called: only(["Magar", "Thapa"]),
       worth: 4,
-      roll: [own_turn("ram"), sita, turn_for("hari", "ram")],
+      roll: [own_turn("Magar"), sita, turn_for("Thapa", "Magar")],
     })
 
   expect event("call work all") == :call(Call { duty: :work, called: :everyone })
 }
 
 table Piece | text: Str {
-  ram       | " ram"
-  hari      | "\thari"
-  for_ram   | " for ram"
+  magar     | " Magar"
+  thapa     | "\tThapa"
+  for_magar | " for Magar"
   colon     | ":"
   blank     | " \u{a0}"
 }
@@ -67,106 +65,107 @@ test "a roll line counts the workers before its colon, or is a mistake" (pieces:
   lines = "call work all\n  {keyword}{pieces.map(piece => piece.text).join("")}"
   named = pieces[..pieces.find(:colon) else pieces.size].filter(piece => piece != :blank)
   roll: List<Turn>? = match (keyword, named[..]) {
-    ("present", [:ram] | [:hari] | [:ram, :hari] | [:hari, :ram]) =>
-      named.map(piece => own_turn(piece.name))
-    ("stand-in", [:ram | :hari, :for_ram]) => [turn_for(named[0].name, "ram")]
+    ("present", [:magar] | [:thapa] | [:magar, :thapa] | [:thapa, :magar]) =>
+      named.map(piece => own_turn(piece.text.trim()))
+    ("stand-in", [:magar | :thapa, :for_magar]) => [turn_for(named[0].text.trim(), "Magar")]
     else => none
   }
 
   if roll is some(turns) {
     expect event(lines) == :call(Call { duty: :work, called: :everyone, roll: turns })
-  } else if keyword == "present" and named.size > 1 and not named.has(:for_ram) {
-    expect mistake(lines).starts_with("line 5: ") and mistake(lines).contains("on the roll twice")
+  } else if keyword == "present" and named.size > 1 and not named.has(:for_magar) {
+    expect mistake(lines).starts_with("line 6: ") and mistake(lines).contains("on the roll twice")
   } else {
-    expect mistake(lines).starts_with("line 5: ")
+    expect mistake(lines).starts_with("line 6: ")
   }
 }
 
 test "settlements and hardships are read" {
-  expect event("extra ram 1.5") == :extra_work(own_turn("ram"), 3)
-  expect event("extra ram 1 for hari") == :extra_work(turn_for("ram", "hari"), 2)
-  expect event("pay ram 750") == :pay("ram", 750)
-  period = Period { first: date("2083-01-05"), last: date("2083-03-01") }
-  expect event("hardship ram 2083-01-05 2083-03-01 pending")
-    == :hardship(Hardship { name: "ram", period, decision: :pending })
-  expect event("hardship ram 2083-01-05 onward approved") == :hardship(Hardship {
-    name: "ram",
+  expect event("extra Magar 1.5") == :extra_work(own_turn("Magar"), 3)
+  expect event("extra Magar 1 for Thapa") == :extra_work(turn_for("Magar", "Thapa"), 2)
+  expect event("pay Magar 750") == :pay("Magar", 750)
+  period = Period { first: date("2083-04-05"), last: date("2083-06-01") }
+  expect event("hardship Magar 2083-04-05 2083-06-01 pending")
+    == :hardship(Hardship { name: "Magar", period, decision: :pending })
+  expect event("hardship Magar 2083-04-05 onward approved") == :hardship(Hardship {
+    name: "Magar",
     period: Period { ..period, last: none },
     decision: :approved,
   })
 }
 
-expect read_entry("pay\tram 500 :\treceipt #12: paid  in cash\r\n").note
+expect read_entry("pay\tMagar 500 :\treceipt #12: paid  in cash\r\n").note
   == "receipt #12: paid in cash"
 
 test "another spelling of a name is the same name" {
-  expect event("leave RAM") == :leave("ram")
-  expect mistake("join Hari") == "line 4: there is already a household named hari"
-  expect event("join आचार्य\n2083-02-01 leave आचार्\u{200d}य") == :leave("आचार्य")
-  expect mistake("call work all\npresent hari/Sita\nstand-in Hari/sita for ram")
-    .starts_with("line 6: hari/Sita is on the roll twice")
+  expect event("leave MAGAR") == :leave("Magar")
+  expect mistake("join thapa") == "line 5: there is already a household named Thapa"
+  expect event("join आचार्य\n2083-05-01 leave आचार्\u{200d}य") == :leave("आचार्य")
+  expect mistake("call work all\npresent Thapa/Sita\nstand-in thapa/sita for Magar")
+    .starts_with("line 7: Thapa/Sita is on the roll twice")
 }
 
 test "an entry that makes no sense says why" {
-  expect mistake("join gita\n2083-01-30 leave gita")
-    == "line 5: entries go in order of date, and the one above is of 2083-02-01"
-  expect mistake("leave ram\n2083-02-01 call work ram") == "line 5: ram has left and not returned"
-  expect mistake("divide ram=0 shyam=0")
-    == "line 4: a division needs a new household, and at least one share that isn't 0"
+  expect mistake("join gita\n2083-04-30 leave gita")
+    == "line 6: entries go in order of date, and the one above is of 2083-05-01"
+  expect mistake("leave Magar\n2083-05-01 call work Magar")
+    == "line 6: Magar has left and not returned"
+  expect mistake("divide Magar=0 shyam=0")
+    == "line 5: a division needs a new household, and at least one share that isn't 0"
   expect mistake("call patrol all")
-    == "line 4: no rule says yet how many days a patrol call is worth"
-  expect mistake("call meeting all\nworth 1\nstand-in ram for hari")
-    == "line 6: ram can't stand in for a neighbor at a meeting"
-  expect mistake("fee none\n2083-02-01 pay ram 500")
-    == "line 5: the group has no agreed fee, so days can only be settled by work"
-  expect mistake("pay ram 300")
-    == "line 4: a payment has to be a multiple of Rs 250, the fee for half a day, "
+    == "line 5: no rule says yet how many days a patrol call is worth"
+  expect mistake("call meeting all\nworth 1\nstand-in Magar for Thapa")
+    == "line 7: Magar can't stand in for a neighbor at a meeting"
+  expect mistake("fee none\n2083-05-01 pay Magar 500")
+    == "line 6: the group has no agreed fee, so days can only be settled by work"
+  expect mistake("pay Magar 300")
+    == "line 5: a payment has to be a multiple of Rs 250, the fee for half a day, "
       + "and for no more than 1000 days"
-  expect mistake("hardship ram 2083-02-02 2083-02-01 approved")
-    == "line 4: the exemption ends before it begins"
-  expect mistake("divide ram shyam\n2083-02-01 hardship shyam 2083-01-30 onward approved")
-    == "line 5: shyam has only been a household since 2083-02-01. "
+  expect mistake("hardship Magar 2083-05-02 2083-05-01 approved")
+    == "line 5: the exemption ends before it begins"
+  expect mistake("divide Magar shyam\n2083-05-01 hardship shyam 2083-04-30 onward approved")
+    == "line 6: shyam has only been a household since 2083-05-01. "
       + "Enter the days before that for the household that it came from"
   expect mistake(
-    "call work all\n2083-02-01 divide ram shyam\n2083-02-01 hardship shyam 2083-02-01 onward approved"
+    "call work all\n2083-05-01 divide Magar shyam\n2083-05-01 hardship shyam 2083-05-01 onward approved"
   )
-    == "line 6: a duty was missed on 2083-02-01 before shyam branched off, "
+    == "line 7: a duty was missed on 2083-05-01 before shyam branched off, "
       + "and this exemption wouldn't reach it. "
       + "Approve that day for the household that was called, or begin on the next day"
-  expect mistake("product timber limit 0 season 09-01").starts_with("line 4: expected DATE product")
+  expect mistake("product timber limit 0 season 09-01").starts_with("line 5: expected DATE product")
 }
 
 test "a mistake has its line, and says what was expected" {
-  expect mistake("leave") == "line 4: expected DATE leave HOUSEHOLD"
-  expect mistake("join") == "line 4: expected DATE join HOUSEHOLD..."
-  expect mistake("call work") == "line 4: expected DATE call work|patrol|meeting all|HOUSEHOLD..."
-  expect mistake("hardship ram 2083-01-01 onward").starts_with("line 4: expected DATE hardship")
-  expect mistake("dance").starts_with("line 4: expected one of worth, fee, product, join,")
-  expect mistake("").starts_with("line 4: expected a date and an entry")
-  expect mistake("extra ram 0.25")
-    == `line 4: expected whole or half days from 0 to 1000, but found "0.25"`
-  expect mistake("fee 0").starts_with("line 4: expected whole rupees from 1 to 1000000")
-  expect mistake("divide ram shyam=-1").starts_with("line 4: expected a share from 0 to 1000")
-  expect mistake("join gita, maya").starts_with(`line 4: "gita," can't be a name`)
-  expect mistake("call work all ram").starts_with(`line 4: "all" can't be a name`)
-  expect mistake("join gita: \u{1b}[2J") == "line 4: the line has a control character"
-  expect mistake("call work all\nstand-in ram hari")
-    .starts_with("line 5: expected a date, or under a call")
-  expect mistake("call work all\n2083-02-01 fee 100\npresent ram")
-    == "line 6: a line with no date has to be right under its call"
-  expect mistake("join gita\n\n2083-02-40 leave ram")
-    == `line 6: expected a date such as 2083-04-01, but found "2083-02-40"`
-  expect mistake("join gita maya\n\n2083-02-02 leave sita")
-    == "line 6: no household named sita has joined"
+  expect mistake("leave") == "line 5: expected DATE leave HOUSEHOLD"
+  expect mistake("join") == "line 5: expected DATE join HOUSEHOLD..."
+  expect mistake("call work") == "line 5: expected DATE call work|patrol|meeting all|HOUSEHOLD..."
+  expect mistake("hardship Magar 2083-04-01 onward").starts_with("line 5: expected DATE hardship")
+  expect mistake("dance").starts_with("line 5: expected one of worth, fee, product, join,")
+  expect mistake("").starts_with("line 5: expected a date and an entry")
+  expect mistake("extra Magar 0.25")
+    == `line 5: expected whole or half days from 0 to 1000, but found "0.25"`
+  expect mistake("fee 0").starts_with("line 5: expected whole rupees from 1 to 1000000")
+  expect mistake("divide Magar shyam=-1").starts_with("line 5: expected a share from 0 to 1000")
+  expect mistake("join gita, maya").starts_with(`line 5: "gita," can't be a name`)
+  expect mistake("call work all Magar").starts_with(`line 5: "all" can't be a name`)
+  expect mistake("join gita: \u{1b}[2J") == "line 5: the line has a control character"
+  expect mistake("call work all\nstand-in Magar Thapa")
+    .starts_with("line 6: expected a date, or under a call")
+  expect mistake("call work all\n2083-05-01 fee 100\npresent Magar")
+    == "line 7: a line with no date has to be right under its call"
+  expect mistake("join gita\n\n2083-05-40 leave Magar")
+    == `line 7: expected a date such as 2083-04-01, but found "2083-05-40"`
+  expect mistake("join gita maya\n\n2083-05-02 leave sita")
+    == "line 7: no household named sita has joined"
 }
 
 test "a line break that the book doesn't read can't hide a roll in a comment" {
-  expect mistake("call work all\n# The roll\u{2028}present ram hari")
-    == "line 5: the line ends with something other than LF or CR LF"
+  expect mistake("call work all\n# The roll\u{2028}present Magar Thapa")
+    == "line 6: the line ends with something other than LF or CR LF"
 }
 
 test "a book whose lines end in CR alone isn't taken for one long comment" {
-  expect read_book("# Our book\r{founding.replace("\n", "\r")}") fails Mistake { line: 1, .. }
+  expect read_book("# Our book\r{group.replace("\n", "\r")}") fails Mistake { line: 1, .. }
 }
 
 // All that Unicode counts as the end of a line.
@@ -185,8 +184,8 @@ table Ending     | text: Str {
 table Above | text: Str {
   comment   | "# The roll"
   pasted    | "  #\t\u{200e}Wet weather"
-  call      | "2083-02-01 call work all"
-  noted     | "2083-02-01 call work ram: Thinning"
+  call      | "2083-05-01 call work all"
+  noted     | "2083-05-01 call work Magar: Thinning"
 }
 
 test "every line that an editor shows is read, or the book is refused there" (
@@ -199,24 +198,24 @@ test "every line that an editor shows is read, or the book is refused there" (
   }
 
   if lines.find_where(((_, ending)) => ending is not :lf | :cr_lf) is some(at) {
-    expect mistake("{text}present ram").starts_with("line {5 + at}: ")
+    expect mistake("{text}present Magar").starts_with("line {6 + at}: ")
   } else {
-    expect read_book("{founding}2083-02-01 {text}present ram").entries
-      == read_book("{founding}2083-02-01 {plain}present ram").entries
+    expect read_book("{group}2083-05-01 {text}present Magar").entries
+      == read_book("{group}2083-05-01 {plain}present Magar").entries
   }
 }
 
 const one_calendar = "a hardship's days have to be within 40 years of its entry. Keep to one calendar, and write onward for no end"
 
 test "a hardship in the other calendar is a mistake, whatever its decision" {
-  period = each("2026-08-17 2026-09-16", "2026-08-17 onward", "2083-02-01 2026-09-16")
-  expect mistake("hardship ram {period} {each(Decision.all).name}") == "line 4: {one_calendar}"
+  period = each("2026-08-17 2026-09-16", "2026-08-17 onward", "2083-05-01 2026-09-16")
+  expect mistake("hardship Magar {period} {each(Decision.all).name}") == "line 5: {one_calendar}"
 }
 
 test "a hardship's years may be 40 from its entry's, and no more" {
-  expect mistake("hardship ram 2043-01-01 2123-12-30 approved") == "no mistake"
+  expect mistake("hardship Magar 2043-01-01 2123-12-30 approved") == "no mistake"
   period = each("2083-05-01 2124-01-01", "2042-12-30 2083-05-01", "2124-01-01 onward")
-  expect mistake("hardship ram {period} pending") == "line 4: {one_calendar}"
+  expect mistake("hardship Magar {period} pending") == "line 5: {one_calendar}"
 }
 
 type BookYear = Int where 2000 <= it <= 2110
@@ -230,11 +229,11 @@ test "a hardship is taken for the other calendar just if either end is over 40 y
   last: YearsAway?,
   decision: Decision,
 ) {
-  name = each("ram", "shyam")
+  name = each("Magar", "shyam")
   end = last.map(years => "{year + years}-12-30") else "onward"
   book = """
-    1900-01-01 join ram
-    {year}-01-01 divide ram shyam
+    1900-01-01 join Magar
+    {year}-01-01 divide Magar shyam
     {year}-06-15 hardship {name} {year + first}-01-01 {end} {decision.name}
     """
   if first.abs() > 40 or (last is some(years) and years.abs() > 40) {
@@ -258,29 +257,29 @@ type LineKind = call | other_entry | cancelled_call | harmless | worth | present
 // Some ways to write each kind of line. The number is its days, or tells its worker from others.
 fn spellings(kind: LineKind, number: Int) -> List<Text> {
   match kind {
-    :call => ["2083-02-01 call work all", "  २०८३-०२-०१ call work all: # 2083-02-01 call"]
-    :other_entry => ["2083-02-01 fee 100"]
+    :call => ["2083-05-01 call work all", "  २०८३-०५-०१ call work all: # 2083-05-01 call"]
+    :other_entry => ["2083-05-01 fee 100"]
     :cancelled_call => [
-      "# 2083-02-01 call work all",
-      "#2083-2-1 call patrol ram: Rained off",
-      "  ## #\t२०८३-०२-०१\u{a0}call meeting all",
+      "# 2083-05-01 call work all",
+      "#2083-5-1 call patrol Magar: Rained off",
+      "  ## #\t२०८३-०५-०१\u{a0}call meeting all",
       "#\u{a0}# 2099-01-01 call: Rained off",
-      "# 2083-02-01 call",
+      "# 2083-05-01 call",
     ]
     :harmless => [
       "",
       "#",
-      "#  present ram",
-      "# 2083-02-01",
-      "# 2083-02-01 fee 100",
-      "# 2083-02-01 called off early",
-      "# 2083-02-01: call ram about this",
+      "#  present Magar",
+      "# 2083-05-01",
+      "# 2083-05-01 fee 100",
+      "# 2083-05-01 called off early",
+      "# 2083-05-01: call Magar about this",
       "# roll call at nine",
-      "# See 2083-02-01 call work all",
+      "# See 2083-05-01 call work all",
     ]
     :worth => ["  worth {number}", "worth {number}: A long day"]
-    :present => ["  present ram/{number}", "present ram/{number}"]
-    :stand_in => ["  stand-in hari/{number} for ram"]
+    :present => ["  present Magar/{number}", "present Magar/{number}: Came late"]
+    :stand_in => ["  stand-in Thapa/{number} for Magar"]
   }
 }
 
@@ -289,10 +288,10 @@ test "a line with no date counts for just the call that it's under, or is a mist
   lines: List<(LineKind, u8)>,
 ) {
   bare = Call { duty: :work, called: :everyone }
-  var text = "{founding}2083-02-01 call work all\n", calls: List<Call> = [bare]
+  var text = "{group}2083-05-01 call work all\n", calls: List<Call> = [bare]
   var under = LineKind.call
   for at, (kind, pick) in lines {
-    line = at + 5
+    line = at + 6
     days = pick % 3
     choices = spellings(kind, if kind == :worth { days } else { line })
     written = choices[pick % choices.size]
@@ -307,8 +306,8 @@ test "a line with no date counts for just the call that it's under, or is a mist
       :worth if call.worth is not none => refusal = second_worth
       :worth => call.worth = days * 2
       :present | :stand_in => {
-        household = if kind == :present { "ram" } else { "hari" }
-        call.roll.push(Turn { worker: Worker { household, person: "{line}" }, credited: "ram" })
+        household = if kind == :present { "Magar" } else { "Thapa" }
+        call.roll.push(Turn { worker: Worker { household, person: "{line}" }, credited: "Magar" })
       }
     }
 
@@ -325,19 +324,15 @@ test "a line with no date counts for just the call that it's under, or is a mist
   expect events == calls.map(call => Event.call(call))
 }
 
-// Reads an entry on line 5 of a book that has firewood.
-fn with_firewood(entry: Str) -> Text { "product firewood limit 1\n2083-02-01 {entry}" }
-
 fn bhari(cap: Cap?) -> Event { :set_allowance("firewood", Allowance { unit: "bhari", cap }) }
 
 test "an allowance is read with its period, or with no cap" {
-  expect event(with_firewood("allowance firewood 1 bhari day"))
-    == bhari(Cap { quantity: 1, cycle: :day })
-  expect event(with_firewood("allowance Firewood ४ bhari month: Agreed at the assembly"))
+  expect event("allowance firewood 1 bhari day") == bhari(Cap { quantity: 1, cycle: :day })
+  expect event("allowance Firewood ४ bhari month: Agreed at the assembly")
     == bhari(Cap { quantity: 4, cycle: :month })
-  expect event(with_firewood("allowance firewood 1000000 bhari year 04-01"))
+  expect event("allowance firewood 1000000 bhari year 04-01")
     == bhari(Cap { quantity: 1_000_000, cycle: :year(MonthDay { month: 4, day: 1 }) })
-  expect event(with_firewood("allowance firewood any bhari")) == bhari(none)
+  expect event("allowance firewood any bhari") == bhari(none)
 }
 
 test "an allowance in another form is a mistake" {
@@ -354,96 +349,93 @@ test "an allowance in another form is a mistake" {
     "4 bhari year 13-01",
     "4 bhari year 04-01 03-32",
   )
-  expect mistake(with_firewood("allowance firewood {rest}"))
-    .starts_with("line 5: expected DATE allowance PRODUCT")
+  expect mistake("allowance firewood {rest}").starts_with("line 5: expected DATE allowance PRODUCT")
 }
 
 test "an allowance needs a whole amount, and a unit that could be a name" {
   amount = each("0", "1000001", "-1", "+1", "1.5", "1,000", "none", "99999999999999999999")
-  expect mistake(with_firewood("allowance firewood {amount} bhari month"))
+  expect mistake("allowance firewood {amount} bhari month")
     == "line 5: expected a whole amount from 1 to 1000000, but found \"{amount}\""
   unit = each("all", "kg/day")
-  expect mistake(with_firewood("allowance firewood {each("any {unit}", "4 {unit} day")}"))
+  expect mistake("allowance firewood {each("any {unit}", "4 {unit} day")}")
     .starts_with("line 5: \"{unit}\" can't be a name")
 }
 
 test "an allowance needs its product above it, and keeps that product's unit" {
-  expect mistake("allowance firewood any bhari\n2083-02-01 product firewood limit 1")
-    == "line 4: no product named firewood has been entered"
+  expect mistake("allowance fodder any bhari\n2083-05-01 product fodder limit 1")
+    == "line 5: no product named fodder has been entered"
   book = """
-    {with_firewood("allowance firewood 4 bhari month")}
-    2083-02-02 {each("allowance firewood any Bhari", "product firewood limit 2")}
-    2083-02-03 allowance firewood
+    allowance firewood 4 bhari month
+    2083-05-02 {each("allowance firewood any Bhari", "product firewood limit 2")}
+    2083-05-03 allowance firewood
     """
   expect mistake("{book} 5 BHARI day") == "no mistake"
   expect mistake("{book} {each("120 kg month", "any kg")}")
     == "line 7: firewood is counted in bhari, and its unit can't change"
 }
 
-// Reads an entry on line 6 of a book that allows some firewood.
-fn with_allowance(entry: Str) -> Text {
-  with_firewood("allowance firewood 4 bhari month\n2083-02-01 {entry}")
-}
+// Returns the lines of an allowance of firewood, and then of this entry.
+fn after_allowance(entry: Str) -> Text { "allowance firewood 4 bhari month\n2083-05-01 {entry}" }
 
 test "a collection is read, even one that isn't allowed" {
-  expect event(with_allowance("collect RAM Firewood ३: Wedding"))
-    == :collect(Collection { name: "ram", product: "firewood", quantity: 3 })
-  expect event(with_allowance("leave ram\n2083-02-01 collect ram firewood 1000000"))
-    == :collect(Collection { name: "ram", product: "firewood", quantity: 1_000_000 })
+  expect event(after_allowance("collect MAGAR Firewood ३: Wedding"))
+    == :collect(Collection { name: "Magar", product: "firewood", quantity: 3 })
+  expect event(after_allowance("leave Magar\n2083-05-01 collect Magar firewood 1000000"))
+    == :collect(Collection { name: "Magar", product: "firewood", quantity: 1_000_000 })
 }
 
 test "a collection in another form, or of another amount, is a mistake" {
-  expect mistake(with_allowance("collect ram {each("firewood", "firewood 2 bhari")}"))
+  expect mistake(after_allowance("collect Magar {each("firewood", "firewood 2 bhari")}"))
     == "line 6: expected DATE collect HOUSEHOLD PRODUCT AMOUNT"
   amount = each("0", "1000001", "0.5", "any")
-  expect mistake(with_allowance("collect ram firewood {amount}"))
+  expect mistake(after_allowance("collect Magar firewood {amount}"))
     == "line 6: expected a whole amount from 1 to 1000000, but found \"{amount}\""
 }
 
 test "a collection needs its household, its product and an allowance above it" {
-  expect mistake(with_allowance("collect gita firewood 1\n2083-02-01 join gita"))
+  expect mistake(after_allowance("collect gita firewood 1\n2083-05-01 join gita"))
     == "line 6: no household named gita has joined"
-  expect mistake(with_allowance("collect ram fodder 1"))
+  expect mistake(after_allowance("collect Magar fodder 1"))
     == "line 6: no product named fodder has been entered"
-  expect mistake(with_firewood("collect ram firewood 1\n2083-02-01 allowance firewood any bhari"))
+  expect mistake("collect Magar firewood 1\n2083-05-01 allowance firewood any bhari")
     == "line 5: no allowance has been entered for firewood. "
       + "If it has no cap, enter allowance firewood any UNIT"
 }
 
-// Reads an entry on line 5 of a book in which ram is exempt.
-fn while_exempt(entry: Str) -> Text {
-  "hardship ram 2043-01-01 onward approved\n2083-02-01 {entry}"
+// Returns the lines of an approval that has no end for Magar, and then of this entry.
+fn after_approval(entry: Str) -> Text {
+  "hardship Magar 2043-01-01 onward approved\n2083-05-01 {entry}"
 }
 
 test "an ending is read, with a last day up to 40 years before or after its entry" {
-  last = each("2043-01-01", "2083-02-01", "२०८३-०६-१४", "2123-12-30")
-  expect read_entry(while_exempt("hardship RAM ends {last}: Back from hospital")) == Entry {
-    date: date("2083-02-01"),
-    event: :end_exemption("ram", date(last)),
+  last = each("2043-01-01", "2083-05-01", "२०८३-०६-१४", "2123-12-30")
+  expect read_entry(after_approval("hardship MAGAR ends {last}: Back from hospital")) == Entry {
+    date: date("2083-05-01"),
+    event: :end_exemption("Magar", date(last)),
     note: "Back from hospital",
   }
 }
 
 test "an ending in another form is a mistake" {
-  rest = each("ends", "end 2083-06-14", "ends 2083-06-14 approved", "ends 2083-02-01 2083-06-14")
-  expect mistake(while_exempt("hardship ram {rest}"))
-    == "line 5: expected DATE hardship HOUSEHOLD FIRST-DAY LAST-DAY|onward approved|pending|declined, "
+  rest = each("ends", "end 2083-06-14", "ends 2083-06-14 approved", "ends 2083-05-01 2083-06-14")
+  expect mistake(after_approval("hardship Magar {rest}"))
+    == "line 6: expected DATE hardship HOUSEHOLD FIRST-DAY LAST-DAY|onward approved|pending|declined, "
       + "or hardship HOUSEHOLD ends LAST-DAY"
-  expect mistake(while_exempt("hardship ram ends onward"))
-    == `line 5: expected a date such as 2083-04-01, but found "onward"`
+  expect mistake(after_approval("hardship Magar ends onward"))
+    == `line 6: expected a date such as 2083-04-01, but found "onward"`
 }
 
 test "an ending needs its household above it, its calendar, and an exemption to end" {
-  expect mistake(while_exempt("hardship gita ends 2083-06-14\n2083-02-01 divide ram gita"))
-    == "line 5: no household named gita has joined"
-  expect mistake(while_exempt("hardship ram ends {each("2042-12-30", "2124-01-01")}"))
-    == "line 5: the last exempt day has to be within 40 years of its entry. Keep to one calendar"
-  expect mistake(while_exempt("hardship hari ends 2083-06-14"))
-    == "line 5: hari has no exemption that covers 2083-06-14 and was approved above this entry"
+  expect mistake(after_approval("hardship gita ends 2083-06-14\n2083-05-01 divide Magar gita"))
+    == "line 6: no household named gita has joined"
+  expect mistake(after_approval("hardship Magar ends {each("2042-12-30", "2124-01-01")}"))
+    == "line 6: the last exempt day has to be within 40 years of its entry. Keep to one calendar"
+  expect mistake(after_approval("hardship Thapa ends 2083-06-14"))
+    == "line 6: Thapa has no exemption that covers 2083-06-14 and was approved above this entry"
 }
 
 // Any word may be a name, so nothing but its share tells a household from a slip.
-const dividing: List<Text> = ["ram", "2", "into", "Kanchha", "and", "१"]
+const dividing: List<Text> = ["Magar", "2", "into", "Kanchha", "and", "१"]
 
 type WrittenShare = Int where 1 <= it <= 3
 
@@ -459,56 +451,55 @@ test "a division makes more than one household only if every share is written" (
     parties.push(Share { name, weight: if is_bare { 1 } else { shares[at] } })
   }
 
-  line.add(each("", ": ram=1 is the eldest"))
+  line.add(each("", ": Magar=1 is the eldest"))
   if names.size == 2 or bare.is_empty() {
     expect event(line) == :divide(Division { original: parties[0], branches: parties[1..] })
   } else {
     expect mistake(line)
-      == "line 4: a division into three or more households has to give "
+      == "line 5: a division into three or more households has to give "
         + "every one its share, as in divide Magar=1 Kanchha=1 Saila=1"
   }
 }
 
-// A book with something of every kind to refer to, which ends in a call on line 9.
-const stocked = """
-  {founding}2083-01-01 product firewood limit 1
-  2083-01-01 allowance firewood 4 bhari month
-  2083-01-01 product fodder limit 1
-  2083-01-01 hardship ram 2083-01-01 onward approved
-  2083-01-01 join gita
-  2083-01-01 call work all
+// The group's book with something of every kind to refer to, which ends in a call on line 9.
+const with_every_kind = """
+  {group}2083-04-01 allowance firewood 4 bhari month
+  2083-04-01 product fodder limit 1
+  2083-04-01 hardship Magar 2083-04-01 onward approved
+  2083-04-01 join gita
+  2083-04-01 call work all
 
   """
 
 // Each place for a name is marked by an underscore.
 const name_places: List<Text> = [
-  "2083-02-01 join _",
-  "2083-02-01 join maya _ sita",
-  "2083-02-01 leave _",
-  "2083-02-01 return _",
-  "2083-02-01 divide _ maya",
-  "2083-02-01 divide ram _",
-  "2083-02-01 divide ram=1 _=1 maya=1",
-  "2083-02-01 product _ limit 1",
-  "2083-02-01 allowance _ any doko",
-  "2083-02-01 allowance _ 1 doko day",
-  "2083-02-01 allowance fodder any _",
-  "2083-02-01 allowance fodder 1 _ day",
-  "2083-02-01 collect _ firewood 1",
-  "2083-02-01 collect ram _ 1",
-  "2083-02-01 call work ram _",
-  "2083-02-01 extra _ 1",
-  "2083-02-01 extra ram/_ 1",
-  "2083-02-01 extra ram 1 for _",
-  "2083-02-01 pay _ 500",
-  "2083-02-01 hardship _ 2083-02-01 onward pending",
-  "2083-02-01 hardship _ ends 2083-02-01",
-  "present ram _",
+  "2083-05-01 join _",
+  "2083-05-01 join maya _ sita",
+  "2083-05-01 leave _",
+  "2083-05-01 return _",
+  "2083-05-01 divide _ maya",
+  "2083-05-01 divide Magar _",
+  "2083-05-01 divide Magar=1 _=1 maya=1",
+  "2083-05-01 product _ limit 1",
+  "2083-05-01 allowance _ any doko",
+  "2083-05-01 allowance _ 1 doko day",
+  "2083-05-01 allowance fodder any _",
+  "2083-05-01 allowance fodder 1 _ day",
+  "2083-05-01 collect _ firewood 1",
+  "2083-05-01 collect Magar _ 1",
+  "2083-05-01 call work Magar _",
+  "2083-05-01 extra _ 1",
+  "2083-05-01 extra Magar/_ 1",
+  "2083-05-01 extra Magar 1 for _",
+  "2083-05-01 pay _ 500",
+  "2083-05-01 hardship _ 2083-05-01 onward pending",
+  "2083-05-01 hardship _ ends 2083-05-01",
+  "present Magar _",
   "present _/Sita",
-  "present ram/_",
-  "stand-in _ for ram",
-  "stand-in hari/_ for ram",
-  "stand-in hari for _",
+  "present Magar/_",
+  "stand-in _ for Magar",
+  "stand-in Thapa/_ for Magar",
+  "stand-in Thapa for _",
 ]
 
 table Letter | text: Str {
@@ -523,7 +514,7 @@ test "a name of any kind may have a visarga anywhere but at its end" (letters: L
   name = "द" + letters.map(letter => letter.text).join("")
   last = letters.last_where(letter => letter is not :joiner | :non_joiner)
   for place in name_places {
-    found = mistake_in(stocked + place.replace("_", name))
+    found = mistake_in(with_every_kind + place.replace("_", name))
     if last == :visarga {
       expect found
         == "line 10: \"{name}\" can't be a name, since it ends in a visarga (ः). "
@@ -536,20 +527,20 @@ test "a name of any kind may have a visarga anywhere but at its end" (letters: L
 
 test "a line whose colon is typed as a visarga is never accepted" (words: List<Letter>) {
   line = each(
-    "2083-02-01 join maya",
-    "2083-02-01 leave gita",
-    "2083-02-01 divide ram maya",
-    "2083-02-01 divide ram=2 maya=1",
-    "2083-02-01 product timber limit none",
-    "2083-02-01 allowance fodder any doko",
-    "2083-02-01 call work all",
-    "2083-02-01 extra ram 1 for hari",
-    "present ram/Sita",
-    "stand-in hari for ram",
+    "2083-05-01 join maya",
+    "2083-05-01 leave gita",
+    "2083-05-01 divide Magar maya",
+    "2083-05-01 divide Magar=2 maya=1",
+    "2083-05-01 product timber limit none",
+    "2083-05-01 allowance fodder any doko",
+    "2083-05-01 call work all",
+    "2083-05-01 extra Magar 1 for Thapa",
+    "present Magar/Sita",
+    "stand-in Thapa for Magar",
   )
   note = words.map(letter => " द{letter.text}").join("")
-  expect mistake_in("{stocked}{line}:{note}\n# {line}ः{note}") == "no mistake"
-  expect mistake_in("{stocked}{line}ः{each("", "\u{200c}")}{note}").starts_with("line 10: ")
+  expect mistake_in("{with_every_kind}{line}:{note}\n# {line}ः{note}") == "no mistake"
+  expect mistake_in("{with_every_kind}{line}ः{each("", "\u{200c}")}{note}").starts_with("line 10: ")
 }
 
 const winter = Season.between(MonthDay { month: 9, day: 1 }, MonthDay { month: 11, day: 30 })
@@ -572,13 +563,13 @@ table Spelled | text: Str          | product: Str {
 test "a product's season is the last that was written, and no entry drops it in silence" (
   lines: List<(Spelled, Opening, Bool)>,
 ) {
-  var text = "2083-01-01 product firewood limit 0\n"
+  var text = "2083-04-01 product firewood limit 0\n"
   var products = Map<Text, Product>()
   products["firewood"] = Product { limit: 0 }
   for at, (name, opening, has_note) in lines {
     days = at % 5
     note = if has_note { "open to talks {at}" } else { "" }
-    written = "2083-02-01 product {name.text} limit {days}{opening.words}: {note}\n"
+    written = "2083-05-01 product {name.text} limit {days}{opening.words}: {note}\n"
     before = products.get(name.product)?.season else :all_year
 
     // The secretary comments out a line that is refused, and carries on.
@@ -592,51 +583,50 @@ test "a product's season is the last that was written, and no entry drops it in 
     }
 
     text.add(written)
-    expect read_book(text).register_on(date("2083-02-01")).products == products
+    expect read_book(text).register_on(date("2083-05-01")).products == products
   }
 }
 
 // Around an entry on line 9 are a branch, a household that is away, one that joins below it, and
-// names that aren't households. It has index 9 too, since line 3 is two entries.
+// names that aren't households. It has index 9 too, since line 4 is two entries.
 fn among_names(entry: Str) -> Text {
   """
-    {founding}2083-01-01 divide ram Shyam
-    2083-01-01 leave hari
-    2083-01-01 product firewood limit 1
-    2083-01-01 allowance firewood any bhari
-    2083-01-01 extra ram/Sita 1
-    2083-02-01 {entry}
-    2083-02-01 join gita
+    {group}2083-04-01 divide Magar Shyam
+    2083-04-01 leave Thapa
+    2083-04-01 allowance firewood any bhari
+    2083-04-01 extra Magar/Sita 1
+    2083-05-01 {entry}
+    2083-05-01 join gita
     """
 }
 
-table NoteWord | text: Str      | means: Str {
-  for_lower    | "for"          | "for"
-  for_upper    | "FOR"          | "for"
-  forest       | "forest"       | ""
-  ram          | "Ram"          | "ram"
-  away         | "ha\u{200d}ri" | "hari"
-  branch       | "shyam"        | "Shyam"
-  possessive   | "hari's"       | ""
-  newcomer     | "gita"         | ""
-  person       | "Sita"         | ""
-  product      | "firewood"     | ""
-  unit         | "bhari"        | ""
-  closed       | "Closed"       | "closed"
-  season       | "SEASON"       | "season"
-  seasonal     | "seasonal"     | ""
+table NoteWord | text: Str       | means: Str {
+  for_lower    | "for"           | "for"
+  for_upper    | "FOR"           | "for"
+  forest       | "forest"        | ""
+  magar        | "magar"         | "Magar"
+  away         | "Tha\u{200d}pa" | "Thapa"
+  branch       | "shyam"         | "Shyam"
+  possessive   | "Thapa's"       | ""
+  newcomer     | "gita"          | ""
+  person       | "Sita"          | ""
+  product      | "firewood"      | ""
+  unit         | "bhari"         | ""
+  closed       | "Closed"        | "closed"
+  season       | "SEASON"        | "season"
+  seasonal     | "seasonal"      | ""
 }
 
 test "extra work never goes to its worker while its note says that it's for a neighbor" (
   rest: List<NoteWord>,
 ) {
-  (worker, own) = each(("ram", "ram"), ("RAM/Sita", "ram"), ("shyam", "Shyam"))
-  neighbor = each("", " for ram", " for hari")
+  (worker, own) = each(("Magar", "Magar"), ("MAGAR/Sita", "Magar"), ("shyam", "Shyam"))
+  neighbor = each("", " for Magar", " for Thapa")
   words = each(List<NoteWord>(), [NoteWord.for_lower], [NoteWord.for_upper]) + rest
   note = words.map(word => word.text).join(" ")
   book = among_names("extra {worker} 1{neighbor}:{note}")
   meant = words.map(word => word.means)
-  if neighbor == "" and meant is ["for", "ram" | "hari" | "Shyam", ..] and meant[1] != own {
+  if neighbor == "" and meant is ["for", "Magar" | "Thapa" | "Shyam", ..] and meant[1] != own {
     expect mistake_in(book)
       == "line 9: a note doesn't credit {meant[1]}. "
         + "Write \"for {meant[1]}\" before the colon, or reword the note"
@@ -664,7 +654,12 @@ test "a product is never open by default while its note begins like a season" (
   }
 }
 
-type Member = ram | hari | gita  // Of these, gita hasn't joined.
+// Of these, gita hasn't joined.
+table Member | text: Str {
+  magar      | "Magar"
+  thapa      | "Thapa"
+  gita       | "gita"
+}
 
 // A worker is a household, with or without a person's name.
 type RollStep =
@@ -675,7 +670,7 @@ type RollStep =
   | next_call(is_meeting: Bool)
 
 fn worker_text(worker: (Member, Bool)) -> Text {
-  if worker.1 { "{worker.0.name}/Sita" } else { worker.0.name }
+  if worker.1 { "{worker.0.text}/Sita" } else { worker.0.text }
 }
 
 test "each mistake on a roll is reported at its own line, from the top down" (
@@ -694,7 +689,7 @@ test "each mistake on a roll is reported at its own line, from the top down" (
       }
       :stand_in(worker, credited) => {
         turns.push((worker, credited))
-        lines.push("stand-in {worker_text(worker)} for {credited.name}")
+        lines.push("stand-in {worker_text(worker)} for {credited.text}")
       }
       :comment => lines.push("# The upper hamlet")
       :worth => {
@@ -702,7 +697,7 @@ test "each mistake on a roll is reported at its own line, from the top down" (
         has_worth = true
       }
       :next_call(meeting) => {
-        lines.push("2083-02-01 call {if meeting { "meeting" } else { "work" }} all")
+        lines.push("2083-05-01 call {if meeting { "meeting" } else { "work" }} all")
         seen = []
         is_meeting = meeting
         has_worth = false
@@ -717,7 +712,7 @@ test "each mistake on a roll is reported at its own line, from the top down" (
         refusal = "no household named gita has joined"
       } else if roll.has(name) {
         refusal = "{name} is on the roll twice, but one person's day counts for one household. "
-          + "If two people came, name them, as in {worker.0.name}/Sita"
+          + "If two people came, name them, as in {worker.0.text}/Sita"
       } else if is_meeting and credited != worker.0 {
         refusal = "{name} can't stand in for a neighbor at a meeting"
       }
@@ -729,9 +724,9 @@ test "each mistake on a roll is reported at its own line, from the top down" (
     if refusal is some(message) { mistakes.push((at, message)) } else { seen = roll }
   }
 
-  opening = "{founding}2083-01-01 worth meeting 1\n"
+  opening = "{group}2083-04-01 worth meeting 1\n"
   for (at, message) in mistakes {
-    expect mistake_in(opening + lines.join("\n")) == "line {at + 5}: {message}"
+    expect mistake_in(opening + lines.join("\n")) == "line {at + 6}: {message}"
     lines[at] = "# {lines[at]}"
   }
 
@@ -740,10 +735,10 @@ test "each mistake on a roll is reported at its own line, from the top down" (
 
 test "a mistake in a call's own line comes before one on its roll" {
   (call, message) = each(
-    ("2083-02-01 call work gita", "no household named gita has joined"),
-    ("2083-02-01 call work hari", "hari has left and not returned"),
-    ("2083-02-01 call patrol all", "no rule says yet how many days a patrol call is worth"),
-    ("2083-01-01 call work all", "entries go in order of date, and the one above is of 2083-02-01"),
+    ("2083-05-01 call work gita", "no household named gita has joined"),
+    ("2083-05-01 call work Thapa", "Thapa has left and not returned"),
+    ("2083-05-01 call patrol all", "no rule says yet how many days a patrol call is worth"),
+    ("2083-04-01 call work all", "entries go in order of date, and the one above is of 2083-05-01"),
   )
-  expect mistake("leave hari\n{call}\npresent gita") == "line 5: {message}"
+  expect mistake("leave Thapa\n{call}\npresent gita") == "line 6: {message}"
 }
