@@ -7,15 +7,27 @@ const example_standing: Str = embed "../example/standing.txt"
 const example_statement: Str = embed "../example/statement.txt"
 const example_collections: Str = embed "../example/collections.txt"
 
-fn with_example(scene: fn()) {
+// Runs the scene on a machine that has this text in the file named book.
+fn with_book(text: Str, scene: fn()) {
   scenarios.run(main, autostart: false, () => {
-    write_file("book", example)
+    write_file("book", text)
     scene()
   })
 }
 
+// The command prints nothing but a mistake on this line of the group's book.
+fn expect_mistake(command: Str, entries: Str, line: Int) {
+  with_book("{group}{entries}", () => {
+    ended = run_command(command)
+    expect ended.exit_code == 1 and ended.stdout == ""
+    expect ended.stderr.starts_with("forest: line {line}: ")
+  })
+}
+
+// Reports and arguments
+
 test "the example's standing is printed" with scenarios {
-  with_example(() => {
+  with_book(example, () => {
     expect run_command("standing book 2083-09-05") == CommandResult { stdout: example_standing }
     expect run_command("check book")
       == CommandResult { stdout: "The book is in order, with 35 entries.\n" }
@@ -23,7 +35,7 @@ test "the example's standing is printed" with scenarios {
 }
 
 test "a member's statement is printed, and a stranger's exits with 2" with scenarios {
-  with_example(() => {
+  with_book(example, () => {
     expect run_command("statement book 2083-09-05 Magar")
       == CommandResult { stdout: example_statement }
     expect run_command("statement book 2083-09-05 Rai") == CommandResult {
@@ -34,44 +46,26 @@ test "a member's statement is printed, and a stranger's exits with 2" with scena
 }
 
 test "the example's collections are printed" with scenarios {
-  with_example(() => {
+  with_book(example, () => {
     expect run_command("collections book 2083-08-01 2083-09-05")
       == CommandResult { stdout: example_collections }
   })
 }
 
-test "a mistake anywhere in the book stops the report, and exits with 1" with scenarios {
-  with_example(() => {
-    write_file("bad", "2083-01-01 join ram\n2084-01-01 return ram\n")
-    expect run_command("standing bad 2083-01-01") == CommandResult {
-      exit_code: 1,
-      stderr: "forest: line 2: ram can't return, as it hasn't left\n",
+test "the collections of one day are printed, but a first day after the last exits with 2"
+    with scenarios {
+  with_book(example, () => {
+    expect run_command("collections book 2083-05-01 2083-05-01")
+      == CommandResult { stdout: "Collections from 2083-05-01 to 2083-05-01\n" }
+    expect run_command("collections book 2083-05-02 2083-05-01") == CommandResult {
+      exit_code: 2,
+      stderr: "forest: FIRST-DAY is after LAST-DAY (see --help)\n",
     }
   })
 }
 
-test "a present line that names nobody is a mistake, on its own line" with scenarios {
-  call = """
-    2083-04-01 worth work 2
-    2083-04-01 product firewood limit 1
-    2083-04-01 join Thapa Magar
-    2083-05-02 call work all
-
-    """
-  message =
-    "present names nobody. The names go before any colon. If nobody came, leave the line out"
-  with_example(() => {
-    write_file("colon", "{call}  present: Thapa Magar\n")
-    expect run_command("standing colon 2083-05-02")
-      == CommandResult { exit_code: 1, stderr: "forest: line 5: {message}\n" }
-    write_file("bare", "{call}  present Thapa\n  present\n")
-    expect run_command("check bare")
-      == CommandResult { exit_code: 1, stderr: "forest: line 6: {message}\n" }
-  })
-}
-
 test "a missing book or a bad date exits with 2" with scenarios {
-  with_example(() => {
+  with_book(example, () => {
     expect run_command("check x")
       == CommandResult { exit_code: 2, stderr: "forest: \"x\": no such file or folder\n" }
     expect run_command("standing book 2083") == CommandResult {
@@ -81,12 +75,15 @@ test "a missing book or a bad date exits with 2" with scenarios {
   })
 }
 
-// The command prints nothing but a mistake on this line of the group's book.
-fn expect_mistake(command: Str, entries: Str, line: Int) {
-  write_file("book", "{group}{entries}")
-  ended = run_command(command)
-  expect ended.exit_code == 1 and ended.stdout == ""
-  expect ended.stderr.starts_with("forest: line {line}: ")
+// Mistakes in entries
+
+test "a mistake anywhere in the book stops the report, and exits with 1" with scenarios {
+  with_book("2083-01-01 join ram\n2084-01-01 return ram\n", () => {
+    expect run_command("standing book 2083-01-01") == CommandResult {
+      exit_code: 1,
+      stderr: "forest: line 2: ram can't return, as it hasn't left\n",
+    }
+  })
 }
 
 test "a hardship in the other calendar wipes no duty, and stops the report" with scenarios {
@@ -99,64 +96,8 @@ test "a hardship in the other calendar wipes no duty, and stops the report" with
     2083-05-01 hardship Magar 2043-01-01 2123-12-30 approved
     2083-05-01 hardship Thapa 2083-05-01 2124-01-01 pending
     """
-  with_example(() => {
-    expect_mistake("standing book 2083-05-15", wiped, line: 7)
-    expect_mistake("check book", too_long, line: 6)
-  })
-}
-
-test "the roll of a cancelled call stops the report" with scenarios {
-  entries = """
-    2083-05-10 call work all
-      present Thapa
-    # 2083-05-12 call work all
-      # Rained off.
-      present Magar
-    """
-  with_example(() => expect_mistake("standing book 2083-05-15", entries, line: 9))
-}
-
-test "a second worth under one call is a mistake, even if the two agree" with scenarios {
-  entries = """
-    2083-05-10 call work all
-      worth 2
-      present Thapa
-      worth 2
-    """
-  with_example(() => expect_mistake("check book", entries, line: 8))
-}
-
-test "a collection with no allowance above it, or a change of unit, stops the report"
-    with scenarios {
-  no_allowance = """
-    2083-04-01 product fodder limit 2
-    2083-04-01 allowance fodder 1 bhari day
-    2083-05-01 collect Magar fodder 1000000
-    2083-05-01 collect Magar firewood 2
-    2083-05-01 allowance firewood 4 bhari month
-    """
-  other_unit = """
-    2083-04-01 allowance firewood 4 bhari month
-    2083-05-01 allowance firewood any bhari
-    2083-06-01 allowance firewood 120 kg month
-    """
-  command = each("check book", "collections book 2083-04-01 2083-04-01")
-  with_example(() => {
-    expect_mistake(command, no_allowance, line: 8)
-    expect_mistake(command, other_unit, line: 7)
-  })
-}
-
-test "the collections of one day are printed, but a first day after the last exits with 2"
-    with scenarios {
-  with_example(() => {
-    expect run_command("collections book 2083-05-01 2083-05-01")
-      == CommandResult { stdout: "Collections from 2083-05-01 to 2083-05-01\n" }
-    expect run_command("collections book 2083-05-02 2083-05-01") == CommandResult {
-      exit_code: 2,
-      stderr: "forest: FIRST-DAY is after LAST-DAY (see --help)\n",
-    }
-  })
+  expect_mistake("standing book 2083-05-15", wiped, line: 7)
+  expect_mistake("check book", too_long, line: 6)
 }
 
 test "an ending that no exemption approved above it covers stops the report" with scenarios {
@@ -175,12 +116,83 @@ test "an ending that no exemption approved above it covers stops the report" wit
     2083-05-01 hardship Magar 2083-05-01 onward approved
     2083-05-10 hardship Magar ends 2124-01-01
     """
-  with_example(() => {
-    expect_mistake("check book", already_ended, line: 8)
-    expect_mistake("check book", not_yet_approved, line: 6)
-    expect_mistake("check book", too_far, line: 6)
+  expect_mistake("check book", already_ended, line: 8)
+  expect_mistake("check book", not_yet_approved, line: 6)
+  expect_mistake("check book", too_far, line: 6)
+}
+
+test "a collection with no allowance above it, or a change of unit, stops the report"
+    with scenarios {
+  no_allowance = """
+    2083-04-01 product fodder limit 2
+    2083-04-01 allowance fodder 1 bhari day
+    2083-05-01 collect Magar fodder 1000000
+    2083-05-01 collect Magar firewood 2
+    2083-05-01 allowance firewood 4 bhari month
+    """
+  other_unit = """
+    2083-04-01 allowance firewood 4 bhari month
+    2083-05-01 allowance firewood any bhari
+    2083-06-01 allowance firewood 120 kg month
+    """
+  command = each("check book", "collections book 2083-04-01 2083-04-01")
+  expect_mistake(command, no_allowance, line: 8)
+  expect_mistake(command, other_unit, line: 7)
+}
+
+// Mistakes on rolls
+
+test "a present line that names nobody is a mistake, on its own line" with scenarios {
+  call = "{group}2083-05-02 call work all\n"
+  message =
+    "present names nobody. The names go before any colon. If nobody came, leave the line out"
+  with_book("{call}  present: Thapa Magar\n", () => {
+    expect run_command("standing book 2083-05-02")
+      == CommandResult { exit_code: 1, stderr: "forest: line 6: {message}\n" }
+    write_file("book", "{call}  present Thapa\n  present\n")
+    expect run_command("check book")
+      == CommandResult { exit_code: 1, stderr: "forest: line 7: {message}\n" }
   })
 }
+
+test "the roll of a cancelled call stops the report" with scenarios {
+  entries = """
+    2083-05-10 call work all
+      present Thapa
+    # 2083-05-12 call work all
+      # Rained off.
+      present Magar
+    """
+  expect_mistake("standing book 2083-05-15", entries, line: 9)
+}
+
+test "a second worth under one call is a mistake, even if the two agree" with scenarios {
+  entries = """
+    2083-05-10 call work all
+      worth 2
+      present Thapa
+      worth 2
+    """
+  expect_mistake("check book", entries, line: 8)
+}
+
+test "an unknown household on a roll is reported at its own line" with scenarios {
+  entries = """
+    2083-05-02 call work all
+      present Thapa
+      # The upper hamlet.
+      present Magra
+      stand-in Thapa for Magar
+    """
+  with_book("{group}{entries}", () => {
+    expect run_command("check book") == CommandResult {
+      exit_code: 1,
+      stderr: "forest: line 8: no household named Magra has joined\n",
+    }
+  })
+}
+
+// Slips
 
 test "a division into three or more without every share stops the report" with scenarios {
   words = each("Magar 2 Kanchha 1", "Magar into Kanchha and Jetha", "Magar Kanchha Saila")
@@ -189,7 +201,7 @@ test "a division into three or more without every share stops the report" with s
       worth 6
     2083-05-10 divide {words}
     """
-  with_example(() => expect_mistake("standing book 2083-06-01", entries, line: 7))
+  expect_mistake("standing book 2083-06-01", entries, line: 7)
 }
 
 test "a visarga typed for the colon stops the report" with scenarios {
@@ -197,7 +209,7 @@ test "a visarga typed for the colon stops the report" with scenarios {
     2083-05-01 join दुःखी: नयाँ घरः
     2083-05-10 join कान्छाः नयाँ घर
     """
-  with_example(() => expect_mistake("check book", entries, line: 6))
+  expect_mistake("check book", entries, line: 6)
 }
 
 test "changing only the limit of a product that is closed or has a season stops the report"
@@ -207,7 +219,7 @@ test "changing only the limit of a product that is closed or has a season stops 
     2083-05-02 product fodder limit 2
     2083-05-02 product Firewood limit 2
     """
-  with_example(() => expect_mistake("standing book 2083-06-01", entries, line: 7))
+  expect_mistake("standing book 2083-06-01", entries, line: 7)
 }
 
 test "a neighbor put after the colon of extra work stops the report" with scenarios {
@@ -218,12 +230,12 @@ test "a neighbor put after the colon of extra work stops the report" with scenar
     2083-05-04 extra Thapa/Sita 1: For magar
     2083-05-05 join Gurung
     """
-  with_example(() => expect_mistake("statement book 2083-06-01 Thapa", entries, line: 8))
+  expect_mistake("statement book 2083-06-01 Thapa", entries, line: 8)
 }
 
 test "a closing or a season put after a product's colon stops the report" with scenarios {
   entries = "2083-05-02 product firewood limit 0: {each("closed", "season 09-01 11-30")}"
-  with_example(() => expect_mistake("check book", entries, line: 5))
+  expect_mistake("check book", entries, line: 5)
 }
 
 test "entries that only look like slips are printed" with scenarios {
@@ -267,25 +279,7 @@ test "entries that only look like slips are printed" with scenarios {
     दुःखी   timber    do 0.5 days of extra work
 
     """
-  with_example(() => {
-    write_file("book", book)
+  with_book(book, () => {
     expect run_command("standing book 2083-06-01") == CommandResult { stdout: notice }
-  })
-}
-
-test "an unknown household on a roll is reported at its own line" with scenarios {
-  entries = """
-    2083-05-02 call work all
-      present Thapa
-      # The upper hamlet.
-      present Magra
-      stand-in Thapa for Magar
-    """
-  with_example(() => {
-    write_file("book", "{group}{entries}")
-    expect run_command("check book") == CommandResult {
-      exit_code: 1,
-      stderr: "forest: line 8: no household named Magra has joined\n",
-    }
   })
 }
