@@ -140,7 +140,7 @@ test "a branch can't be approved for a day whose missed duty it would still have
   ) fails Refused { index: 4, problem: :missed_before_branching("shyam", _), turn: none }
 }
 
-test "it can be once that day is approved for the original, or from the next day" {
+test "a branch can be approved once the original is exempt on the missed day, or from the next day" {
   approvals: List<Event> = each(
     [hardship("shyam", "2083-03-01", none), hardship("ram", "2083-03-01", "2083-03-01")],
     [hardship("shyam", "2083-03-02", none)],

@@ -91,7 +91,7 @@ test "later work, payments and rules change no verdict, even on the same day" {
     == "{totals}\nNot allowed\n2083-05-02  Magar  firewood  2 bhari  suspended\n"
 }
 
-test "a late approval does, and empty sections are left out" {
+test "a late approval changes a verdict, and empty sections are left out" {
   book = "{missed}2084-01-01 hardship Magar 2083-05-01 2083-05-01 approved"
   expect report_of(book, "2083-05-02", "2083-05-02") == totals
   expect report_of(each(book, ""), "2083-05-03", "2099-01-01")

@@ -328,7 +328,7 @@ fn family_history(steps: [(FamilyStep, Bool)]) -> List<Line> {
   opening + lines + daily(List.filled(9, Step.missed_work))
 }
 
-test "so are those of a book that is full of hardships and divisions" (
+test "a book that is full of hardships and divisions has the model's balances and rights" (
   steps: List<(FamilyStep, Bool)>,
 ) {
   check_balances(run_model(family_history(steps)))
@@ -525,7 +525,7 @@ test "every day's notice shows as waiting just the requests that the model does"
 }
 
 // With only hardships, and only a household, its neighbor and its branch, most entries meet others.
-test "so does the notice of a book that is full of hardships" (
+test "a book that is full of hardships shows as waiting just the requests that the model does" (
   hardships: List<(Pick, Offset, Small?, Decision)>,
 ) {
   steps =
@@ -624,7 +624,7 @@ test "a collection is suspended just as the model's balance says, and changes no
   check_verdicts(run_model(opening + lines))
 }
 
-test "so is one in a book that is full of hardships and divisions" (
+test "a book that is full of hardships and divisions has the model's verdicts" (
   steps: List<(FamilyStep, Bool)>,
 ) {
   check_verdicts(run_model(family_history(steps)))

@@ -20,218 +20,17 @@ fn group_notice(day: Str, rows: Str) -> Text {
     """
 }
 
+// Rules and households
+
 test "an empty book has a notice" {
   expect notice("")
     == "Standing at the end of 2083-10-01\n\nWho may collect what\nNo household has joined yet.\n"
-}
-
-test "doing what the notice says regains the right, and half a day less doesn't" {
-  remedy = "Magar          fodder    do 2 days of extra work, or pay Rs 1000"
-  expect notice(example).contains(remedy)
-  enough = each("extra Magar 2", "pay Magar 1000", "extra Thapa 2 for Magar")
-  expect notice("{example}2083-10-01 {enough}")
-    .contains("Magar          owes 2 days       SUSPENDED     1 bhari left ")
-  expect notice("{example}2083-10-01 pay Magar 750")
-    .contains("Magar          fodder    do 0.5 days of extra work, or pay Rs 250")
-}
-
-test "a remedy for more days than one entry may name is entered in parts" {
-  missed = "2083-10-01 call work Gurung\n  worth 600\n"
-  book = "{example}{missed}{missed}"
-  expect notice(book).contains("fodder    do 1198 days of extra work, or pay Rs 599000")
-  expect read_book("{book}2083-10-01 pay Gurung 599000") fails _
-  expect notice("{book}2083-10-01 pay Gurung 500000\n2083-10-01 pay Gurung 99000")
-    .contains("Gurung         owes 2 days       SUSPENDED     1 bhari left ")
-}
-
-test "with no agreed fee, only work is offered" {
-  expect notice("{example}2083-10-01 fee none").contains("fodder    do 2 days of extra work\n")
 }
 
 test "a product that is closed shows so in the rules, and nobody may collect it" {
   shown = notice("{group}2083-05-01 product firewood limit 1 closed")
   expect shown.contains("firewood  closed  suspended above 1 day owed\n")
   expect shown.ends_with("Magar      owes nothing  closed\nThapa      owes nothing  closed\n")
-}
-
-test "a household that has left is shown as away, with its balance" {
-  expect notice(example, "2083-07-01")
-    .contains("Tamang     owes 1 day     away       away          away         away\n")
-}
-
-test "the notice has only the hardships that are current or waiting, without their reasons" {
-  expect not notice(example, "2083-06-30").contains("Hardship")
-  expect notice(example)
-    .ends_with("Hardship\nMagar  2083-08-10 to 2083-08-30  waiting for a decision\n")
-}
-
-// Magar asks to be exempt, and then misses a work day.
-const asked = """
-  {group}2083-05-01 hardship Magar 2083-05-01 2083-06-30 pending
-  2083-05-05 call work all
-    present Thapa: came late
-
-  """
-
-const nobody_owes = """
-  Magar      owes nothing  yes
-  Thapa      owes nothing  yes
-  """
-
-const magar_is_suspended = """
-  Magar      owes 1 day    SUSPENDED
-  Thapa      owes nothing  yes
-
-  How to regain a right
-  Magar  firewood  do 1 day of extra work, or pay Rs 500
-  """
-
-test "an approved request is shown only as exempt" {
-  book = "{asked}2083-05-10 hardship Magar 2083-05-01 2083-06-30 approved\n"
-  expect notice(book, "2083-05-20")
-    == group_notice("2083-05-20", nobody_owes)
-      + "\nHardship\nMagar  2083-05-01 to 2083-06-30  exempt\n"
-  expect notice(book, "2090-01-01") == group_notice("2090-01-01", nobody_owes)
-}
-
-test "a declined request isn't shown" {
-  book = "{asked}2083-05-10 hardship Magar 2083-05-01 2083-06-30 declined\n"
-  day = each("2083-05-20", "2090-01-01")
-  expect notice(book, day) == group_notice(day, magar_is_suspended)
-}
-
-test "one shared day answers a request, even on a notice from before the decision" {
-  period = each("2083-06-30 2083-07-15", "2083-06-30 onward", "2083-04-20 2083-05-01")
-  expect notice("{asked}2083-05-10 hardship Magar {period} approved\n", "2083-05-07")
-    == group_notice("2083-05-07", magar_is_suspended)
-}
-
-test "a decision leaves waiting the requests for other days, of other households, and below it" {
-  book = """
-    {asked}2083-05-06 hardship Thapa 2083-05-06 2083-05-30 pending
-    2083-05-10 hardship Magar 2083-07-01 onward declined
-    2083-05-10 hardship Thapa 2083-05-06 2083-05-30 declined
-    2083-05-10 hardship Thapa 2083-05-20 2083-05-25 pending
-    """
-  expect notice(book, "2083-05-20") == group_notice("2083-05-20", magar_is_suspended) + """
-
-    Hardship
-    Magar  2083-05-01 to 2083-06-30  waiting for a decision
-    Thapa  2083-05-20 to 2083-05-25  waiting for a decision
-
-    """
-}
-
-test "one refusal answers several requests, and takes back nothing that was approved" {
-  book = """
-    {group}2083-05-01 hardship Magar 2083-05-01 2083-05-30 approved
-    2083-05-05 call work all
-      present Thapa
-    2083-05-08 hardship Magar 2083-05-01 onward pending
-    2083-05-09 hardship Magar 2083-08-01 2083-08-30 pending
-    2083-05-10 hardship magar 2083-05-01 onward declined
-    """
-  expect notice(book, "2083-05-20")
-    == group_notice("2083-05-20", nobody_owes)
-      + "\nHardship\nMagar  2083-05-01 to 2083-05-30  exempt\n"
-}
-
-test "an extension that was approved before a division passes down to every branch" {
-  book = """
-    {group}2083-05-01 hardship Magar 2083-05-01 2083-05-31 approved
-    2083-05-10 hardship Magar 2083-06-01 2083-06-30 approved
-    2083-05-20 divide Magar Kanchha
-    2083-05-25 divide Kanchha Nati
-    2083-06-10 call work all
-      present Thapa
-    """
-  rows = """
-    Magar      owes nothing  yes
-    Thapa      owes nothing  yes
-    Kanchha    owes nothing  yes
-    Nati       owes nothing  yes
-
-    Hardship
-    Magar    2083-06-01 to 2083-06-30  exempt
-    Kanchha  2083-06-01 to 2083-06-30  exempt
-    Nati     2083-06-01 to 2083-06-30  exempt
-    """
-  expect notice(book, "2083-06-15") == group_notice("2083-06-15", rows)
-}
-
-test "an approval for later days passes only through the divisions below it, even on one day" {
-  book = """
-    {group}2083-05-10 hardship Magar 2083-06-01 2083-06-30 {each("pending", "declined")}
-    2083-05-20 divide Magar Kanchha
-    2083-05-20 hardship Magar 2083-06-01 2083-06-30 approved
-    2083-05-20 divide Magar Maila
-    2083-06-10 call work all
-      present Thapa
-    """
-  rows = """
-    Magar      owes nothing  yes
-    Thapa      owes nothing  yes
-    Kanchha    owes 1 day    SUSPENDED
-    Maila      owes nothing  yes
-
-    How to regain a right
-    Kanchha  firewood  do 1 day of extra work, or pay Rs 500
-
-    Hardship
-    Magar  2083-06-01 to 2083-06-30  exempt
-    Maila  2083-06-01 to 2083-06-30  exempt
-    """
-  expect notice(book, "2083-06-15") == group_notice("2083-06-15", rows)
-}
-
-test "a call that is cancelled with its roll changes no other, and nor does a comment in a roll" {
-  book = """
-    {group}2083-05-10 call work all
-      # 2083-05-10 was a holiday, so the call was for longer.
-      present Thapa
-      worth 2
-    #2083-05-12 call work all
-    #  present Magar
-    2083-05-14 call work all
-      worth 0.5
-      present Thapa Magar
-    """
-  rows = """
-    Magar      owes 2 days   SUSPENDED
-    Thapa      owes nothing  yes
-
-    How to regain a right
-    Magar  firewood  do 2 days of extra work, or pay Rs 1000
-    """
-  expect notice(book, "2083-05-15") == group_notice("2083-05-15", rows)
-}
-
-test "a household's exempt period is printed once, even if it was also handed down" {
-  book = """
-    {group}2083-05-01 hardship Magar 2083-06-01 2083-06-30 approved
-    2083-05-02 hardship Magar 2083-06-10 2083-07-10 approved
-    2083-05-03 hardship Magar 2083-06-01 2083-06-30 approved
-    2083-06-05 divide Magar Kanchha
-    2083-06-06 hardship Kanchha 2083-06-10 2083-07-10 approved
-    """
-  rows = """
-    Magar      owes nothing  yes
-    Thapa      owes nothing  yes
-    Kanchha    owes nothing  yes
-
-    Hardship
-    Magar    2083-06-01 to 2083-06-30  exempt
-    Magar    2083-06-10 to 2083-07-10  exempt
-    Kanchha  2083-06-10 to 2083-07-10  exempt
-    Kanchha  2083-06-01 to 2083-06-30  exempt
-    """
-  expect notice(book, "2083-06-15") == group_notice("2083-06-15", rows)
-}
-
-test "a request that is entered twice waits twice" {
-  request = "2083-05-01 hardship Magar 2083-06-01 onward pending\n"
-  row = "Magar  2083-06-01 onward  waiting for a decision\n"
-  expect notice("{group}{request}{request}").ends_with("\nHardship\n{row}{row}")
 }
 
 test "the rules give the cap that is in force before a product's note" {
@@ -256,6 +55,60 @@ test "the rules give the cap that is in force before a product's note" {
     """
   expect notice(book).contains("The group's rules\n{rules}\n\n")
 }
+
+test "a household that has left is shown as away, with its balance" {
+  expect notice(example, "2083-07-01")
+    .contains("Tamang     owes 1 day     away       away          away         away\n")
+}
+
+test "a call that is cancelled with its roll changes no other, and nor does a comment in a roll" {
+  book = """
+    {group}2083-05-10 call work all
+      # 2083-05-10 was a holiday, so the call was for longer.
+      present Thapa
+      worth 2
+    #2083-05-12 call work all
+    #  present Magar
+    2083-05-14 call work all
+      worth 0.5
+      present Thapa Magar
+    """
+  rows = """
+    Magar      owes 2 days   SUSPENDED
+    Thapa      owes nothing  yes
+
+    How to regain a right
+    Magar  firewood  do 2 days of extra work, or pay Rs 1000
+    """
+  expect notice(book, "2083-05-15") == group_notice("2083-05-15", rows)
+}
+
+// Remedies
+
+test "doing what the notice says regains the right, and half a day less doesn't" {
+  remedy = "Magar          fodder    do 2 days of extra work, or pay Rs 1000"
+  expect notice(example).contains(remedy)
+  enough = each("extra Magar 2", "pay Magar 1000", "extra Thapa 2 for Magar")
+  expect notice("{example}2083-10-01 {enough}")
+    .contains("Magar          owes 2 days       SUSPENDED     1 bhari left ")
+  expect notice("{example}2083-10-01 pay Magar 750")
+    .contains("Magar          fodder    do 0.5 days of extra work, or pay Rs 250")
+}
+
+test "a remedy for more days than one entry may name is entered in parts" {
+  missed = "2083-10-01 call work Gurung\n  worth 600\n"
+  book = "{example}{missed}{missed}"
+  expect notice(book).contains("fodder    do 1198 days of extra work, or pay Rs 599000")
+  expect read_book("{book}2083-10-01 pay Gurung 599000") fails _
+  expect notice("{book}2083-10-01 pay Gurung 500000\n2083-10-01 pay Gurung 99000")
+    .contains("Gurung         owes 2 days       SUSPENDED     1 bhari left ")
+}
+
+test "with no agreed fee, only work is offered" {
+  expect notice("{example}2083-10-01 fee none").contains("fodder    do 2 days of extra work\n")
+}
+
+// Allowances
 
 test "a capped product shows what is left, unless it can't be collected at all" {
   book = """
@@ -335,6 +188,192 @@ test "households share an allowance just in the period in which they divided" {
     """
 }
 
+// Hardship requests
+
+test "the notice has only the hardships that are current or waiting, without their reasons" {
+  expect not notice(example, "2083-06-30").contains("Hardship")
+  expect notice(example)
+    .ends_with("Hardship\nMagar  2083-08-10 to 2083-08-30  waiting for a decision\n")
+}
+
+// Magar asks to be exempt, and then misses a work day.
+const asked = """
+  {group}2083-05-01 hardship Magar 2083-05-01 2083-06-30 pending
+  2083-05-05 call work all
+    present Thapa: came late
+
+  """
+
+const nobody_owes = """
+  Magar      owes nothing  yes
+  Thapa      owes nothing  yes
+  """
+
+const magar_is_suspended = """
+  Magar      owes 1 day    SUSPENDED
+  Thapa      owes nothing  yes
+
+  How to regain a right
+  Magar  firewood  do 1 day of extra work, or pay Rs 500
+  """
+
+test "an approved request is shown only as exempt" {
+  book = "{asked}2083-05-10 hardship Magar 2083-05-01 2083-06-30 approved\n"
+  expect notice(book, "2083-05-20")
+    == group_notice("2083-05-20", nobody_owes)
+      + "\nHardship\nMagar  2083-05-01 to 2083-06-30  exempt\n"
+  expect notice(book, "2090-01-01") == group_notice("2090-01-01", nobody_owes)
+}
+
+test "a declined request isn't shown" {
+  book = "{asked}2083-05-10 hardship Magar 2083-05-01 2083-06-30 declined\n"
+  day = each("2083-05-20", "2090-01-01")
+  expect notice(book, day) == group_notice(day, magar_is_suspended)
+}
+
+test "one shared day answers a request, even on a notice from before the decision" {
+  period = each("2083-06-30 2083-07-15", "2083-06-30 onward", "2083-04-20 2083-05-01")
+  expect notice("{asked}2083-05-10 hardship Magar {period} approved\n", "2083-05-07")
+    == group_notice("2083-05-07", magar_is_suspended)
+}
+
+test "a decision leaves waiting the requests for other days, of other households, and below it" {
+  book = """
+    {asked}2083-05-06 hardship Thapa 2083-05-06 2083-05-30 pending
+    2083-05-10 hardship Magar 2083-07-01 onward declined
+    2083-05-10 hardship Thapa 2083-05-06 2083-05-30 declined
+    2083-05-10 hardship Thapa 2083-05-20 2083-05-25 pending
+    """
+  expect notice(book, "2083-05-20") == group_notice("2083-05-20", magar_is_suspended) + """
+
+    Hardship
+    Magar  2083-05-01 to 2083-06-30  waiting for a decision
+    Thapa  2083-05-20 to 2083-05-25  waiting for a decision
+
+    """
+}
+
+test "one refusal answers several requests, and takes back nothing that was approved" {
+  book = """
+    {group}2083-05-01 hardship Magar 2083-05-01 2083-05-30 approved
+    2083-05-05 call work all
+      present Thapa
+    2083-05-08 hardship Magar 2083-05-01 onward pending
+    2083-05-09 hardship Magar 2083-08-01 2083-08-30 pending
+    2083-05-10 hardship magar 2083-05-01 onward declined
+    """
+  expect notice(book, "2083-05-20")
+    == group_notice("2083-05-20", nobody_owes)
+      + "\nHardship\nMagar  2083-05-01 to 2083-05-30  exempt\n"
+}
+
+test "a request that is entered twice waits twice" {
+  request = "2083-05-01 hardship Magar 2083-06-01 onward pending\n"
+  row = "Magar  2083-06-01 onward  waiting for a decision\n"
+  expect notice("{group}{request}{request}").ends_with("\nHardship\n{row}{row}")
+}
+
+// Exemptions across divisions
+
+test "an extension that was approved before a division passes down to every branch" {
+  book = """
+    {group}2083-05-01 hardship Magar 2083-05-01 2083-05-31 approved
+    2083-05-10 hardship Magar 2083-06-01 2083-06-30 approved
+    2083-05-20 divide Magar Kanchha
+    2083-05-25 divide Kanchha Nati
+    2083-06-10 call work all
+      present Thapa
+    """
+  rows = """
+    Magar      owes nothing  yes
+    Thapa      owes nothing  yes
+    Kanchha    owes nothing  yes
+    Nati       owes nothing  yes
+
+    Hardship
+    Magar    2083-06-01 to 2083-06-30  exempt
+    Kanchha  2083-06-01 to 2083-06-30  exempt
+    Nati     2083-06-01 to 2083-06-30  exempt
+    """
+  expect notice(book, "2083-06-15") == group_notice("2083-06-15", rows)
+}
+
+test "an approval for later days passes only through the divisions below it, even on one day" {
+  book = """
+    {group}2083-05-10 hardship Magar 2083-06-01 2083-06-30 {each("pending", "declined")}
+    2083-05-20 divide Magar Kanchha
+    2083-05-20 hardship Magar 2083-06-01 2083-06-30 approved
+    2083-05-20 divide Magar Maila
+    2083-06-10 call work all
+      present Thapa
+    """
+  rows = """
+    Magar      owes nothing  yes
+    Thapa      owes nothing  yes
+    Kanchha    owes 1 day    SUSPENDED
+    Maila      owes nothing  yes
+
+    How to regain a right
+    Kanchha  firewood  do 1 day of extra work, or pay Rs 500
+
+    Hardship
+    Magar  2083-06-01 to 2083-06-30  exempt
+    Maila  2083-06-01 to 2083-06-30  exempt
+    """
+  expect notice(book, "2083-06-15") == group_notice("2083-06-15", rows)
+}
+
+test "a household's exempt period is printed once, even if it was also handed down" {
+  book = """
+    {group}2083-05-01 hardship Magar 2083-06-01 2083-06-30 approved
+    2083-05-02 hardship Magar 2083-06-10 2083-07-10 approved
+    2083-05-03 hardship Magar 2083-06-01 2083-06-30 approved
+    2083-06-05 divide Magar Kanchha
+    2083-06-06 hardship Kanchha 2083-06-10 2083-07-10 approved
+    """
+  rows = """
+    Magar      owes nothing  yes
+    Thapa      owes nothing  yes
+    Kanchha    owes nothing  yes
+
+    Hardship
+    Magar    2083-06-01 to 2083-06-30  exempt
+    Magar    2083-06-10 to 2083-07-10  exempt
+    Kanchha  2083-06-10 to 2083-07-10  exempt
+    Kanchha  2083-06-01 to 2083-06-30  exempt
+    """
+  expect notice(book, "2083-06-15") == group_notice("2083-06-15", rows)
+}
+
+// Who is suspended after a work day on 07-05 that only Thapa came to.
+fn suspended_after(entries: Str) -> List<Text> {
+  book = "{group}{entries}\n2083-07-05 call work all\n  present Thapa"
+  rows_under("How to regain a right", notice(book, "2083-07-05")).map(row => row.cut(' ').0)
+}
+
+test "a request that is approved after a division, for later days, needs approving for the branch" {
+  entries = """
+    2083-05-01 hardship Magar 2083-07-01 2083-09-30 pending
+    2083-05-05 divide Magar Kanchha
+    2083-05-10 hardship Magar 2083-07-01 2083-09-30 approved
+    """
+  for_branch = "2083-05-10 hardship Kanchha 2083-07-01 2083-09-30 approved"
+  expect suspended_after(entries) == ["Kanchha"]
+  expect suspended_after("{entries}\n{for_branch}") == []
+}
+
+test "approving only the added days extends a parent's exemption, and not its branch's" {
+  entries = """
+    2083-05-01 hardship Magar 2083-05-01 2083-05-30 approved
+    2083-05-10 divide Magar Kanchha
+    2083-05-20 hardship Magar
+    """
+  expect suspended_after("{entries} 2083-05-31 2083-07-30 approved") == ["Kanchha"]
+  expect suspended_after("{entries} 2083-05-01 2083-07-30 approved") == []
+}
+
+// Ending an exemption
+
 test "from an ending's date the notice has the shortened period, and a request still waits" {
   book = """
     {group}2083-05-01 hardship Magar 2083-05-01 onward approved: In hospital
@@ -387,31 +426,4 @@ test "a family's exemption goes on for each household until it's ended for that 
     Maila  2083-05-01 to 2083-06-30  exempt
     """
   expect notice(book, "2083-05-20") == group_notice("2083-05-20", rows)
-}
-
-// Who is suspended after a work day on 07-05 that only Thapa came to.
-fn suspended_after(entries: Str) -> List<Text> {
-  book = "{group}{entries}\n2083-07-05 call work all\n  present Thapa"
-  rows_under("How to regain a right", notice(book, "2083-07-05")).map(row => row.cut(' ').0)
-}
-
-test "a request that is approved after a division, for later days, needs approving for the branch" {
-  entries = """
-    2083-05-01 hardship Magar 2083-07-01 2083-09-30 pending
-    2083-05-05 divide Magar Kanchha
-    2083-05-10 hardship Magar 2083-07-01 2083-09-30 approved
-    """
-  for_branch = "2083-05-10 hardship Kanchha 2083-07-01 2083-09-30 approved"
-  expect suspended_after(entries) == ["Kanchha"]
-  expect suspended_after("{entries}\n{for_branch}") == []
-}
-
-test "approving only the added days extends a parent's exemption, and not its branch's" {
-  entries = """
-    2083-05-01 hardship Magar 2083-05-01 2083-05-30 approved
-    2083-05-10 divide Magar Kanchha
-    2083-05-20 hardship Magar
-    """
-  expect suspended_after("{entries} 2083-05-31 2083-07-30 approved") == ["Kanchha"]
-  expect suspended_after("{entries} 2083-05-01 2083-07-30 approved") == []
 }
