@@ -15,12 +15,13 @@ fn with_book(text: Str, scene: fn()) {
   })
 }
 
-// The command prints nothing but a mistake on this line of the group's book.
-fn expect_mistake(command: Str, entries: Str, line: Int) {
+// The command prints nothing but a mistake on this line of the group's book, whose message begins
+// with the reason.
+fn expect_mistake(command: Str, entries: Str, line: Int, reason: Str = "") {
   with_book("{group}{entries}", () => {
     ended = run_command(command)
     expect ended.exit_code == 1 and ended.stdout == ""
-    expect ended.stderr.starts_with("forest: line {line}: ")
+    expect ended.stderr.starts_with("forest: line {line}: {reason}")
   })
 }
 
@@ -45,6 +46,15 @@ test "a member's statement is printed, and a stranger's exits with 2" with scena
   })
 }
 
+test "a branch's statement for a day before its division exits with 2" with scenarios {
+  with_book("{group}2083-05-02 divide Magar Kanchha\n", () => {
+    expect run_command("statement book 2083-05-01 Kanchha") == CommandResult {
+      exit_code: 2,
+      stderr: "forest: no household named Kanchha had joined by 2083-05-01\n",
+    }
+  })
+}
+
 test "the example's collections are printed" with scenarios {
   with_book(example, () => {
     expect run_command("collections book 2083-08-01 2083-09-05")
@@ -61,6 +71,25 @@ test "the collections of one day are printed, but a first day after the last exi
       exit_code: 2,
       stderr: "forest: FIRST-DAY is after LAST-DAY (see --help)\n",
     }
+  })
+}
+
+test "a Devanagari book with CR LF is in order, and each household that joins is an entry"
+    with scenarios {
+  book = """
+    # हाम्रो खाता
+    २०८३-०४-०१ worth work १
+    २०८३-०४-०१ fee ५००
+    २०८३-०४-०१ join थापा मगर गुरुङ
+
+    २०८३-०५-३२ call work all
+      present थापा मगर
+    २०८३-६-१ pay गुरुङ २५०
+
+    """
+  with_book(book.replace("\n", "\r\n"), () => {
+    expect run_command("check book")
+      == CommandResult { stdout: "The book is in order, with 7 entries.\n" }
   })
 }
 
@@ -98,6 +127,18 @@ test "a hardship in the other calendar wipes no duty, and stops the report" with
     """
   expect_mistake("standing book 2083-05-15", wiped, line: 7)
   expect_mistake("check book", too_long, line: 6)
+}
+
+test "a branch may ask for a day whose missed duty it shares, but approving it stops the report"
+    with scenarios {
+  entries = """
+    2083-05-01 call work Magar
+    2083-05-01 divide Magar Kanchha
+    2083-05-02 hardship Kanchha 2083-05-01 onward pending
+    2083-05-03 hardship Kanchha 2083-05-01 onward approved
+    """
+  reason = "a duty was missed on 2083-05-01 before Kanchha branched off"
+  expect_mistake("standing book 2083-04-01", entries, line: 8, reason: reason)
 }
 
 test "an ending that no exemption approved above it covers stops the report" with scenarios {
@@ -192,6 +233,22 @@ test "an unknown household on a roll is reported at its own line" with scenarios
   })
 }
 
+test "a mistake on a roll has its own line, below an earlier roll and a join of several"
+    with scenarios {
+  entries = """
+    2083-05-01 call work all
+      present Magar Thapa
+    2083-05-02 join Gurung Tamang Pariyar
+    2083-05-02 call work all
+      present Gurung Tamang
+      worth 2
+
+      stand-in gurung for Magar
+      present Magra
+    """
+  expect_mistake("check book", entries, line: 12, reason: "Gurung is on the roll twice")
+}
+
 // Slips
 
 test "a division into three or more without every share stops the report" with scenarios {
@@ -282,4 +339,45 @@ test "entries that only look like slips are printed" with scenarios {
   with_book(book, () => {
     expect run_command("standing book 2083-06-01") == CommandResult { stdout: notice }
   })
+}
+
+test "a note's word ends only at a space, so one with a comma or a full stop is no slip"
+    with scenarios {
+  book = """
+    2083-04-01 worth work 1
+    2083-04-01 product firewood limit 0
+    2083-04-01 join Magar Thapa
+    2083-05-01 call work Magar
+    2083-05-02 extra Thapa 1: for Magar, who is ill
+    2083-05-03 product firewood limit 0: Closed.
+    """
+  notice = """
+    Standing at the end of 2083-05-05
+
+    The group's rules
+    firewood  open all year  suspended above 0 days owed  Closed.
+
+    Who may collect what
+    household  balance        firewood
+    Magar      owes 1 day     SUSPENDED
+    Thapa      1 day in hand  yes
+
+    How to regain a right
+    Magar  firewood  do 1 day of extra work
+
+    """
+  with_book(book, () => {
+    expect run_command("standing book 2083-05-05") == CommandResult { stdout: notice }
+  })
+}
+
+test "a slip is reported before a senseless entry above it, and an unreadable line below it"
+    with scenarios {
+  entries = """
+    2083-05-01 leave Gurung
+    2083-05-02 product firewood limit 1 closed
+    2083-05-03 product firewood limit 2
+    2083-05-40 leave Thapa
+    """
+  expect_mistake("check book", entries, line: 7, reason: "firewood is closed or has a season")
 }

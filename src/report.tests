@@ -61,6 +61,42 @@ test "a household that has left is shown as away, with its balance" {
     .contains("Tamang     owes 1 day     away       away          away         away\n")
 }
 
+test "a Gregorian book has a season over the new year, and divisions with a share of 0 or while away" {
+  book = """
+    2026-01-01 worth patrol 1
+    2026-01-01 product leaf-litter limit 0 season 11-01 02-28
+    2026-01-01 join Magar Thapa
+    2026-03-01 extra Magar 2.5
+    2026-03-02 call patrol Thapa
+      worth 3.5
+    2026-04-01 leave Magar
+    2026-04-02 divide Magar Kanchha
+    2026-04-03 divide Thapa=0 Jetha=2 Saila=1
+    2026-05-01 return Kanchha
+    2026-12-01 call patrol all
+      present Thapa
+    """
+  expect notice(book, "2027-01-07") == """
+    Standing at the end of 2027-01-07
+
+    The group's rules
+    leaf-litter  open 11-01 to 02-28  suspended above 0 days owed
+
+    Who may collect what
+    household  balance           leaf-litter
+    Magar      1.5 days in hand  away
+    Thapa      owes nothing      yes
+    Kanchha    owes nothing      yes
+    Jetha      owes 3.5 days     SUSPENDED
+    Saila      owes 2 days       SUSPENDED
+
+    How to regain a right
+    Jetha  leaf-litter  do 3.5 days of extra work
+    Saila  leaf-litter  do 2 days of extra work
+
+    """
+}
+
 test "a call that is cancelled with its roll changes no other, and nor does a comment in a roll" {
   book = """
     {group}2083-05-10 call work all

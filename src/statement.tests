@@ -30,6 +30,50 @@ test "exemptions, absences from the village and settlements are explained" {
     .contains("2083-08-01                1.5     1.5   divided from Magar:")
 }
 
+test "a statement says who came, who stood in and what was paid while the household was away" {
+  book = """
+    2083-04-01 worth work 1
+    2083-04-01 worth meeting 0.5
+    2083-04-01 fee 75
+    2083-04-01 product firewood limit 0
+    2083-04-01 join Magar Thapa
+    2083-05-01 call work all: Planting
+      worth 2
+      present Magar/Dil
+      stand-in Magar/Sita for Thapa
+    2083-05-02 call meeting all
+      present Magar Magar/Sita
+    2083-05-03 call work all
+      stand-in Magar for Thapa
+    2083-05-04 call work all
+      worth 3
+    2083-05-05 leave Magar: Working in Pokhara
+    2083-05-06 call work all
+    2083-05-07 pay Magar 37.50
+    2083-05-08 extra Thapa/Hari 1 for Magar
+    2083-05-09 return Magar
+    2083-05-10 fee 125
+    """
+  expect statement(read_book(book), date("2083-05-10"), "magar") == """
+    At the end of 2083-05-10, Magar: owes 2.5 days
+
+    History, in days
+    date        due  settled  shared  owed  entry
+    2083-05-01  2    2                0     work (Dil came, Magar/Sita stood in for Thapa): Planting
+    2083-05-02  0.5  0.5              0     meeting (came, Sita came)
+    2083-05-03  1                     1     work (missed, Magar stood in for Thapa)
+    2083-05-04  3                     4     work (missed)
+    2083-05-05                        4     left: Working in Pokhara
+    2083-05-07       0.5              3.5   paid Rs 37.50
+    2083-05-08       1                2.5   extra work by Thapa/Hari
+    2083-05-09                        2.5   returned
+
+    May collect
+    firewood  SUSPENDED  to regain it, do 2.5 days of extra work, or pay Rs 312.50
+
+    """
+}
+
 test "a household is found in any spelling, once it has joined" {
   expect statement_of("THAPA").starts_with("At the end of 2083-09-05, Thapa: 1.5 days in hand\n")
   expect statement_of("Rai", "2083-09-06 join Rai") fails NotAMember { name: "Rai", .. }
