@@ -1,6 +1,7 @@
-// Short ways to write entries and read reports in tests.
+// Short ways to write entries, and to read books and reports, in tests.
 import ./calendar { Date }
 import ./entries { Call, Called, Division, Duty, Entry, Event, Share, Turn, Worker }
+import ./notation { read_book }
 
 // The four lines that most tests' books begin with.
 pub const group = """
@@ -38,4 +39,18 @@ pub fn on(day: Str, take event: Event) -> Entry { Entry { date: date(day), event
 pub fn rows_under(title: Str, report: Str) -> List<Text> {
   (_, some(below)) = report.cut_text("\n{title}\n") else return []
   below.cut_text("\n\n").0.lines().map(line => line.words().list().join(" "))
+}
+
+// Reads an entry of 2083-05-01, on line 5 of the group's book.
+pub fn read_entry(lines: Str) -> Entry {
+  read_book("{group}2083-05-01 {lines}").entries.last() else panic("the book has entries")
+}
+
+pub fn event(lines: Str) -> Event { read_entry(lines).event }
+
+pub fn mistake(lines: Str) -> Text { mistake_in("{group}2083-05-01 {lines}") }
+
+pub fn mistake_in(book: Str) -> Text {
+  _ = read_book(book) catch e { return "{e}" }
+  "no mistake"
 }

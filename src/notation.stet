@@ -7,6 +7,8 @@ import ./entries {
   Allowance, Call, Called, Cap, Collection, Decision, Division, Duty, Entry, Event, Hardship,
   Product, Share, Turn, Worker,
 }
+import ./names { Names, name_key }
+import ./problems { Unreadable }
 import ./shares { Weight, max_weight }
 
 // The first line that can't be read, or else the first entry that makes no sense. A fault on a
@@ -16,8 +18,6 @@ pub data Mistake { line: Int, message: Text }
 pub Mistake is Shown {
   fn text(self) -> Text { "line {@line}: {@message}" }
 }
-
-type Unreadable { message: Text }
 
 table Keyword | word: Str   | form: Str {
   worth       | "worth"     | "worth work|patrol|meeting DAYS"
@@ -63,22 +63,11 @@ fn line_of_turn(lines: [RollLine], index: Int, turn: Int) -> Int {
     else panic("every turn was read from a line")
 }
 
-// Names match whatever their case, the way their accents were typed, or their invisible joiners,
-// which Devanagari keyboards differ on.
-pub fn name_key(name: Str) -> Text {
-  var visible = ""
-  for char in name.chars {
-    if not unicode.is_default_ignorable(char) { visible.push_char(char) }
-  }
-
-  unicode.name_key(visible)
-}
-
 type Reader {
   entries: List<Entry> = [],
   line_numbers: List<Int> = [],
   roll_lines: List<RollLine> = [],
-  spellings: Map<Text, Text> = Map(),     // The first spelling of each name, by its key.
+  names: Names = Names.new(),
   seasons: Map<Text, Season> = Map(),     // Each product's, as the entries so far leave it.
   households: Set<Text> = Set(),          // Those that have joined or branched off so far.
   is_under_cancelled_call: Bool = false,  // There has been one since the last entry.
@@ -148,7 +137,10 @@ fn is_cancelled_call(comment: Str) -> Bool {
 
 // A line is one event, except that it may have several households join.
 fn Reader.read_events(edit self, keyword: Keyword, words: [Str], note: Str) -> List<Event> {
-  if keyword == :join and not words.is_empty() { return words.map(word => Event.join(@name(word))) }
+  if keyword == :join and not words.is_empty() {
+    return words.map(word => Event.join(@names.read(word)))
+  }
+
   event = @read_event(keyword, words, note)
     else fail Unreadable { message: "expected DATE {keyword.form}" }
   [event]
@@ -161,27 +153,27 @@ fn Reader.read_event(edit self, keyword: Keyword, words: [Str], note: Str) -> Ev
     (:fee, ["none"]) => :set_fee(none)
     (:fee, [rupees]) => :set_fee(read_fee(rupees))
     (:product, [word, "limit", days, ..]) => {
-      name = @name(word)
+      name = @names.read(word)
       limit = if days == "none" { none } else { read_days(days) }
       if words.size == 3 { @check_without_season(name, note) }
       :set_product(name, Product { limit, season: try read_season(words[3..]), note })
     }
     (:allowance, [product, "any", unit]) =>
-      :set_allowance(@name(product), Allowance { unit: @name(unit), cap: none })
+      :set_allowance(@names.read(product), Allowance { unit: @names.read(unit), cap: none })
     (:allowance, [product, amount, unit, ..]) if amount != "any" => :set_allowance(
-      @name(product),
+      @names.read(product),
       Allowance {
-        unit: @name(unit),
+        unit: @names.read(unit),
         cap: Cap { cycle: try read_cycle(words[3..]), quantity: read_quantity(amount) },
       },
     )
     (:collect, [name, product, amount]) => :collect(Collection {
-      name: @name(name),
-      product: @name(product),
+      name: @names.read(name),
+      product: @names.read(product),
       quantity: read_quantity(amount),
     })
-    (:leave, [name]) => :leave(@name(name))
-    (:come_back, [name]) => :come_back(@name(name))
+    (:leave, [name]) => :leave(@names.read(name))
+    (:come_back, [name]) => :come_back(@names.read(name))
     (:divide, [_, _, ..]) => :divide(@division(words))
     (:call, [duty, _, ..]) =>
       :call(Call { duty: try Duty.from_name(duty), called: @called(words[1..]) })
@@ -192,10 +184,10 @@ fn Reader.read_event(edit self, keyword: Keyword, words: [Str], note: Str) -> Ev
       :extra_work(turn, amount)
     }
     (:extra, [worker, days, "for", name]) => :extra_work(@turn(worker, name), read_days(days))
-    (:pay, [name, rupees]) => :pay(@name(name), try amounts.read_rupees(rupees))
-    (:hardship, [name, "ends", last]) => :end_exemption(@name(name), read_date(last))
+    (:pay, [name, rupees]) => :pay(@names.read(name), try amounts.read_rupees(rupees))
+    (:hardship, [name, "ends", last]) => :end_exemption(@names.read(name), read_date(last))
     (:hardship, [name, first, last, decision]) if first != "ends" => :hardship(Hardship {
-      name: @name(name),
+      name: @names.read(name),
       period: Period {
         first: read_date(first),
         last: if last == "onward" { none } else { read_date(last) },
@@ -228,7 +220,7 @@ fn Reader.check_without_season(self, product: Str, note: Str) {
 fn Reader.check_without_neighbor(self, worker: Worker, note: Str) {
   if unicode.words(note) is [first, second, ..]
       and name_key(first) == "for"
-      and @spellings.get(name_key(second)) is some(name)
+      and @names.find(second) is some(name)
       and @households.has(name)
       and name != worker.household {
     fail Unreadable {
@@ -284,36 +276,19 @@ fn Reader.last_call(self) -> edit Call fails Unreadable {
   fail Unreadable { message: "a line with no date has to be right under its call" }
 }
 
-fn Reader.name(edit self, word: Str) -> Text {
-  key = name_key(word)
-  if key.is_empty()
-      or key is "all" | "for"
-      or word.chars.any(char => char is '/' | '=' | ',' | '#') {
-    fail Unreadable {
-      message: "\"{word}\" can't be a name, which is one word other than all and for, with no / = , or #",
-    }
-  }
-
-  // A visarga looks like a colon, and the note after one would be read as more names.
-  if key.ends_with("ः") {
-    fail Unreadable {
-      message: "\"{word}\" can't be a name, since it ends in a visarga (ः). "
-        + "Write a colon (:) before a note, or spell the name without it",
-    }
-  }
-
-  @spellings.get_or_insert(key, word)
-}
-
 fn Reader.called(edit self, words: [Str]) -> Called {
-  if words is ["all"] { :everyone } else { :only(Set.of(words.map(word => @name(word)))) }
+  if words is ["all"] { :everyone } else { :only(Set.of(words.map(word => @names.read(word)))) }
 }
 
 // Reads a worker such as thapa or thapa/Sita, whose day is their own household's or a neighbor's.
 fn Reader.turn(edit self, word: Str, neighbor: Str?) -> Turn {
   (household, person) = word.cut('/')
-  worker = Worker { household: @name(household), person: person.map(name => @name(name)) }
-  credited = if neighbor is some(name) { @name(name) } else { worker.household }
+  worker = Worker {
+    household: @names.read(household),
+    person: person.map(name => @names.read(name)),
+  }
+
+  credited = if neighbor is some(name) { @names.read(name) } else { worker.household }
   Turn { worker, credited }
 }
 
@@ -332,9 +307,9 @@ fn Reader.division(edit self, words: [Str]) -> Division {
 }
 
 fn Reader.share(edit self, word: Str) -> Share {
-  (name, some(digits)) = word.cut('=') else return Share { name: @name(word) }
+  (name, some(digits)) = word.cut('=') else return Share { name: @names.read(word) }
   if amounts.read_whole(digits) is some(number) and Weight.of(number) is some(weight) {
-    return Share { name: @name(name), weight }
+    return Share { name: @names.read(name), weight }
   }
 
   fail expected("a share from 0 to {max_weight}", digits)

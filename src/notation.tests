@@ -1,18 +1,4 @@
-import ./helpers { date, group, only, own_turn, turn_for }
-
-// Reads an entry of 2083-05-01, on line 5 of the group's book.
-fn read_entry(lines: Str) -> Entry {
-  read_book("{group}2083-05-01 {lines}").entries.last() else panic("the book has entries")
-}
-
-fn event(lines: Str) -> Event { read_entry(lines).event }
-
-fn mistake(lines: Str) -> Text { mistake_in("{group}2083-05-01 {lines}") }
-
-fn mistake_in(book: Str) -> Text {
-  _ = read_book(book) catch e { return "{e}" }
-  "no mistake"
-}
+import ./helpers { date, event, group, mistake, mistake_in, only, own_turn, read_entry, turn_for }
 
 test "rules are read" {
   expect event("worth meeting 0.5") == :set_worth(:meeting, 1)
@@ -96,14 +82,6 @@ test "settlements and hardships are read" {
 
 expect read_entry("pay\tMagar 500 :\treceipt #12: paid  in cash\r\n").note
   == "receipt #12: paid in cash"
-
-test "another spelling of a name is the same name" {
-  expect event("leave MAGAR") == :leave("Magar")
-  expect mistake("join thapa") == "line 5: there is already a household named Thapa"
-  expect event("join आचार्य\n2083-05-01 leave आचार्\u{200d}य") == :leave("आचार्य")
-  expect mistake("call work all\npresent Thapa/Sita\nstand-in thapa/sita for Magar")
-    .starts_with("line 7: Thapa/Sita is on the roll twice")
-}
 
 test "an entry that makes no sense says why" {
   expect mistake("join gita\n2083-04-30 leave gita")
@@ -459,88 +437,6 @@ test "a division makes more than one household only if every share is written" (
       == "line 5: a division into three or more households has to give "
         + "every one its share, as in divide Magar=1 Kanchha=1 Saila=1"
   }
-}
-
-// The group's book with something of every kind to refer to, which ends in a call on line 9.
-const with_every_kind = """
-  {group}2083-04-01 allowance firewood 4 bhari month
-  2083-04-01 product fodder limit 1
-  2083-04-01 hardship Magar 2083-04-01 onward approved
-  2083-04-01 join gita
-  2083-04-01 call work all
-
-  """
-
-// Each place for a name is marked by an underscore.
-const name_places: List<Text> = [
-  "2083-05-01 join _",
-  "2083-05-01 join maya _ sita",
-  "2083-05-01 leave _",
-  "2083-05-01 return _",
-  "2083-05-01 divide _ maya",
-  "2083-05-01 divide Magar _",
-  "2083-05-01 divide Magar=1 _=1 maya=1",
-  "2083-05-01 product _ limit 1",
-  "2083-05-01 allowance _ any doko",
-  "2083-05-01 allowance _ 1 doko day",
-  "2083-05-01 allowance fodder any _",
-  "2083-05-01 allowance fodder 1 _ day",
-  "2083-05-01 collect _ firewood 1",
-  "2083-05-01 collect Magar _ 1",
-  "2083-05-01 call work Magar _",
-  "2083-05-01 extra _ 1",
-  "2083-05-01 extra Magar/_ 1",
-  "2083-05-01 extra Magar 1 for _",
-  "2083-05-01 pay _ 500",
-  "2083-05-01 hardship _ 2083-05-01 onward pending",
-  "2083-05-01 hardship _ ends 2083-05-01",
-  "present Magar _",
-  "present _/Sita",
-  "present Magar/_",
-  "stand-in _ for Magar",
-  "stand-in Thapa/_ for Magar",
-  "stand-in Thapa for _",
-]
-
-table Letter | text: Str {
-  consonant  | "ख"
-  vowel      | "ा"
-  visarga    | "ः"
-  joiner     | "\u{200d}"
-  non_joiner | "\u{200c}"
-}
-
-test "a name of any kind may have a visarga anywhere but at its end" (letters: List<Letter>) {
-  name = "द" + letters.map(letter => letter.text).join("")
-  last = letters.last_where(letter => letter is not :joiner | :non_joiner)
-  for place in name_places {
-    found = mistake_in(with_every_kind + place.replace("_", name))
-    if last == :visarga {
-      expect found
-        == "line 10: \"{name}\" can't be a name, since it ends in a visarga (ः). "
-          + "Write a colon (:) before a note, or spell the name without it"
-    } else {
-      expect found is "no mistake" or found.contains("named {name} has")
-    }
-  }
-}
-
-test "a line whose colon is typed as a visarga is never accepted" (words: List<Letter>) {
-  line = each(
-    "2083-05-01 join maya",
-    "2083-05-01 leave gita",
-    "2083-05-01 divide Magar maya",
-    "2083-05-01 divide Magar=2 maya=1",
-    "2083-05-01 product timber limit none",
-    "2083-05-01 allowance fodder any doko",
-    "2083-05-01 call work all",
-    "2083-05-01 extra Magar 1 for Thapa",
-    "present Magar/Sita",
-    "stand-in Thapa for Magar",
-  )
-  note = words.map(letter => " द{letter.text}").join("")
-  expect mistake_in("{with_every_kind}{line}:{note}\n# {line}ः{note}") == "no mistake"
-  expect mistake_in("{with_every_kind}{line}ः{each("", "\u{200c}")}{note}").starts_with("line 10: ")
 }
 
 const winter = Season.between(MonthDay { month: 9, day: 1 }, MonthDay { month: 11, day: 30 })

@@ -1,7 +1,10 @@
-// Why an entry is refused.
+// Why a line can't be read, or an entry is refused.
 import ./amounts { Fee, max_days, price, rupees_text }
 import ./calendar { Date, max_years_apart }
 import ./entries { Duty, Worker }
+
+// What is wrong with a line of the book's text, in words for the secretary.
+internal data Unreadable { message: Text }
 
 pub type Problem =
   | out_of_order(previous: Date)

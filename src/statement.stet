@@ -4,7 +4,7 @@ import ./book { Book }
 import ./calendar { Date, Period, earliest }
 import ./entries { Call, Duty, Entry }
 import ./household { Household, Posting }
-import ./notation { name_key }
+import ./names { name_key }
 import ./register { Register }
 import ./report { balance_text, remedy_text, right_text, section, terms_text, verdict_text }
 import ./rights { right_to }
