@@ -7,6 +7,7 @@ import ./entries {
   Allowance, Call, Called, Cap, Collection, Decision, Division, Duty, Entry, Event, Hardship,
   Product, Share, Turn, Worker,
 }
+import ./lines { split_line }
 import ./names { Names, name_key }
 import ./problems { Unreadable }
 import ./shares { Weight, max_weight }
@@ -73,33 +74,19 @@ type Reader {
   is_under_cancelled_call: Bool = false,  // There has been one since the last entry.
 }
 
-fn Reader.read_line(edit self, number: Int, line: Str) {
-  trimmed = unicode.trim(line)
-
-  // An editor shows what follows as another line, so it mustn't pass for part of a comment.
-  if trimmed.chars.any(char => is_line_break(char)) {
-    fail Unreadable { message: "the line ends with something other than LF or CR LF" }
+fn Reader.read_line(edit self, number: Int, text: Str) {
+  match split_line(text) {
+    :ignored => {}
+    :cancelled_call => @is_under_cancelled_call = true
+    :call_detail(words) => {
+      @read_call_detail(words)
+      @roll_lines.push(RollLine { number, index: @entries.size - 1, turns: @last_call().roll.size })
+    }
+    :entry(words, note) => @read_entry(number, words, note)
   }
+}
 
-  if trimmed.is_empty() { return }
-  if trimmed.starts_with("#") {
-    if is_cancelled_call(trimmed) { @is_under_cancelled_call = true }
-    return
-  }
-
-  if trimmed.chars.any(char => char != '\t' and char.is_unsafe_to_print()) {
-    fail Unreadable { message: "the line has a control character" }
-  }
-
-  (fields, after_colon) = trimmed.cut(':')
-  note = unicode.words(after_colon else "").join(" ")
-  words = unicode.words(fields)
-  if words is ["present" | "stand-in" | "worth", ..] {
-    @read_call_detail(words)
-    @roll_lines.push(RollLine { number, index: @entries.size - 1, turns: @last_call().roll.size })
-    return
-  }
-
+fn Reader.read_entry(edit self, number: Int, words: [Str], note: Str) {
   if words.size < 2 {
     fail Unreadable { message: "expected a date and an entry, as in 2083-04-01 join thapa" }
   }
@@ -121,18 +108,6 @@ fn Reader.remember(edit self, event: Event) {
     :divide(division) => for branch in division.branches { @households.add(branch.name) }
     else => {}
   }
-}
-
-fn is_line_break(char: Char) -> Bool {
-  char is '\r' | '\u{b}' | '\u{c}' | '\u{85}' | '\u{2028}' | '\u{2029}'
-}
-
-// After its leading # signs and spaces, the comment begins as a call's first line does.
-fn is_cancelled_call(comment: Str) -> Bool {
-  var rest = comment
-  while rest.strip_prefix("#") is some(after) { rest = unicode.trim(after) }
-  words = unicode.words(rest.cut(':').0)
-  words is [date, "call", ..] and Date.parse(date) is not none
 }
 
 // A line is one event, except that it may have several households join.
