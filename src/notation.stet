@@ -1,5 +1,4 @@
 // Reads a book from the text that the secretary types. README.md describes the lines.
-import unicode
 import ./amounts { Amount, Fee, Quantity, max_days, max_fee, max_quantity }
 import ./book { Book }
 import ./calendar { Cycle, Date, MonthDay, Period, Season }
@@ -8,9 +7,10 @@ import ./entries {
   Product, Share, Turn, Worker,
 }
 import ./lines { split_line }
-import ./names { Names, name_key }
+import ./names { Names }
 import ./problems { Unreadable }
 import ./shares { Weight, max_weight }
+import ./slips { SlipFinder, Written }
 
 // The first line that can't be read, or else the first entry that makes no sense. A fault on a
 // call's roll has the line of its turn.
@@ -69,8 +69,7 @@ type Reader {
   line_numbers: List<Int> = [],
   roll_lines: List<RollLine> = [],
   names: Names = Names.new(),
-  seasons: Map<Text, Season> = Map(),     // Each product's, as the entries so far leave it.
-  households: Set<Text> = Set(),          // Those that have joined or branched off so far.
+  slips: SlipFinder = SlipFinder.new(),
   is_under_cancelled_call: Bool = false,  // There has been one since the last entry.
 }
 
@@ -93,46 +92,57 @@ fn Reader.read_entry(edit self, number: Int, words: [Str], note: Str) {
 
   date = read_date(words[0])
   @is_under_cancelled_call = false
-  for event in @read_events(read_keyword(words[1]), words[2..], note) {
-    @remember(event)
-    @entries.push(Entry { date, event, note })
+  for written in take @read_events(read_keyword(words[1]), words[2..], note) {
+    @slips.check(written, note, @names)
+    @entries.push(Entry { date, event: written.event, note })
     @line_numbers.push(number)
   }
 }
 
-// Keeps what it takes to tell whether a line below is a slip.
-fn Reader.remember(edit self, event: Event) {
-  match event {
-    :set_product(name, product) => @seasons[name] = product.season
-    :join(name) => @households.add(name)
-    :divide(division) => for branch in division.branches { @households.add(branch.name) }
-    else => {}
-  }
-}
-
 // A line is one event, except that it may have several households join.
-fn Reader.read_events(edit self, keyword: Keyword, words: [Str], note: Str) -> List<Event> {
+fn Reader.read_events(edit self, keyword: Keyword, words: [Str], note: Str) -> List<Written> {
   if keyword == :join and not words.is_empty() {
-    return words.map(word => Event.join(@names.read(word)))
+    return words.map(word => Written { event: :join(@names.read(word)) })
   }
 
-  event = @read_event(keyword, words, note)
+  written = @read_event(keyword, words, note)
     else fail Unreadable { message: "expected DATE {keyword.form}" }
-  [event]
+  [written]
 }
 
 // Returns none if the words don't have the keyword's form.
-fn Reader.read_event(edit self, keyword: Keyword, words: [Str], note: Str) -> Event? {
+fn Reader.read_event(edit self, keyword: Keyword, words: [Str], note: Str) -> Written? {
+  match (keyword, words) {
+    (:product, [name, "limit", days]) => Written {
+      event: :set_product(@names.read(name), Product { limit: read_limit(days), note }),
+      left_out: :season,
+    }
+    (:extra, [worker, days]) => Written {
+      event: :extra_work(@turn(worker, none), read_days(days)),
+      left_out: :neighbor,
+    }
+    (:divide, [original, _, ..]) => Written {
+      event: :divide(Division {
+        original: @share(original),
+        branches: words[1..].map(word => @share(word)),
+      }),
+      left_out: if words.all(word => word.has('=')) { none } else { :share },
+    }
+    else => Written { event: try @read_full_event(keyword, words, note) }
+  }
+}
+
+// Reads the forms that leave nothing to a default.
+fn Reader.read_full_event(edit self, keyword: Keyword, words: [Str], note: Str) -> Event? {
   match (keyword, words) {
     (:worth, [duty, days]) => :set_worth(try Duty.from_name(duty), read_days(days))
     (:fee, ["none"]) => :set_fee(none)
     (:fee, [rupees]) => :set_fee(read_fee(rupees))
-    (:product, [word, "limit", days, ..]) => {
-      name = @names.read(word)
-      limit = if days == "none" { none } else { read_days(days) }
-      if words.size == 3 { @check_without_season(name, note) }
-      :set_product(name, Product { limit, season: try read_season(words[3..]), note })
-    }
+    (:product, [name, "limit", days, ..]) => :set_product(@names.read(name), Product {
+      limit: read_limit(days),
+      season: try read_season(words[3..]),
+      note,
+    })
     (:allowance, [product, "any", unit]) =>
       :set_allowance(@names.read(product), Allowance { unit: @names.read(unit), cap: none })
     (:allowance, [product, amount, unit, ..]) if amount != "any" => :set_allowance(
@@ -149,15 +159,8 @@ fn Reader.read_event(edit self, keyword: Keyword, words: [Str], note: Str) -> Ev
     })
     (:leave, [name]) => :leave(@names.read(name))
     (:come_back, [name]) => :come_back(@names.read(name))
-    (:divide, [_, _, ..]) => :divide(@division(words))
     (:call, [duty, _, ..]) =>
       :call(Call { duty: try Duty.from_name(duty), called: @called(words[1..]) })
-    (:extra, [worker, days]) => {
-      turn = @turn(worker, none)
-      amount = read_days(days)
-      @check_without_neighbor(turn.worker, note)
-      :extra_work(turn, amount)
-    }
     (:extra, [worker, days, "for", name]) => :extra_work(@turn(worker, name), read_days(days))
     (:pay, [name, rupees]) => :pay(@names.read(name), try amounts.read_rupees(rupees))
     (:hardship, [name, "ends", last]) => :end_exemption(@names.read(name), read_date(last))
@@ -170,37 +173,6 @@ fn Reader.read_event(edit self, keyword: Keyword, words: [Str], note: Str) -> Ev
       decision: try Decision.from_name(decision),
     })
     else => none
-  }
-}
-
-// A product entry that gives no season means all year, so refuse it where that may be a slip.
-fn Reader.check_without_season(self, product: Str, note: Str) {
-  if unicode.words(note) is [first, ..] and name_key(first) is "closed" | "season" {
-    fail Unreadable {
-      message: "a note doesn't close a product or give it a season. "
-        + "Write season MM-DD MM-DD, closed or open before the colon",
-    }
-  }
-
-  if @seasons.get(product) is some(:closed | :between(_, _)) {
-    fail Unreadable {
-      message: "{product} is closed or has a season, "
-        + "so write season MM-DD MM-DD, closed or open after its limit",
-    }
-  }
-}
-
-// Extra work with no `for` is the worker's own, so refuse it if its note says that it's a
-// neighbor's.
-fn Reader.check_without_neighbor(self, worker: Worker, note: Str) {
-  if unicode.words(note) is [first, second, ..]
-      and name_key(first) == "for"
-      and @names.find(second) is some(name)
-      and @households.has(name)
-      and name != worker.household {
-    fail Unreadable {
-      message: "a note doesn't credit {name}. Write \"for {name}\" before the colon, or reword the note",
-    }
   }
 }
 
@@ -267,20 +239,6 @@ fn Reader.turn(edit self, word: Str, neighbor: Str?) -> Turn {
   Turn { worker, credited }
 }
 
-// Any word may be a name, so only its share tells a third household from a slip.
-fn Reader.division(edit self, words: [Str]) -> Division {
-  original = @share(words[0])
-  branches = words[1..].map(word => @share(word))
-  if branches.size > 1 and not words.all(word => word.has('=')) {
-    fail Unreadable {
-      message: "a division into three or more households has to give every one its share, "
-        + "as in divide Magar=1 Kanchha=1 Saila=1",
-    }
-  }
-
-  Division { original, branches }
-}
-
 fn Reader.share(edit self, word: Str) -> Share {
   (name, some(digits)) = word.cut('=') else return Share { name: @names.read(word) }
   if amounts.read_whole(digits) is some(number) and Weight.of(number) is some(weight) {
@@ -307,6 +265,10 @@ fn read_days(word: Str) -> Amount {
   amounts.read_days(word) else fail expected("whole or half days from 0 to {max_days}", word)
 }
 
+fn read_limit(word: Str) -> Amount? {
+  if word == "none" { none } else { read_days(word) }
+}
+
 fn read_fee(word: Str) -> Fee {
   if amounts.read_whole(word) is some(number) and Fee.of(number) is some(fee) { return fee }
   fail expected("whole rupees from 1 to {max_fee}, or none", word)
@@ -331,7 +293,7 @@ fn read_cycle(words: [Str]) -> Cycle? {
 
 fn read_season(words: [Str]) -> Season? {
   match words {
-    [] | ["open"] => :all_year
+    ["open"] => :all_year
     ["closed"] => :closed
     ["season", first, last] => :between(try MonthDay.parse(first), try MonthDay.parse(last))
     else => none
