@@ -1,5 +1,5 @@
 // Reads a book from the text that the secretary types, and traces a mistake to its line.
-import ./book { Book }
+import ./book { Book, Refused }
 import ./entries { Call, Entry }
 import ./events { read_date, read_days, read_events, read_turn }
 import ./lines { split_line }
@@ -23,48 +23,45 @@ pub fn read_book(text: Str) -> Book fails Mistake {
     }
   }
 
-  Reader { entries, line_numbers, roll_lines, .. } = take reader
-  Book.new(entries) catch e {
-    line = if e.turn is some(turn) {
-      line_of_turn(roll_lines, e.index, turn)
-    } else {
-      line_numbers[e.index]
-    }
-
-    fail Mistake { line, message: "{e.problem}" }
+  Reader { entries, places, .. } = take reader
+  Book.new(entries) catch refused {
+    fail Mistake { line: line_of(refused, places), message: "{refused.problem}" }
   }
 }
 
-// A line under the call that has this index, and how many turns its roll had by the end of it.
-type RollLine { number: Int, index: Int, turns: Int }
+// A line that began or added to the entry at this index, and how many turns were on that entry's
+// roll by the end of it.
+type Place { line: Int, index: Int, turns: Int }
 
-fn line_of_turn(lines: [RollLine], index: Int, turn: Int) -> Int {
-  lines.first_where(line => line.index == index and line.turns > turn)?.number
-    else panic("every turn was read from a line")
+// That is the first line that has all of the entry up to its fault.
+fn line_of(refused: Refused, places: [Place]) -> Int {
+  turns = if refused.turn is some(at) { at + 1 } else { 0 }
+  places.first_where(place => place.index == refused.index and place.turns >= turns)?.line
+    else panic("every entry and turn was read from a line")
 }
 
+// Puts a book's lines together into entries.
 type Reader {
   entries: List<Entry> = [],
-  line_numbers: List<Int> = [],
-  roll_lines: List<RollLine> = [],
+  places: List<Place> = [],
   names: Names = Names.new(),
   slips: SlipFinder = SlipFinder.new(),
   is_under_cancelled_call: Bool = false,  // There has been one since the last entry.
 }
 
-fn Reader.read_line(edit self, number: Int, text: Str) {
+fn Reader.read_line(edit self, line: Int, text: Str) {
   match split_line(text) {
     :ignored => {}
     :cancelled_call => @is_under_cancelled_call = true
     :call_detail(words) => {
       @read_call_detail(words)
-      @roll_lines.push(RollLine { number, index: @entries.size - 1, turns: @last_call().roll.size })
+      @places.push(Place { line, index: @entries.size - 1, turns: @last_call().roll.size })
     }
-    :entry(words, note) => @read_entry(number, words, note)
+    :entry(words, note) => @read_entry(line, words, note)
   }
 }
 
-fn Reader.read_entry(edit self, number: Int, words: [Str], note: Str) {
+fn Reader.read_entry(edit self, line: Int, words: [Str], note: Str) {
   if words.size < 2 {
     fail Unreadable { message: "expected a date and an entry, as in 2083-04-01 join thapa" }
   }
@@ -74,7 +71,7 @@ fn Reader.read_entry(edit self, number: Int, words: [Str], note: Str) {
   for written in take read_events(edit @names, words[1], words[2..], note) {
     @slips.check(written, note, @names)
     @entries.push(Entry { date, event: written.event, note })
-    @line_numbers.push(number)
+    @places.push(Place { line, index: @entries.size - 1, turns: 0 })
   }
 }
 
