@@ -3,7 +3,7 @@ import ./amounts { quantity_text }
 import ./book { Book, Judged }
 import ./calendar { Date, Period }
 import ./register { Register }
-import ./report { section, verdict_text }
+import ./wording { collection_row, section }
 
 // Both days are included.
 pub fn collections(book: Book, first: Date, last: Date) -> Text {
@@ -27,19 +27,8 @@ fn total_rows(register: Register, judged: [Judged]) -> List<List<Text>> {
 }
 
 fn not_allowed_rows(register: Register, judged: [Judged]) -> List<List<Text>> {
-  var rows = List<List<Text>>()
-  for each in judged {
-    Judged { source, collection, verdict } = each
-    if verdict == :allowed { continue }
-    unit = register.allowances[collection.product].unit
-    rows.push([
-      "{source.date}",
-      collection.name,
-      collection.product,
-      quantity_text(collection.quantity, unit),
-      verdict_text(verdict, unit),
-    ])
-  }
-
-  rows
+  judged.filter_map(each => {
+    if each.verdict == :allowed { return none }
+    collection_row(register, each, names_household: true)
+  })
 }

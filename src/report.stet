@@ -1,13 +1,12 @@
 // The notice for the whole group: who may collect what, and how to regain a suspended right.
-import unicode
-import ./amounts { Fee, HalfDays, days_text, price, quantity_text, rupees_text }
+import ./amounts { days_text }
 import ./book { Book }
-import ./calendar { Cycle, Date, Period, Season }
-import ./entries { Allowance }
+import ./calendar { Date, Period, Season }
 import ./meaning { approvals_in }
 import ./register { Register }
-import ./rights { Right, Verdict, right_to }
+import ./rights { right_to }
 import ./tally { Left }
+import ./wording { balance_text, remedy_text, right_text, section, terms_text }
 
 pub fn standing(book: Book, date: Date) -> Text {
   // The rows are made from the accounts and rules that the book gives for this very day.
@@ -27,68 +26,6 @@ pub fn standing(book: Book, date: Date) -> Text {
 
 spec fn is_register_for(register: Register, book: Book, date: Date) -> Bool {
   register.follows(book.up_to(date), approvals_in(book.entries))
-}
-
-// A section with no rows is left out.
-internal fn section(title: Str, rows: [List<Text>]) -> Text {
-  if rows.is_empty() { "" } else { "\n{title}\n{unicode.format_table(rows, [])}" }
-}
-
-internal fn balance_text(owed: HalfDays) -> Text {
-  if owed > 0 {
-    "owes {days_text(owed)}"
-  } else if owed < 0 {
-    "{days_text(-owed)} in hand"
-  } else {
-    "owes nothing"
-  }
-}
-
-internal fn remedy_text(to_settle: HalfDays, fee: Fee?) -> Text {
-  // The price that is offered is for the same days as the work.
-  claim before price(half_days, rate) { half_days == to_settle and fee == rate }
-
-  work = "do {days_text(to_settle)} of extra work"
-  if fee is some(rate) { "{work}, or pay {rupees_text(price(to_settle, rate))}" } else { work }
-}
-
-internal fn right_text(right: Right, left: Left?) -> Text {
-  match right {
-    :allowed => if left is some(capped) { left_text(capped) } else { "yes" }
-    :out_of_season => "closed"
-    :suspended(_) => "SUSPENDED"
-    :away => "away"
-  }
-}
-
-fn left_text(left: Left) -> Text {
-  if left.quantity == 0 { return "used up" }
-  "{quantity_text(left.quantity, left.unit)} left{if left.is_shared { ", shared" } else { "" }}"
-}
-
-internal fn verdict_text(verdict: Verdict, unit: Str) -> Text {
-  match verdict {
-    :away => "away"
-    :suspended => "suspended"
-    :closed => "closed"
-    :over(quantity) => "over by {quantity_text(quantity, unit)}"
-    :allowed => "allowed"
-  }
-}
-
-// A product's cap and its note, if it has them.
-internal fn terms_text(allowance: Allowance?, note: Str) -> Text {
-  some(Allowance { unit, cap: some(cap) }) = allowance else return note
-  cap_text = "{quantity_text(cap.quantity, unit)} {cycle_text(cap.cycle)}"
-  if note.is_empty() { cap_text } else { "{cap_text}; {note}" }
-}
-
-fn cycle_text(cycle: Cycle) -> Text {
-  match cycle {
-    :day => "a day"
-    :month => "a month"
-    :year(first) => "a year from {first}"
-  }
 }
 
 fn season_text(season: Season) -> Text {

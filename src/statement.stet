@@ -1,13 +1,13 @@
 // One household's statement: how its balance came about, and what it may collect and has collected.
-import ./amounts { HalfDays, days_number, quantity_text, rupees_text }
+import ./amounts { HalfDays, days_number, rupees_text }
 import ./book { Book }
 import ./calendar { Date, Period, earliest }
 import ./entries { Call, Duty, Entry }
 import ./household { Household, Posting }
 import ./names { name_key }
 import ./register { Register }
-import ./report { balance_text, remedy_text, right_text, section, terms_text, verdict_text }
 import ./rights { right_to }
+import ./wording { balance_text, collection_row, remedy_text, right_text, section, terms_text }
 
 pub data NotAMember { name: Text, date: Date }
 
@@ -120,18 +120,8 @@ fn right_rows(book: Book, register: Register, name: Str, date: Date) -> List<Lis
 }
 
 fn collected_rows(book: Book, register: Register, name: Str, date: Date) -> List<List<Text>> {
-  var rows = List<List<Text>>()
-  for judged in book.collections_in(Period { first: earliest, last: date }) {
-    collection = judged.collection
-    if collection.name != name { continue }
-    unit = register.allowances[collection.product].unit
-    rows.push([
-      "{judged.source.date}",
-      collection.product,
-      quantity_text(collection.quantity, unit),
-      verdict_text(judged.verdict, unit) + note_text(book.entries[judged.source.index]),
-    ])
-  }
-
-  rows
+  book.collections_in(Period { first: earliest, last: date }).filter_map(judged => {
+    if judged.collection.name != name { return none }
+    collection_row(register, judged, note: note_text(book.entries[judged.source.index]))
+  })
 }
