@@ -29,7 +29,7 @@ internal fn split_line(text: Str) -> Line {
   (fields, after_colon) = trimmed.cut(':')
   words = unicode.words(fields)
   if words is ["present" | "stand-in" | "worth", ..] { return :call_detail(words) }
-  :entry(words, unicode.words(after_colon else "").join(" "))
+  :entry(words, if after_colon is some(note) { unicode.words(note).join(" ") } else { "" })
 }
 
 fn is_line_break(char: Char) -> Bool {

@@ -16,52 +16,54 @@ pub Mistake is Shown {
 }
 
 pub fn read_book(text: Str) -> Book fails Mistake {
-  var reader = Reader {}
-  for index, line in text.lines() {
-    reader.read_line(index + 1, line) catch e {
-      fail Mistake { line: index + 1, message: e.message }
-    }
+  lines = text.lines()
+  var reader = Reader {}, progress = List<Progress>()
+  progress.reserve(lines.size)
+  for at, line in lines {
+    reader.read_line(line) catch e { fail Mistake { line: at + 1, message: e.message } }
+    progress.push(reader.progress())
   }
 
-  Reader { entries, places, .. } = take reader
+  Reader { entries, .. } = take reader
   Book.new(entries) catch refused {
-    fail Mistake { line: line_of(refused, places), message: "{refused.problem}" }
+    fail Mistake { line: line_of(refused, progress), message: "{refused.problem}" }
   }
 }
 
-// A line that began or added to the entry at this index, and how many turns were on that entry's
-// roll by the end of it.
-type Place { line: Int, index: Int, turns: Int }
+// How far the book had got by the end of a line: its entries, and the turns on the last one's roll.
+type Progress { entries: Int, turns: Int }
 
-// That is the first line that has all of the entry up to its fault.
-fn line_of(refused: Refused, places: [Place]) -> Int {
+// Returns the first line by which the refused entry had been read as far as its fault.
+fn line_of(refused: Refused, progress: [Progress]) -> Int {
   turns = if refused.turn is some(at) { at + 1 } else { 0 }
-  places.first_where(place => place.index == refused.index and place.turns >= turns)?.line
+  above = progress.find_where(so_far => so_far.entries > refused.index and so_far.turns >= turns)
     else panic("every entry and turn was read from a line")
+  above + 1
 }
 
 // Puts a book's lines together into entries.
 type Reader {
   entries: List<Entry> = [],
-  places: List<Place> = [],
   names: Names = Names.new(),
   slips: SlipFinder = SlipFinder.new(),
   is_under_cancelled_call: Bool = false,  // There has been one since the last entry.
 }
 
-fn Reader.read_line(edit self, line: Int, text: Str) {
+fn Reader.progress(self) -> Progress {
+  turns = if @entries.last() is some(Entry { event: :call(call), .. }) { call.roll.size } else { 0 }
+  Progress { entries: @entries.size, turns }
+}
+
+fn Reader.read_line(edit self, text: Str) {
   match split_line(text) {
     :ignored => {}
     :cancelled_call => @is_under_cancelled_call = true
-    :call_detail(words) => {
-      @read_call_detail(words)
-      @places.push(Place { line, index: @entries.size - 1, turns: @last_call().roll.size })
-    }
-    :entry(words, note) => @read_entry(line, words, note)
+    :call_detail(words) => @read_call_detail(words)
+    :entry(words, note) => @read_entry(words, note)
   }
 }
 
-fn Reader.read_entry(edit self, line: Int, words: [Str], note: Str) {
+fn Reader.read_entry(edit self, words: [Str], note: Str) {
   if words.size < 2 {
     fail Unreadable { message: "expected a date and an entry, as in 2083-04-01 join thapa" }
   }
@@ -71,7 +73,6 @@ fn Reader.read_entry(edit self, line: Int, words: [Str], note: Str) {
   for written in take read_events(edit @names, words[1], words[2..], note) {
     @slips.check(written, note, @names)
     @entries.push(Entry { date, event: written.event, note })
-    @places.push(Place { line, index: @entries.size - 1, turns: 0 })
   }
 }
 
