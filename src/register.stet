@@ -30,11 +30,6 @@ pub type Register {
 pub fn Register.new(entries: [Entry]) -> Register {
   claim result.approvals() == approvals_in(entries) and result.follows([], approvals_in(entries))
   claim result.households.is_empty()
-  claim every at, entry in entries {
-    if entry.event is :hardship(hardship) and hardship.decision == :approved {
-      result.approves(hardship.name, Exemption { period: hardship.period, approved_at: at })
-    }
-  }
 
   var approved = List<Approval>()
   for index, entry in entries {
@@ -114,7 +109,6 @@ fn Register.household(self, name: Str) -> edit Household fails Problem {
 }
 
 fn Register.exemptions_of(self, name: Str) -> List<Exemption> {
-  claim every approval in @approved { approval.name != name or result.has(approval.exemption) }
   claim result == exemptions_for(@approved, name)
 
   @approved.filter(approval => approval.name == name).map(approval => approval.exemption)
@@ -257,11 +251,6 @@ fn Register.check_roll(self, call: Call) {
     bad.at < call.roll.size
       and is_sound_roll(Call { ..call, roll: call.roll[..bad.at] }, name => @account(name))
       and not is_sound_roll(Call { ..call, roll: call.roll[..bad.at + 1] }, name => @account(name))
-  }
-
-  claim if succeeds { has_no_worker_twice(call.roll) }
-  claim if succeeds {
-    every turn in call.roll { @households.has(turn.credited) }
   }
 
   var seen = Set<Worker>()

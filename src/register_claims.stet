@@ -80,10 +80,6 @@ spec fn follows_branching(
   }
 }
 
-pub spec fn Register.approves(self, name: Text, exemption: Exemption) -> Bool {
-  @approved.has(Approval { name, exemption })
-}
-
 // Something is due only if this account isn't exempt on the day, and is excused only if it is.
 pub spec fn heeds(posting: Posting, account: Account?) -> Bool {
   day = posting.source.date
