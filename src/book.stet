@@ -2,7 +2,9 @@
 import ./calendar { Date, Period }
 import ./entries { Call, Collection, Entry, Hardship }
 import ./household { Source }
-import ./meaning { account_in, approvals_in, can_follow, is_in_order, is_sound, verdict_in }
+import ./meaning {
+  account_in, approvals_in, can_follow, is_first_bad_turn, is_in_order, is_sound, verdict_in,
+}
 import ./problems { BadTurn, Problem }
 import ./register { Register, heeds }
 import ./rights { Verdict, right_to, verdict_on }
@@ -28,7 +30,7 @@ pub fn Book.new(take entries: List<Entry>) -> Book {
   // Every sound book is accepted, and a refusal names the first entry that makes no sense.
   claim succeeds == is_sound(old entries, approvals_in(old entries))
   claim if fails refused { is_first_mistake(old entries, refused.index) }
-  claim if fails refused { is_first_bad_turn(old entries, refused.index, refused.turn) }
+  claim if fails refused { names_right_turn(old entries, refused) }
 
   _ = replay(entries, entries.size)
   Book { entries }
@@ -41,22 +43,17 @@ spec fn is_first_mistake(entries: [Entry], at: Int) -> Bool {
     and not can_follow(entries[..at], approvals, entries[at])
 }
 
-// The call could be entered with its roll cut off above this turn, but not below it. With no turn,
-// the entry would be refused even with nobody on a roll.
-spec fn is_first_bad_turn(entries: [Entry], index: Size, turn: Size?) -> Bool {
-  if index >= entries.size { return false }
-  :call(call) = entries[index].event else return turn is none
-  at = turn else return not can_follow_with(entries, index, Call { ..call, roll: [] })
-  at < call.roll.size
-    and can_follow_with(entries, index, Call { ..call, roll: call.roll[..at] })
-    and not can_follow_with(entries, index, Call { ..call, roll: call.roll[..at + 1] })
-}
-
-spec fn can_follow_with(entries: [Entry], index: Size, call: Call) -> Bool {
-  index < entries.size and can_follow(entries[..index], approvals_in(entries), Entry {
-    ..entries[index],
-    event: :call(call),
-  })
+// A refusal names a turn just if the entry is a call that could follow with nobody on its roll, and
+// then it's the first bad one.
+spec fn names_right_turn(entries: [Entry], refused: Refused) -> Bool {
+  entry = entries.get(refused.index) else return false
+  :call(call) = entry.event else return refused.turn is none
+  above = entries[..refused.index]
+  approvals = approvals_in(entries)
+  without_roll = Entry { ..entry, event: :call(Call { ..call, roll: [] }) }
+  at = refused.turn else return not can_follow(above, approvals, without_roll)
+  can_follow(above, approvals, without_roll)
+    and is_first_bad_turn(call, at, name => account_in(above, approvals, name))
 }
 
 // The entries that have taken effect by the end of this day.
@@ -270,7 +267,7 @@ fn replay(entries: [Entry], count: Size) -> Register {
     refused.index < count and is_first_mistake(entries, refused.index)
   }
 
-  claim if fails refused { is_first_bad_turn(entries, refused.index, refused.turn) }
+  claim if fails refused { names_right_turn(entries, refused) }
   claim if succeeds { charges_nothing_while_exempt(entries, result) }
   claim if succeeds {
     is_in_order(entries[..count]) and result.follows(entries[..count], approvals_in(entries))

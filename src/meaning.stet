@@ -372,6 +372,13 @@ pub spec fn is_sound_roll(call: Call, account: fn(Text) -> Account?) -> Bool {
   }
 }
 
+// The roll would be sound if it were cut off above this turn, but not below it.
+pub spec fn is_first_bad_turn(call: Call, at: Size, account: fn(Text) -> Account?) -> Bool {
+  at < call.roll.size
+    and is_sound_roll(Call { ..call, roll: call.roll[..at] }, account)
+    and not is_sound_roll(Call { ..call, roll: call.roll[..at + 1] }, account)
+}
+
 spec fn is_between_members(turn: Turn, account: fn(Text) -> Account?) -> Bool {
   account(turn.worker.household) is not none and account(turn.credited) is not none
 }

@@ -10,8 +10,8 @@ import ./entries {
 import ./household { Household, Part, Posting, Source }
 import ./meaning {
   Account, Rules, account_after, account_in, added_by_call, after_call, after_division,
-  approvals_in, can_call, can_divide, exemptions_for, has_no_worker_twice, is_sound_roll,
-  makes_sense, name_before, rules_after, rules_in, worth_of,
+  approvals_in, can_call, can_divide, exemptions_for, has_no_worker_twice, is_first_bad_turn,
+  is_sound_roll, makes_sense, name_before, rules_after, rules_in, worth_of,
 }
 import ./problems { BadTurn, Problem }
 import ./shares { left_after, share_at, share_out }
@@ -47,10 +47,15 @@ pub fn Register.new(entries: [Entry]) -> Register {
 pub fn Register.apply(edit self, index: Size, entry: Entry) {
   claim succeeds == makes_sense(index, entry, (old self).rules(), name => (old self).account(name))
   claim if fails BadTurn(bad) {
-    entry.event is :call(call) and (old self).stops_at(call, bad.at)
+    entry.event is :call(call)
+      and (old self).can_hold_without_roll(call)
+      and is_first_bad_turn(call, bad.at, name => (old self).account(name))
   }
 
-  claim if fails Problem(_) and entry.event is :call(call) { not (old self).can_hold(call, 0) }
+  claim if fails Problem(_) and entry.event is :call(call) {
+    not (old self).can_hold_without_roll(call)
+  }
+
   claim if succeeds {
     heeds_exemptions(old self, self, Source { index, date: entry.date })
   }
@@ -197,8 +202,12 @@ fn Register.divide(edit self, source: Source, division: Division) {
 
 fn Register.hold_call(edit self, source: Source, call: Call) {
   claim succeeds == can_call(call, (old self).rules(), name => (old self).account(name))
-  claim if fails BadTurn(bad) { (old self).stops_at(call, bad.at) }
-  claim if fails Problem(_) { not (old self).can_hold(call, 0) }
+  claim if fails BadTurn(bad) {
+    (old self).can_hold_without_roll(call)
+      and is_first_bad_turn(call, bad.at, name => (old self).account(name))
+  }
+
+  claim if fails Problem(_) { not (old self).can_hold_without_roll(call) }
   claim if succeeds {
     follows_call(old self, self, source.date, call) and heeds_exemptions(old self, self, source)
   }
@@ -247,11 +256,7 @@ fn Register.hold_call(edit self, source: Source, call: Call) {
 
 fn Register.check_roll(self, call: Call) {
   claim succeeds == is_sound_roll(call, name => @account(name))
-  claim if fails bad {
-    bad.at < call.roll.size
-      and is_sound_roll(Call { ..call, roll: call.roll[..bad.at] }, name => @account(name))
-      and not is_sound_roll(Call { ..call, roll: call.roll[..bad.at + 1] }, name => @account(name))
-  }
+  claim if fails bad { is_first_bad_turn(call, bad.at, name => @account(name)) }
 
   var seen = Set<Worker>()
   for at, turn in call.roll {

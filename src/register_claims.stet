@@ -33,14 +33,8 @@ pub spec fn Register.follows(self, past: [Entry], approvals: [Approval]) -> Bool
     and every name: Text { @account(name) == account_in(past, approvals, name) }
 }
 
-// The call makes sense with just this many turns of its roll.
-pub spec fn Register.can_hold(self, call: Call, turns: Int) -> Bool {
-  0 <= turns <= call.roll.size
-    and can_call(Call { ..call, roll: call.roll[..turns] }, @rules(), name => @account(name))
-}
-
-pub spec fn Register.stops_at(self, call: Call, at: Size) -> Bool {
-  at < call.roll.size and @can_hold(call, at) and not @can_hold(call, at + 1)
+pub spec fn Register.can_hold_without_roll(self, call: Call) -> Bool {
+  can_call(Call { ..call, roll: [] }, @rules(), name => @account(name))
 }
 
 // The entry did to each household just what it means, and nothing else.
