@@ -45,6 +45,8 @@ pub fn Register.new(entries: [Entry]) -> Register {
 // Applies the entry that is at this index in the book. If it fails, the entry may be partly
 // applied, and the register has to be dropped.
 pub fn Register.apply(edit self, index: Size, entry: Entry) {
+  // The entry is accepted, and takes effect, just as meaning.stet says. The book's proofs rest on
+  // this.
   claim succeeds == makes_sense(index, entry, (old self).rules(), name => (old self).account(name))
   claim if fails BadTurn(bad) {
     entry.event is :call(call)
@@ -61,19 +63,23 @@ pub fn Register.apply(edit self, index: Size, entry: Entry) {
   }
 
   claim if succeeds { @rules() == rules_after((old self).rules(), entry) }
-  claim if succeeds { follows_entry(old self, self, index, entry) }
+  claim if succeeds { accounts_match_entry(old self, self, index, entry) }
 
-  // Joining, leaving, returning and all the other entries leave every balance as it was.
+  // The rest are promises to members. Joining, leaving, returning and all the other entries leave
+  // every balance as it was.
   claim if entry.event is not :call(_) | :divide(_) | :extra_work(_, _) | :pay(_, _) {
     every name: Text { @owed_by(name) == (old self).owed_by(name) }
   }
 
+  // A day worked for a neighbor credits exactly one household.
   claim if succeeds and entry.event is :call(call) {
-    follows_call(old self, self, entry.date, call)
+    credits_each_turn_once(old self, self, entry.date, call)
   }
 
+  // When a household divides, the days owed are shared without any being gained or lost.
   claim if succeeds and entry.event is :divide(division) {
-    follows_division(old self, self, division) and follows_weights(old self, self, division)
+    gains_and_loses_no_days(old self, self, division)
+      and divides_by_the_shares(old self, self, division)
   }
 
   // Extra work credits the one household that it was done for.
@@ -145,11 +151,11 @@ fn Register.set_away(edit self, source: Source, name: Str, is_away: Bool) {
 fn Register.divide(edit self, source: Source, division: Division) {
   claim succeeds == can_divide(division, name => (old self).account(name))
   claim if succeeds {
-    follows_division(old self, self, division) and heeds_exemptions(old self, self, source)
+    gains_and_loses_no_days(old self, self, division) and heeds_exemptions(old self, self, source)
   }
 
-  claim if succeeds { follows_weights(old self, self, division) }
-  claim if succeeds { follows_branching(old self, self, source, division) }
+  claim if succeeds { divides_by_the_shares(old self, self, division) }
+  claim if succeeds { accounts_match_division(old self, self, source, division) }
 
   original = division.original
   weights = division.branches.map(branch => branch.weight)
@@ -209,7 +215,8 @@ fn Register.hold_call(edit self, source: Source, call: Call) {
 
   claim if fails Problem(_) { not (old self).can_hold_without_roll(call) }
   claim if succeeds {
-    follows_call(old self, self, source.date, call) and heeds_exemptions(old self, self, source)
+    credits_each_turn_once(old self, self, source.date, call)
+      and heeds_exemptions(old self, self, source)
   }
 
   claim if succeeds {
