@@ -1,4 +1,6 @@
 // The library's way in: a checked list of entries, and the register that it gives on any date.
+part book_left, book_requests, book_verdicts
+
 import ./calendar { Date, Period }
 import ./entries { Call, Collection, Entry, Hardship }
 import ./household { Source }
@@ -99,165 +101,6 @@ spec fn charges_nothing_while_exempt(entries: [Entry], register: Register) -> Bo
       at < entries.size and heeds(posting, account_in(entries[..at], approvals_in(entries), name))
     }
   }
-}
-
-// Returns what is left at the end of this day, by household and product, given that day's register.
-// A product with no cap is left out.
-pub fn Book.left_on(self, date: Date, register: Register) -> Map<(Text, Text), Left> {
-  claim @leaves(result, date, register)
-
-  count = @entries.count(entry => entry.date <= date)
-  var tallies = Tallies.new(), lefts = Map<(Text, Text), Left>()
-  for product, allowance in register.allowances {
-    invariant tallies.follows(@entries, count)
-    invariant every key, left in lefts {
-      register.allowances.get(key.1) is some(rule)
-        and is_left(left, @entries[..count], date, key.0, key.1, rule)
-    }
-
-    invariant every done, rule in register.allowances {
-      _rest.has(done)
-        or rule.cap is none
-        or every name, _ in register.households { lefts.has((name, done)) }
-    }
-
-    spec before = lefts
-    for name, _ in register.households {
-      invariant tallies.follows(@entries, count)
-      invariant every key, left in lefts {
-        register.allowances.get(key.1) is some(rule)
-          and is_left(left, @entries[..count], date, key.0, key.1, rule)
-      }
-
-      invariant every key, _ in before { lefts.has(key) }
-      invariant every done, _ in register.households {
-        _rest.has(done) or allowance.cap is none or lefts.has((done, product))
-      }
-
-      if tallies.left(@entries, count, date, name, product, allowance) is some(left) {
-        lefts[(name, product)] = left
-      }
-    }
-  }
-
-  lefts
-}
-
-// Each of the register's households has just what the entries up to that day leave it.
-pub spec fn Book.leaves(
-  self,
-  lefts: Map<(Text, Text), Left>,
-  date: Date,
-  register: Register,
-) -> Bool {
-  (every key, _ in lefts { register.allowances.has(key.1) })
-    and every name, _ in register.households {
-      every product, allowance in register.allowances {
-        is_left(lefts.get((name, product)), @up_to(date), date, name, product, allowance)
-      }
-    }
-}
-
-// A collection, with its verdict as things stood at its place in the book.
-pub data Judged { source: Source, collection: Collection, verdict: Verdict }
-
-// Returns the collections of these days, in the book's order.
-pub fn Book.collections_in(self, days: Period) -> List<Judged> {
-  claim lists_collections(result, @entries, @entries.size, days)
-
-  last = @entries.find_last_where(entry => entry.event is :collect(_) and days.covers(entry.date))
-    else return []
-  var register = Register.new(@entries), tallies = Tallies.new(), judged = List<Judged>()
-  for index, entry in @entries[..last + 1] {
-    invariant register.approvals() == approvals_in(@entries)
-    invariant register.follows(@entries[..index], approvals_in(@entries))
-    invariant lists_collections(judged, @entries, index, days)
-
-    if entry.event is :collect(collection) and days.covers(entry.date) {
-      Collection { name, product, quantity } = collection
-      right = right_to(register.products[product], register.households[name], entry.date)
-      left = tallies.left(@entries, index, entry.date, name, product, register.allowances[product])
-      verdict = verdict_on(quantity, right, left)
-      judged.push(Judged { source: Source { index, date: entry.date }, collection, verdict })
-    }
-
-    register.apply(index, entry) catch _ {
-      prove false  // Every entry of a sound book makes sense.
-      panic("Book.new accepted every entry")
-    }
-  }
-
-  judged
-}
-
-// The list has each collection of those days among the book's first entries, once and in order.
-spec fn lists_collections(judged: [Judged], entries: [Entry], count: Int, days: Period) -> Bool {
-  (every each in judged {
-    each.source.index < count and days.covers(each.source.date) and is_judged_in(entries, each)
-  })
-    and (every i in 1..judged.size { judged[i - 1].source.index < judged[i].source.index })
-    and every at, entry in entries {
-      if at < count and entry.event is :collect(_) and days.covers(entry.date) {
-        any each in judged { each.source.index == at }
-      }
-    }
-}
-
-// The verdict comes from just the entries above the collection, and the book's approvals.
-spec fn is_judged_in(entries: [Entry], judged: Judged) -> Bool {
-  Source { index, date } = judged.source
-  index < entries.size
-    and entries[index].date == date
-    and entries[index].event is :collect(collection)
-    and collection == judged.collection
-    and verdict_in(entries[..index], approvals_in(entries), date, collection) == judged.verdict
-}
-
-// Returns the hardship requests that are waiting for a decision on this day, in the book's order.
-pub fn Book.waiting_on(self, date: Date) -> List<Hardship> {
-  claim every request: Hardship {
-    result.has(request) == any at in 0..@entries.size { is_waiting(@entries, at, request, date) }
-  }
-
-  // Reading upward meets each decision before the requests that it answers.
-  var decided = Map<Text, List<Period>>(), waiting = List<Hardship>()
-  for at, entry in reverse @entries {
-    invariant every request: Hardship {
-      (decided.get(request.name) is some(periods)
-          and periods.any(period => period.overlaps(request.period)))
-        == any below in at..@entries.size { answers(@entries[below], request) }
-    }
-
-    invariant every request: Hardship {
-      waiting.has(request) == any i in at..@entries.size { is_waiting(@entries, i, request, date) }
-    }
-
-    :hardship(hardship) = entry.event else continue
-    edit periods = decided.get_or_insert(hardship.name, [])
-    if hardship.decision != :pending {
-      periods.push(hardship.period)
-    } else if entry.date <= date and not periods.any(period => period.overlaps(hardship.period)) {
-      waiting.push(hardship)
-    }
-  }
-
-  waiting.reversed()
-}
-
-// This entry is the request, it was made by that day, and no entry below it answers it.
-spec fn is_waiting(entries: [Entry], at: Int, request: Hardship, date: Date) -> Bool {
-  0 <= at < entries.size
-    and entries[at].event == :hardship(request)
-    and request.decision == :pending
-    and entries[at].date <= date
-    and every below in at + 1..entries.size { not answers(entries[below], request) }
-}
-
-spec fn answers(entry: Entry, request: Hardship) -> Bool {
-  entry.event is :hardship(answer)
-    and answer.decision is :approved | :declined
-    and answer.name == request.name
-    and any day: Date { answer.period.covers(day) and request.period.covers(day) }
 }
 
 // Applies the book's first entries to an empty register.
