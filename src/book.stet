@@ -34,7 +34,8 @@ pub fn Book.new(take entries: List<Entry>) -> Book {
   claim if fails refused { is_first_mistake(old entries, refused.index) }
   claim if fails refused { names_right_turn(old entries, refused) }
 
-  _ = replay(entries, entries.size)
+  var replay = Replay.new(entries)
+  replay.try_up_to(entries, entries.size)
   Book { entries }
 }
 
@@ -79,16 +80,20 @@ proof fn earliest_come_first(entries: [Entry], date: Date) {
   if entries.size > 0 { earliest_come_first(entries[..entries.size - 1], date) }
 }
 
+fn Book.count_up_to(self, date: Date) -> Size {
+  claim result <= @entries.size and identical(@entries[..result], @up_to(date))
+
+  @entries.count(entry => entry.date <= date)
+}
+
 // Returns the register as it stands at the end of this day.
 pub fn Book.register_on(self, date: Date) -> Register {
   claim charges_nothing_while_exempt(@entries, result)
   claim result.follows(@up_to(date), approvals_in(@entries))
 
-  count = @entries.count(entry => entry.date <= date)
-  replay(@entries, count) catch _ {
-    prove false  // A sound book has no first mistake.
-    panic("Book.new accepted every entry")
-  }
+  var replay = Replay.new(@entries)
+  replay.go_up_to(self, @count_up_to(date))
+  replay.register
 }
 
 // A household has had something due only when it wasn't exempt, and its statement says "exempt"
@@ -103,37 +108,63 @@ spec fn charges_nothing_while_exempt(entries: [Entry], register: Register) -> Bo
   }
 }
 
-// Applies the book's first entries to an empty register.
-fn replay(entries: [Entry], count: Size) -> Register {
-  claim if succeeds { is_sound(entries[..count], approvals_in(entries)) }
+// A register that has had so many of the book's first entries.
+type Replay { register: Register, count: Size }
+
+// Those entries were sound, and the register has just what they give.
+spec fn Replay.follows(self, entries: [Entry]) -> Bool {
+  approvals = approvals_in(entries)
+  @count <= entries.size
+    and is_in_order(entries[..@count])
+    and is_sound(entries[..@count], approvals)
+    and @register.approvals() == approvals
+    and @register.follows(entries[..@count], approvals)
+    and charges_nothing_while_exempt(entries, @register)
+}
+
+fn Replay.new(entries: [Entry]) -> Replay {
+  claim result.count == 0 and result.follows(entries)
+
+  Replay { register: Register.new(entries), count: 0 }
+}
+
+// Applies the next entries until it has had this many, or one is refused.
+fn Replay.try_up_to(edit self, entries: [Entry], count: Size) {
+  proved require @count <= count <= entries.size, @follows(entries)
+  claim if succeeds { @count == count and @follows(entries) }
   claim if fails refused {
     refused.index < count and is_first_mistake(entries, refused.index)
   }
 
   claim if fails refused { names_right_turn(entries, refused) }
-  claim if succeeds { charges_nothing_while_exempt(entries, result) }
-  claim if succeeds {
-    is_in_order(entries[..count]) and result.follows(entries[..count], approvals_in(entries))
-  }
 
-  var register = Register.new(entries)
-  for index, entry in entries[..count] {
-    invariant charges_nothing_while_exempt(entries, register)
-    invariant is_in_order(entries[..index]) and is_sound(entries[..index], approvals_in(entries))
-    invariant register.approvals() == approvals_in(entries)
-    invariant register.follows(entries[..index], approvals_in(entries))
+  while @count < count {
+    invariant @count <= count and @follows(entries)
 
+    index = @count
+    entry = entries[index]
     if index > 0 and entry.date < entries[index - 1].date {
       fail Refused { index, problem: :out_of_order(entries[index - 1].date) }
     }
 
-    register.apply(index, entry) catch e {
+    @register.apply(index, entry) catch e {
       fail match e {
         Problem(problem) => Refused { index, problem }
         BadTurn(bad) => Refused { index, problem: bad.problem, turn: bad.at }
       }
     }
-  }
 
-  register
+    @count += 1
+  }
+}
+
+// The same for a book that was accepted, in which nothing can be refused.
+fn Replay.go_up_to(edit self, book: Book, count: Size) {
+  proved require @count <= count <= book.entries.size, @follows(book.entries)
+  claim @count == count and @follows(book.entries)
+
+  @try_up_to(book.entries, count) catch _ {
+    prove false  // A sound book has no first mistake.
+    panic("Book.new accepted every entry")
+  }
 }

@@ -6,7 +6,7 @@ part of book
 pub fn Book.left_on(self, date: Date, register: Register) -> Map<(Text, Text), Left> {
   claim @leaves(result, date, register)
 
-  count = @entries.count(entry => entry.date <= date)
+  count = @count_up_to(date)
   var tallies = Tallies.new(), lefts = Map<(Text, Text), Left>()
   for product, allowance in register.allowances {
     invariant tallies.follows(@entries, count)

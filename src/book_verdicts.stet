@@ -8,25 +8,19 @@ pub data Judged { source: Source, collection: Collection, verdict: Verdict }
 pub fn Book.collections_in(self, days: Period) -> List<Judged> {
   claim lists_collections(result, @entries, @entries.size, days)
 
-  last = @entries.find_last_where(entry => entry.event is :collect(_) and days.covers(entry.date))
-    else return []
-  var register = Register.new(@entries), tallies = Tallies.new(), judged = List<Judged>()
-  for index, entry in @entries[..last + 1] {
-    invariant register.approvals() == approvals_in(@entries)
-    invariant register.follows(@entries[..index], approvals_in(@entries))
+  var replay = Replay.new(@entries), tallies = Tallies.new(), judged = List<Judged>()
+  for index, entry in @entries {
+    invariant replay.count <= index and replay.follows(@entries)
     invariant lists_collections(judged, @entries, index, days)
 
     if entry.event is :collect(collection) and days.covers(entry.date) {
+      replay.go_up_to(self, index)
+      register = replay.register
       Collection { name, product, quantity } = collection
       right = right_to(register.products[product], register.households[name], entry.date)
       left = tallies.left(@entries, index, entry.date, name, product, register.allowances[product])
       verdict = verdict_on(quantity, right, left)
       judged.push(Judged { source: Source { index, date: entry.date }, collection, verdict })
-    }
-
-    register.apply(index, entry) catch _ {
-      prove false  // Every entry of a sound book makes sense.
-      panic("Book.new accepted every entry")
     }
   }
 
