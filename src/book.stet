@@ -10,7 +10,7 @@ import ./meaning {
 import ./problems { BadTurn, Problem }
 import ./register { Register, heeds }
 import ./rights { Verdict, right_to, verdict_on }
-import ./tally { Left, Tallies, is_left }
+import ./tally { Left, Tallies, Tally, is_left }
 
 pub type Book { pub readonly entries: List<Entry> }
   claim is_in_order(@entries)

@@ -7,40 +7,26 @@ pub fn Book.left_on(self, date: Date, register: Register) -> Map<(Text, Text), L
   claim @leaves(result, date, register)
 
   count = @count_up_to(date)
-  var tallies = Tallies.new(), lefts = Map<(Text, Text), Left>()
+  names = register.households.keys()
+  var lefts = List<((Text, Text), Left)>()
   for product, allowance in register.allowances {
-    invariant tallies.follows(@entries, count)
-    invariant every key, left in lefts {
-      register.allowances.get(key.1) is some(rule)
-        and is_left(left, @entries[..count], date, key.0, key.1, rule)
+    invariant every pair in lefts {
+      register.allowances.get(pair.0.1) is some(rule)
+        and is_left(pair.1, @entries[..count], date, pair.0.0, pair.0.1, rule)
     }
 
     invariant every done, rule in register.allowances {
-      _rest.has(done)
-        or rule.cap is none
-        or every name, _ in register.households { lefts.has((name, done)) }
-    }
-
-    spec before = lefts
-    for name, _ in register.households {
-      invariant tallies.follows(@entries, count)
-      invariant every key, left in lefts {
-        register.allowances.get(key.1) is some(rule)
-          and is_left(left, @entries[..count], date, key.0, key.1, rule)
-      }
-
-      invariant every key, _ in before { lefts.has(key) }
-      invariant every done, _ in register.households {
-        _rest.has(done) or allowance.cap is none or lefts.has((done, product))
-      }
-
-      if tallies.left(@entries, count, date, name, product, allowance) is some(left) {
-        lefts[(name, product)] = left
+      _rest.has(done) or rule.cap is none or every name in names {
+        any pair in lefts { pair.0 == (name, done) }
       }
     }
+
+    cap = allowance.cap else continue
+    tally = Tally.up_to(@entries, count, product, cap.cycle.start(date))
+    lefts += names.map(name => ((name, product), tally.left(name, cap, allowance.unit)))
   }
 
-  lefts
+  Map.of_pairs(lefts)
 }
 
 // Each of the register's households has just what the entries up to that day leave it.

@@ -1,6 +1,6 @@
 // What each family has collected in a period, and so what is left of its allowance.
 import ./calendar { Cycle, Date }
-import ./entries { Allowance, Entry }
+import ./entries { Allowance, Cap, Entry }
 import ./meaning { collected_in, family_in, has_divided, is_in_order, left_in }
 
 // What a household may still collect of a product that has a cap.
@@ -61,17 +61,12 @@ internal fn Tallies.left(
 
   edit tally = @by_rule[rule]
   tally.catch_up(entries, count)
-  collected = tally.collected.get(tally.family_of(name)) else 0
-  Left {
-    quantity: max(cap.quantity - collected, 0),
-    unit: allowance.unit,
-    is_shared: tally.families.has(name),
-  }
+  tally.left(name, cap, allowance.unit)
 }
 
 // One product's collections in one period. A family goes by the name of the household that it all
 // came from in that period.
-type Tally {
+internal type Tally {
   product: Text,
   start: Date,
   counted: Size,                       // How many of the book's entries it has passed.
@@ -107,6 +102,23 @@ fn Tally.new(entries: [Entry], count: Size, product: Str, start: Date) -> Tally 
   }
 
   Tally { product, start, counted }
+}
+
+// Returns the tally of the period that begins on that day, after the book's first entries.
+internal fn Tally.up_to(entries: [Entry], count: Size, product: Str, start: Date) -> Tally {
+  proved require count <= entries.size, is_in_order(entries)
+  proved require count == entries.size or start <= entries[count].date
+  claim result.product == product and result.start == start and result.counted == count
+  claim result.follows(entries)
+
+  var tally = Tally.new(entries, count, product, start)
+  tally.catch_up(entries, count)
+  tally
+}
+
+internal fn Tally.left(self, name: Str, cap: Cap, unit: Str) -> Left {
+  collected = @collected.get(@family_of(name)) else 0
+  Left { quantity: max(cap.quantity - collected, 0), unit, is_shared: @families.has(name) }
 }
 
 proof fn earlier_periods_are_forgotten(past: [Entry], start: Date, product: Text, name: Text) {
