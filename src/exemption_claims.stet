@@ -3,7 +3,7 @@
 import ./book { Book, Judged }
 import ./calendar { Date, Period }
 import ./entries { Approval, Call, Entry, Exemption, Hardship, Product }
-import ./household { Source }
+import ./household { Posting, Source }
 import ./meaning {
   Account, account_in, added_by_call, after_ending, approvals_in, approves, can_follow,
   exemptions_for, fits_branching, is_called, is_sound, name_before, rules_in, worth_of,
@@ -81,30 +81,20 @@ pub proof fn exempt_just_as_approved(book: Book, count: Int, name: Text) {
   require 0 <= count <= book.entries.size
 
   spec past = book.entries[..count]
-  claim if account_in(past, approvals_in(book.entries), name) is some(account) {
-    (every approved: Exemption {
-      if is_granted(book.entries, past, name, approved) {
-        account.exemptions.has(as_ended(past, name, approved))
-      }
-    })
-      and every held in account.exemptions {
-        approved = as_approved(book.entries, held)
-        is_granted(book.entries, past, name, approved) and held == as_ended(past, name, approved)
-      }
-  }
-
-  account = account_in(past, approvals_in(book.entries), name) else return
-  prove every approved: Exemption {
-    if is_granted(book.entries, past, name, approved) {
-      account.exemptions.has(as_ended(past, name, approved))
+  spec account = account_in(past, approvals_in(book.entries), name)
+  claim every approved: Exemption {
+    if account is some(member) and is_granted(book.entries, past, name, approved) {
+      member.exemptions.has(as_ended(past, name, approved))
     }
   } by {
     granted_is_held(book.entries, count, name, approved)
   }
 
-  prove every held in account.exemptions {
-    approved = as_approved(book.entries, held)
-    is_granted(book.entries, past, name, approved) and held == as_ended(past, name, approved)
+  claim every held: Exemption {
+    if account is some(member) and member.exemptions.has(held) {
+      approved = as_approved(book.entries, held)
+      is_granted(book.entries, past, name, approved) and held == as_ended(past, name, approved)
+    }
   } by {
     held_is_granted(book.entries, count, name, held)
   }
@@ -125,22 +115,15 @@ pub proof fn nothing_due_unless_ended_above(
   approved: Exemption,
 ) {
   require approves(book.entries, name, approved)
-  claim if book.register_on(date).households.get(name) is some(household) {
-    every posting in household.history {
+  claim every posting: Posting {
+    if book.register_on(date).households.get(name) is some(household)
+        and household.history.has(posting) {
       Source { index, date: day } = posting.source
       posting.due == 0
         or not approved.period.covers(day)
         or (index < book.entries.size
           and is_ended_before(book.entries[..index], name, approved, day))
     }
-  }
-
-  household = book.register_on(date).households.get(name) else return
-  prove every posting in household.history {
-    Source { index, date: day } = posting.source
-    posting.due == 0
-      or not approved.period.covers(day)
-      or (index < book.entries.size and is_ended_before(book.entries[..index], name, approved, day))
   } by {
     if posting.source.index < book.entries.size {
       keeps_own_exemption(book.entries, posting.source.index, name, approved)
@@ -200,19 +183,30 @@ pub proof fn nothing_missed_while_family_exempt(book: Book, date: Date, name: Te
   family_exemption_lasts(book.entries, past.size, name, day)
 }
 
+// The periods of the exemptions that the household has, and those that were approved for its
+// family.
+spec fn own_and_family_periods(past: [Entry], name: Text, exemptions: [Exemption]) -> [Period] {
+  exemptions.map(exemption => exemption.period) + approved_for_family(past, name)
+}
+
 // Adds up every call to this household, and to those that it came from while it was part of them,
-// that fell outside both its own exemptions and those of the one that was called.
-spec fn unexcused_duties(past: [Entry], approvals: [Approval], name: Text, own: [Period]) -> Int {
+// that fell outside both these periods and the exemptions of the one that was called.
+spec fn unexcused_duties(
+  past: [Entry],
+  approvals: [Approval],
+  name: Text,
+  excused: [Period],
+) -> Int {
   claim result >= 0
 
   entry = past.last() else return 0
   earlier = past[..past.size - 1]
-  before = unexcused_duties(earlier, approvals, name_before(entry, name), own)
+  before = unexcused_duties(earlier, approvals, name_before(entry, name), excused)
   if entry.event is :call(call)
       and is_called(call, name)
       and account_in(earlier, approvals, name) is some(account)
       and not account.is_exempt(entry.date)
-      and not own.any(period => period.covers(entry.date)) {
+      and not excused.any(period => period.covers(entry.date)) {
     before + worth_of(call, rules_in(earlier))
   } else {
     before
@@ -227,26 +221,15 @@ pub proof fn suspended_only_for_unexcused_duties(
   name: Text,
   product: Product,
 ) {
+  spec past = book.up_to(date)
   claim if book.register_on(date).households.get(name) is some(household)
       and right_to(product, household, date) is :suspended(_) {
-    own = household.exemptions.map(exemption => exemption.period)
-      + approved_for_family(book.up_to(date), name)
+    excused = own_and_family_periods(past, name, household.exemptions)
     product.limit is some(limit)
-      and unexcused_duties(book.up_to(date), approvals_in(book.entries), name, own) > limit
+      and unexcused_duties(past, approvals_in(book.entries), name, excused) > limit
   }
 
-  past = book.up_to(date)
-  approvals = approvals_in(book.entries)
-  account = account_in(past, approvals, name) else return
-  own = account.exemptions.map(exemption => exemption.period) + approved_for_family(past, name)
-  prove every day: Date {
-    not (own.any(period => period.covers(day)) and missed_on(past, approvals, name, day))
-  } by {
-    nothing_missed_while_exempt(book, date, name, day)
-    nothing_missed_while_family_exempt(book, date, name, day)
-  }
-
-  owes_no_more_than_unexcused(past, approvals, name, own)
+  owes_only_unexcused_duties(book.entries, past.size, name)
 }
 
 // Nor is a collection marked suspended unless those duties, from above it, are over the limit.
@@ -268,20 +251,11 @@ pub proof fn collection_suspended_only_for_unexcused_duties(
         past,
         approvals,
         name,
-        account.exemptions.map(exemption => exemption.period) + approved_for_family(past, name),
+        own_and_family_periods(past, name, account.exemptions),
       ) > limit
   }
 
-  account = account_in(past, approvals, name) else return
-  own = account.exemptions.map(exemption => exemption.period) + approved_for_family(past, name)
-  prove every day: Date {
-    not (own.any(period => period.covers(day)) and missed_on(past, approvals, name, day))
-  } by {
-    missed_only_outside_exemptions(book.entries, past.size, name, day)
-    family_exemption_lasts(book.entries, past.size, name, day)
-  }
-
-  owes_no_more_than_unexcused(past, approvals, name, own)
+  owes_only_unexcused_duties(book.entries, past.size, name)
 }
 
 // Between these two histories, calls differ only in whether they name households that were exempt.
@@ -362,25 +336,52 @@ spec fn is_no_worse(account: Account?, than: Account?) -> Bool {
     and every exemption in worse.exemptions { better.exemptions.has(exemption) }
 }
 
+// Both promises about suspensions come from this.
+proof fn owes_only_unexcused_duties(book: [Entry], count: Int, name: Text) {
+  require is_sound(book, approvals_in(book)), 0 <= count <= book.size
+
+  spec past = book[..count]
+  spec approvals = approvals_in(book)
+  claim if account_in(past, approvals, name) is some(account) {
+    account.owed <= unexcused_duties(
+      past,
+      approvals,
+      name,
+      own_and_family_periods(past, name, account.exemptions),
+    )
+  }
+
+  account = account_in(past, approvals, name) else return
+  excused = own_and_family_periods(past, name, account.exemptions)
+  prove every day: Date {
+    not (excused.any(period => period.covers(day)) and missed_on(past, approvals, name, day))
+  } by {
+    missed_only_outside_exemptions(book, count, name, day)
+    family_exemption_lasts(book, count, name, day)
+  }
+
+  owes_no_more_than_unexcused(past, approvals, name, excused)
+}
+
 proof fn owes_no_more_than_unexcused(
   past: [Entry],
   approvals: [Approval],
   name: Text,
-  own: [Period],
+  excused: [Period],
 ) {
   require is_sound(past, approvals)
   require every day: Date {
-    not (own.any(period => period.covers(day)) and missed_on(past, approvals, name, day))
+    not (excused.any(period => period.covers(day)) and missed_on(past, approvals, name, day))
   }
 
   claim if account_in(past, approvals, name) is some(account) {
-    account.owed <= unexcused_duties(past, approvals, name, own)
+    account.owed <= unexcused_duties(past, approvals, name, excused)
   }
 
   entry = past.last() else return
   earlier = past[..past.size - 1]
   parent = name_before(entry, name)
-  owes_no_more_than_unexcused(earlier, approvals, parent, own)
+  owes_no_more_than_unexcused(earlier, approvals, parent, excused)
   if entry.event is :divide(division) and account_in(earlier, approvals, parent) is some(account) {
     shares_are_within_total(
       account.owed,
