@@ -59,6 +59,7 @@ spec fn is_handed_down(past: [Entry], at: Int, name: Text, exemption: Exemption)
   }
 }
 
+// The exemption passes through a division that is at this index and on this day.
 spec fn reaches(exemption: Exemption, at: Int, date: Date) -> Bool {
   if date < exemption.period.first {
     exemption.approved_at < at
@@ -67,6 +68,8 @@ spec fn reaches(exemption: Exemption, at: Int, date: Date) -> Bool {
   }
 }
 
+// The book approves the exemption for this household, or for one that it came from and that handed
+// it down.
 spec fn is_granted(book: [Entry], past: [Entry], name: Text, exemption: Exemption) -> Bool {
   any at in 0..=past.size {
     approves(book, forebear(past, at, name), exemption)
@@ -266,6 +269,7 @@ spec fn differ_only_in_exempt_duties(past: [Entry], other: [Entry], approvals: [
   }
 }
 
+// The two entries are the same call, but for whether they name households that are exempt that day.
 spec fn differs_only_for_exempt(
   past: [Entry],
   approvals: [Approval],
@@ -328,6 +332,7 @@ pub proof fn approving_never_adds_to_a_debt(
   }
 }
 
+// The first account owes no more than the second, and has all of its exemptions.
 spec fn is_no_worse(account: Account?, than: Account?) -> Bool {
   better = account else return than is none
   worse = than else return false
@@ -363,6 +368,8 @@ proof fn owes_only_unexcused_duties(book: [Entry], count: Int, name: Text) {
   owes_no_more_than_unexcused(past, approvals, name, excused)
 }
 
+// If nothing was missed in these periods, a balance is at most the duties outside them. Only a call
+// adds to a debt, since no share is more than the whole.
 proof fn owes_no_more_than_unexcused(
   past: [Entry],
   approvals: [Approval],
@@ -391,6 +398,8 @@ proof fn owes_no_more_than_unexcused(
   }
 }
 
+// A missed day is never one of the household's exempt days. A branch's own approval is the hard
+// case. It can't begin before the division, and `last_missed` rules out the division's own day.
 proof fn missed_only_outside_exemptions(book: [Entry], count: Int, name: Text, day: Date) {
   require is_sound(book, approvals_in(book)), 0 <= count <= book.size
 
@@ -414,6 +423,8 @@ proof fn missed_only_outside_exemptions(book: [Entry], count: Int, name: Text, d
   }
 }
 
+// Nothing is missed in a period that was approved for the family. For calls above the approval that
+// follows from the approval covering the past, and for those below, from its being handed down.
 proof fn family_exemption_lasts(book: [Entry], count: Int, name: Text, day: Date) {
   require is_sound(book, approvals_in(book)), 0 <= count <= book.size
   claim if approved_for_family(book[..count], name).any(period => period.covers(day)) {
@@ -445,6 +456,8 @@ spec fn is_held_or_over(book: [Entry], count: Int, name: Text, period: Period) -
       })
 }
 
+// The family's periods are worked out without looking at what divisions hand down. This ties them
+// to the exemptions that the household really has.
 proof fn family_period_is_held(book: [Entry], count: Int, name: Text, period: Period) {
   require is_sound(book, approvals_in(book)), 0 <= count <= book.size
   claim if approved_for_family(book[..count], name).has(period) {
@@ -469,6 +482,8 @@ proof fn family_period_is_held(book: [Entry], count: Int, name: Text, period: Pe
   }
 }
 
+// A household has each exemption that is approved for it by name from the day that it exists, and
+// only an ending changes it. That is why a late approval covers the past.
 proof fn keeps_own_exemption(book: [Entry], count: Int, name: Text, approved: Exemption) {
   require is_sound(book, approvals_in(book)), 0 <= count <= book.size
   require approves(book, name, approved)
@@ -482,6 +497,7 @@ proof fn keeps_own_exemption(book: [Entry], count: Int, name: Text, approved: Ex
   approved_after_joining(book, count - 1, name, approved)
 }
 
+// One half of `exempt_just_as_approved`: no exemption is lost.
 proof fn granted_is_held(book: [Entry], count: Int, name: Text, approved: Exemption) {
   require is_sound(book, approvals_in(book)), 0 <= count <= book.size
 
@@ -503,6 +519,7 @@ proof fn granted_is_held(book: [Entry], count: Int, name: Text, approved: Exempt
   newcomer_has_no_forebear(book[..count - 1], approvals_in(book), name)
 }
 
+// The other half: no exemption comes from nowhere.
 proof fn held_is_granted(book: [Entry], count: Int, name: Text, held: Exemption) {
   require is_sound(book, approvals_in(book)), 0 <= count <= book.size
 
@@ -528,7 +545,8 @@ proof fn held_is_granted(book: [Entry], count: Int, name: Text, held: Exemption)
   }
 }
 
-// So no ending from before a household existed can touch one of its own exemptions.
+// An approval is below the entry that made its household. So no ending from before a household
+// existed can touch one of its own exemptions.
 proof fn approved_after_joining(book: [Entry], count: Int, name: Text, approved: Exemption) {
   require is_sound(book, approvals_in(book)), 0 <= count <= book.size
   require approves(book, name, approved)
@@ -548,6 +566,8 @@ proof fn approval_fits_throughout(book: [Entry], count: Int, name: Text, exempti
   branching_stays(book, approvals_in(book), min(at, count), max(at, count), name)
 }
 
+// No later entry changes when a household branched off, or the missed day that it inherited. That
+// carries the check of an approval to any other place in the book.
 proof fn branching_stays(book: [Entry], approvals: [Approval], start: Int, end: Int, name: Text) {
   require is_sound(book, approvals), 0 <= start <= end <= book.size
   claim if account_in(book[..start], approvals, name) is some(before) {
@@ -560,6 +580,8 @@ proof fn branching_stays(book: [Entry], approvals: [Approval], start: Int, end: 
   branching_stays(book, approvals, start, end - 1, name)
 }
 
+// `is_granted` looks at the whole history at once. This restates it one entry at a time, which is
+// how both halves go through the book.
 proof fn granted_step(book: [Entry], past: [Entry], name: Text, exemption: Exemption) {
   require past.size > 0
 
@@ -573,6 +595,7 @@ proof fn granted_step(book: [Entry], past: [Entry], name: Text, exemption: Exemp
           or reaches(as_ended(earlier, parent, exemption), earlier.size, entry.date))))
 }
 
+// A household that joins came from no other, so it can't be owed anyone else's exemption.
 proof fn newcomer_has_no_forebear(past: [Entry], approvals: [Approval], name: Text) {
   require is_sound(past, approvals)
   claim if account_in(past, approvals, name) is none {
@@ -584,6 +607,7 @@ proof fn newcomer_has_no_forebear(past: [Entry], approvals: [Approval], name: Te
   }
 }
 
+// Takes the last entry off a sound history, for the step back in `granted_is_held`.
 proof fn sound_so_far(past: [Entry], approvals: [Approval]) {
   require past.size > 0, is_sound(past, approvals)
 
