@@ -24,9 +24,13 @@ pub type Household {
   pub readonly branched_on: Date? = none,
   pub readonly is_away: Bool = false,
 
-  // The last day on which it missed a duty, or a household that it came from did, and what that day
-  // was when it branched off.
+  // The last day on which it missed a duty, or a household that it came from did. It's kept only to
+  // become the `inherited_miss` of a branch.
   pub readonly last_missed: Date? = none,
+
+  // What that day was when it branched off. A duty that was missed above the division is in the
+  // branch's share, where the branch's own exemption can't reach it. So an approval for that day is
+  // refused, or the branch could be suspended for a duty that fell during its exemption.
   pub readonly inherited_miss: Date? = none,
 
   pub readonly owed: HalfDays = 0,  // Negative when the household has days in hand.
