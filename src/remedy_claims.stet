@@ -44,8 +44,10 @@ pub proof fn remedy_regains_the_right(
       and account.owed == limit
   }
 
-  // The remedy is one more step from the day's accounts, and changes no rule.
+  // The remedy is one more step from the day's accounts.
   prove identical((past + [remedy])[..past.size], past)
+
+  // It changes no rule.
   prove if settles(remedy, name, to_settle, past, book) {
     rules_in(past + [remedy]) == rules_in(past)
   }
