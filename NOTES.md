@@ -27,7 +27,7 @@
 13. A product that's closed or has a season opens all year only by an entry that says `open`.
 
 ## Other rules
-Duties and balances
+**Duties and balances**
 - A duty is owed from the day of its call, with no grace period, even if no roll has been entered yet.
 - At a work day or a patrol every turn counts, even for a household that is exempt, away or not called.
   Coming to a meeting only settles that meeting, and nobody can stand in at one.
@@ -39,7 +39,7 @@ Duties and balances
 - A division shares days in hand as it does days owed. A share that falls midway between two half days
   is rounded toward zero, and the original keeps the rest.
 
-Hardship
+**Hardship**
 - An exemption that is approved late covers the past. Every standing, even one for an earlier date, is
   worked out as if the household had not been called during the exemption. Work and fees that it gave
   meanwhile settle other duties, or stay in hand.
@@ -48,7 +48,7 @@ Hardship
 - A branch's own exemption can't begin before the day of the division. Nor can it be approved for that
   day if a duty was missed above the division, unless the household that was called is exempt too.
 
-Allowances
+**Allowances**
 - The allowance in force sets the period, for divisions as for collections. So after a change from
   `month` to `year`, households that divided earlier in that year share again, and what was collected
   while there was no cap counts too.
@@ -56,14 +56,14 @@ Allowances
   left, each of the others is shown as `used up`, without `shared`.
 - Using up an allowance isn't a suspension, so it has no remedy. Regaining a right adds nothing to it.
 
-The notice
+**The notice**
 - A suspension is shown even out of season. The reason for a hardship is left out.
 - There is one row for each of a household's exempt periods that covers the day, however often that was
   approved: first its own, in the book's order, and then those handed down. Periods that only overlap
   have a row each.
 - The note that prints after a cap is the product's. A note on an `allowance` entry is never printed.
 
-The book's text
+**The book's text**
 - Entries of one day take effect in the book's order. A mistake anywhere in the book stops every report.
 - One mistake is reported at a time: the first line that can't be read, or else the first that makes no
   sense. A missing share or season, a name that ends in a visarga and a rule in a note are of the first kind.

@@ -1,76 +1,107 @@
 # Forest Group Household Standing
 
-A library, and a small command, that fold a community forest group's work days, patrol turns and
-meetings into each household's standing: what it owes, what it may collect, and how to regain a
-suspended right. It also holds what is collected against each household's allowance. The secretary
-keeps the book as a text file, which the command only reads.
+In a Nepali community forest, member households share the work, and may collect firewood and fodder
+under rules that they set themselves. The group's secretary keeps a book of those rules, of the work
+days and of who came. This program reads the book, and prints a notice of what each household owes,
+what it may collect, and how it can regain a suspended right. It never changes the book.
 
-## Running it
-Build it with `stet build`, which writes tmp/main.
+## A first notice
+The book is a text file. This one is [example/short.txt](example/short.txt).
+
+    2083-04-01 worth work 1
+    2083-04-01 fee 500
+    2083-04-01 product firewood limit 0
+    2083-04-01 join Magar Thapa Pariyar
+
+    2083-05-02 call work all: Planting the landslide
+      present Thapa
+      stand-in Thapa/Sita for Pariyar
+
+A work day counts for one day, Rs 500 settles a day, and a household that owes anything may not collect
+firewood. Everyone was called to plant. Thapa came, Thapa's Sita worked for Pariyar, and nobody came for
+Magar. From this folder, build the program once, and then ask for the notice at the end of that day.
+
+    stet build
+    tmp/main standing example/short.txt 2083-05-02
+
+It prints this.
+
+    Standing at the end of 2083-05-02
+
+    The group's rules
+    firewood  open all year  suspended above 0 days owed
+
+    Who may collect what
+    household  balance       firewood
+    Magar      owes 1 day    SUSPENDED
+    Thapa      owes nothing  yes
+    Pariyar    owes nothing  yes
+
+    How to regain a right
+    Magar  firewood  do 1 day of extra work, or pay Rs 500
+
+## The commands
+[example/book.txt](example/book.txt) is a fuller book to start from, and these commands run on it.
 
     tmp/main check example/book.txt
     tmp/main standing example/book.txt 2083-09-05
     tmp/main statement example/book.txt 2083-09-05 Magar
     tmp/main collections example/book.txt 2083-08-01 2083-09-05
 
-`standing` prints [the notice for the group](example/standing.txt) at the end of that day, and
-`statement` prints [one household's history](example/statement.txt). `collections` prints
-[the totals, and what wasn't allowed](example/collections.txt), from the first day to the last. The exit
-code is 1 for a mistake in the book, 2 for a wrong argument or an unreadable file, and 3 if the output
-was lost.
+- `check` says that the book is in order, or else gives the line of a mistake.
+- `standing` prints [the notice](example/standing.txt) at the end of that day.
+- `statement` prints [how one household's balance came about](example/statement.txt).
+- `collections` prints [the totals, and what wasn't allowed](example/collections.txt), from the first day
+  to the last.
 
-## The book
-[example/book.txt](example/book.txt) is one to start from. Each entry begins with its date, in Bikram
-Sambat or Gregorian, and entries go in order of date. A note may follow a colon, and a line that begins
-with # is a comment. Names are single words in any script, and digits may be Devanagari. No name of a
-household, person, product or unit may end in a visarga (ः), invisible joiners aside, since it looks like
-the colon. One inside a name, as in `दुःखी`, is fine, and so is any in a note or a comment.
+The exit code is 1 for a mistake in the book, 2 for a wrong argument or an unreadable file, and 3 if the
+output was lost.
+
+## Keeping the book
+Each entry begins with its date, and entries go in order of date. Use either Bikram Sambat or the
+Gregorian calendar, and keep to it. A note may follow a colon, and a line that begins with # is a comment.
+Names are single words in any script, and digits may be Devanagari.
 
 | After the date | What it means |
 |-|-|
-| `worth meeting 0.5` | The days that a `work`, `patrol` or `meeting` call counts for, from now on |
-| `fee 500` | The rupees that settle a day, or `none` |
-| `product firewood limit 1 season 09-01 11-30: Dry wood only` | A household that owes more than the limit is suspended. The limit may be `none`. The season may be replaced by `closed`, or by `open` for all year. Leaving it out means `open`, but is a mistake if the product is now closed or has a season. The note is the newest entry's |
-| `allowance firewood 4 bhari month` | What each household may collect in a `day`, a `month` or a `year 04-01`, which begins on that day. `allowance fodder any bhari` sets no cap |
-| `collect Magar firewood 2` | What a household took, whether or not it was allowed to |
-| `join Thapa Gurung` | New member households |
-| `leave Tamang`, `return Tamang` | While it's away, a household isn't called and collects nothing. Its balance waits for it |
-| `divide Magar=2 Kanchha=1` | Magar carries on, and Kanchha branches off with a third of the balance. In a division into two, a share is 1 if it's left out. Three or more all need theirs, as in `divide Magar=1 Kanchha=1 Saila=1` |
-| `call work all`, `call patrol Magar Tamang` | A duty for everyone, or for those named |
-| `extra Thapa 1.5`, `extra Thapa 1 for Magar` | Extra work, for one's own household or a neighbor's |
-| `pay Gurung 750` | A payment for whole or half days, at the current fee |
-| `hardship Pariyar 2083-07-01 2083-09-30 approved` | A request that is `pending`, or a decision, `approved` or `declined`. Its last day may be `onward` |
-| `hardship Pariyar ends 2083-09-14` | Ends that household's exemption early. The date is the last exempt day |
+| `worth meeting 0.5` | From now on, a meeting counts for half a day. `work` and `patrol` are set in the same way. |
+| `fee 500` | Rs 500 settles a day. After `fee none`, only work does. |
+| `product firewood limit 1 season 09-01 11-30: Dry wood only` | Firewood may be collected in that season, and a household that owes more than 1 day is suspended. The limit may be `none`. In place of the season, write `closed`, or `open` for all year, which is also what leaving it out means. The notice prints the newest entry's note. |
+| `allowance firewood 4 bhari month` | Each household may collect 4 bhari a month. The period may also be `day`, or `year 04-01` for a year that begins on that day. `allowance fodder any bhari` sets no cap. |
+| `join Thapa Gurung` | These households become members. |
+| `call work all`, `call patrol Magar Tamang` | Everyone is called to a duty, or just those who are named. |
+| `extra Thapa 1.5`, `extra Thapa 1 for Magar` | Thapa did extra work, for itself or for a neighbor. |
+| `pay Gurung 750` | Gurung paid for some whole or half days. It has to be their exact price at the current fee. |
+| `collect Magar firewood 2` | Magar took this much, whether or not it was allowed to. |
+| `leave Tamang`, `return Tamang` | While Tamang is away, it isn't called and may collect nothing. Its balance waits for it. |
+| `divide Magar=2 Kanchha=1` | Magar carries on, and Kanchha branches off with a third of the balance. In a division into two, a share is 1 if it's left out. |
+| `hardship Pariyar 2083-07-01 2083-09-30 approved` | Pariyar is exempt from duties on those days. Write `pending` for a request, and `declined` for a refusal. The last day may be `onward`. |
+| `hardship Pariyar ends 2083-09-14` | Pariyar's exemption ends early, and that is its last exempt day. |
 
-A note changes nothing, so two notes that read like rules are mistakes. They match by whole words, in any case.
-- An `extra` entry with no `for`, whose note begins with `for` and a household entered above, other than
-  the worker's own. Write `extra Thapa 1 for Magar`, and not `extra Thapa 1: for Magar`.
-- A `product` entry with none of `season`, `closed` and `open`, whose note begins with `closed` or `season`.
-
+### Calls and their rolls
 A call's roll goes on the lines under it, with no date. Whoever was called and isn't covered by the
-roll owes the duty. If a household sends two people, name at least one of them. The names go before any
-colon, and a `present` line that names nobody is a mistake. When nobody came, leave the line out.
-A mistake on a roll is reported at the line that has it.
+roll owes the duty.
 
     2083-05-02 call work all: Planting the landslide
       worth 2
       present Thapa Gurung/Dil Tamang
       stand-in Gurung/Sita for Pariyar
 
-A call has at most one `worth` line. To cancel a call, put # before its first line and before each line
-under it. A comment that begins with a date and the word `call`, after its # signs and spaces, is a
-cancelled call, and a line with no date between it and the next entry is a mistake. Other comments may
-go anywhere in a roll.
+`present` lists those who came for their own households, and `stand-in` gives one person's day to a
+neighbor. If a household sends two people, name at least one of them. The names go before any colon, and
+a `present` line that names nobody is a mistake, so when nobody came, leave the line out. A call that was
+longer or shorter than usual may have one `worth` line.
 
+To cancel a call, put # before its first line and before each line under it. A comment that begins with a
+date and the word `call`, after its # signs and spaces, is a cancelled call, and a line with no date
+between it and the next entry is a mistake. Other comments may go anywhere in a roll.
+
+### Hardship
 To enter the committee's decision on a hardship, leave the request as it is, and add an entry below it
 with the days that were approved or declined.
 
     2083-05-01 hardship Magar 2083-05-01 2083-06-30 pending: In hospital
     2083-05-10 hardship Magar 2083-05-01 2083-05-30 approved
-
-Keep to one calendar. A hardship entry, whatever its decision, is a mistake if the year of its first or
-last day is more than 40 from the year of the entry's date, either way. For no end, write `onward`. The
-day in an `ends` entry gets this check too, and no other date does.
 
 A decision answers each of that household's requests above it that shares at least one day with it.
 Both ends of a period count, and `onward` has no end. An answered request is never shown as waiting,
@@ -87,8 +118,8 @@ Leave the approval as it is, and add an entry with the last exempt day.
     2083-06-10 hardship Magar ends 2083-06-14: Back from hospital
 
 That day becomes the last of each of Magar's exemptions, its own or handed down, that covers it and was
-approved above the entry. It's a mistake if there is none. From the entry's date on, the notice shows the
-shortened period. The entry has no row on the statement, and answers no request.
+approved above the entry. It's a mistake if there is none. From the entry's date on, and not before, the
+notice shows the shortened period. The entry has no row on the statement, and answers no request.
 
 The day may be before the entry's date, but **a call above the entry that was excused stays excused,**
 since it fell during an approved exemption. Magar owes the calls below the entry that are after that day,
@@ -99,7 +130,7 @@ it gets an entry of its own, and one that branches off below the entry inherits 
 
 ### Allowances
 A product needs an allowance before it's collected. It keeps that when it's entered again, and its unit
-never changes. Amounts are whole, from 1 to 1,000,000.
+never changes. Amounts are whole numbers, from 1 up.
 
 What is left is the allowance less all that was collected so far in the period, and never below 0.
 Nothing carries over, and a new allowance applies at once. Newcomers get the whole amount, and leaving
@@ -110,8 +141,38 @@ Each collection gets the first of these verdicts that applies at its place in th
 `suspended`, `closed`, `over by 1 bhari` and `allowed`. Whichever it is, the collection counts in full
 and changes no balance. Of the entries below it, only a hardship's approval can change the verdict.
 
-### Limits
-- `join Ram Bahadur` is two households, and a misspelled product is a new one.
+### Slips that are refused
+These would pass for something that you didn't mean, so each is reported as a mistake.
+- A division into three or more has to give every share, as in `divide Magar=1 Kanchha=1 Saila=1`.
+- If a product is closed or has a season, its next entry has to say `season`, `closed` or `open`.
+  Otherwise a new limit would also open it all year.
+- A note changes nothing, so `extra Thapa 1: for Magar` is refused. Write `extra Thapa 1 for Magar`. This
+  goes for an entry with no `for` of its own, whose note begins with `for` and another household that was
+  entered above. A note's words match in any case.
+- Likewise, a product's note can't begin with the word `closed` or `season`, unless the entry says
+  `season`, `closed` or `open` before the colon.
+- No name of a household, person, product or unit may end in a visarga (ः), invisible joiners aside, since
+  it looks like the colon. One inside a name, as in `दुःखी`, is fine, and so is any in a note or a comment.
+- A hardship's first and last days, and the day in an `ends` entry, have to be in a year that is within 40
+  of the entry's own. That catches a date from the other calendar, whatever the decision. For no end,
+  write `onward`.
+
+## Limits
+**Some slips aren't caught.**
+- `join Ram Bahadur` makes two households, and a misspelled product is a new product.
+- A note's word ends only at a space. So `extra Thapa 1: for Magar, who is ill` is accepted, and the day
+  goes to Thapa. `product firewood limit 0: Closed.` is accepted too, and leaves firewood open.
+- A comment cancels a call only if it begins with the date and the whole word `call`, before any colon.
+  A roll under `# Rained off 2083-05-12 call work all` or `# 2083-05-12 called off` goes to the call above.
+- One person's day that is entered twice is caught only on one roll, and by name. `Gurung` and
+  `Gurung/Sita` are two people, and a roll isn't compared with other rolls or with extra work.
+- A wrong year on the book's last entries is accepted, so `2084-05-02 extra Magar 1`, meant for 2083,
+  counts on no notice of 2083, and the slip shows only when the next entry is out of order.
+- A wrong year in an approval is accepted if it's within 40 years, so a first day of `2048-05-01`, typed for
+  `2084-05-01`, excuses every duty since the household joined.
+- Dates are only compared, so any month may have up to 32 days, and 2027-02-31 is accepted.
+
+**Some changes to an exemption need care.**
 - A request that's approved after a division, for days that begin after it, needs approving for the branch too.
 - To extend a parent's exemption and not a branch's, approve only added days after the division. An
   approval that covers the day of the division is handed down whole.
@@ -119,47 +180,24 @@ and changes no balance. Of the entries below it, only a hardship's approval can 
   that first day stays exempt unless you change the approval's own line.
 - An accepted ending can leave an `onward` exemption running, if that one begins after the ending's day or
   belongs to a branch that has already divided off, so look under "Hardship" on the notice afterwards.
-- A wrong year in an approval is accepted if it's within 40 years, so a first day of `2048-05-01`, typed for
-  `2084-05-01`, excuses every duty since the household joined.
-- A wrong year on the book's last entries is accepted, so `2084-05-02 extra Magar 1`, meant for 2083,
-  counts on no notice of 2083, and the slip shows only when the next entry is out of order.
-- A note's word ends only at a space. So `extra Thapa 1: for Magar, who is ill` is accepted, and the day
-  goes to Thapa. `product firewood limit 0: Closed.` is accepted too, and leaves firewood open.
-- A comment cancels a call only if it begins with the date and the whole word `call`, before any colon.
-  A roll under `# Rained off 2083-05-12 call work all` or `# 2083-05-12 called off` goes to the call above.
-- One person's day that is entered twice is caught only on one roll, and by name. `Gurung` and
-  `Gurung/Sita` are two people, and a roll isn't compared with other rolls or with extra work.
-- Dates are only compared, so any month may have up to 32 days, and 2027-02-31 isn't caught.
+
+**Amounts have upper bounds, and a large book takes memory.**
 - One entry is for at most 1,000 days, so a larger remedy is entered in parts. A share is at most 1,000,
-  and the fee is at most Rs 1,000,000.
+  the fee is at most Rs 1,000,000, and an allowance or a collection is at most 1,000,000.
+- Thirty years of 2,000 households, all called twice a month, take a second or two, and 330 MB. More calls
+  take more of both. Half a million collections take about as long, and up to 360 MB.
 
-## The library
-Everything in src/ but main.stet is the library, and does no input or output. Make a `Book` from text
-with `notation.read_book`, or from the values in entries.stet with `Book.new`. Balances are in half days,
-and an `ends` entry is the event `:end_exemption(name, last)`. A `Refused` has the entry's `index`, and
-for a mistake on a roll, the `turn`. The checks on missing shares and seasons, visargas and notes are
-`read_book`'s, so `Book.new` takes its values as meant.
+[NOTES.md](NOTES.md) has the rules that must always hold, and some finer ones.
 
-    book = read_book(text)
-    register = book.register_on(date)
-    right = right_to(register.products["firewood"], register.households["Magar"], date)
-    if right is :suspended(half_days) { Console.print("settle {days_text(half_days)}") }
+## What is proved, and what is only tested
+A proof shows that a promise holds for every book, where a test only tries some books.
 
-    left = book.left_on(date, register).get(("Magar", "firewood"))  // This is none if there's no cap.
-    breaches = book.collections_in(Period { first, last }).filter(each => each.verdict != :allowed)
-
-`report.standing`, `statement.statement` and `collections.collections` return the command's three
-reports. To use the library in another program, copy those modules into it and import them by path. It
-isn't a package for `stet add`.
-
-## What is proved
 The proofs cover the way from a book's entries to each household's balance, rights and remedies on the
 notice. **Reading the text, and putting the answers into words and figures, are only tested.** So are the
 statement, the report of collections with its totals, the notice's lists of rules and of hardships, the
 line and reason given for a mistake, and the command with its exit codes.
 
-[src/meaning.stet](src/meaning.stet) says what the entries mean. The promises below are proved from
-that, in the files named `*_claims.stet` and beside the code.
+The promises in bold below are proved.
 
 **The book**
 - **A book is accepted exactly when its entries are in order and each makes sense,** and a refusal
@@ -167,16 +205,15 @@ that, in the files named `*_claims.stet` and beside the code.
   within 40 years, and an ending needs an exemption to end.
 - **When a call is refused for its roll, the refusal names the earliest turn that is wrong,** and only if
   the call itself makes sense. Finding that turn's line in the text is only tested.
-- **A day's standing comes from just the entries up to that day, and the book's approvals.** That goes
-  for who the members are, what each owes, who is away or exempt, and the rules in force.
+- **A day's balances and rights come from just the entries up to that day, and the book's approvals.** So
+  do who the members are, who is away or exempt, and the rules in force.
 - **A roll line that is accepted adds somebody to a roll.** That it adds the right people, and only to
   the call that it was written under, is only tested.
 
 **Balances**
 - **A day worked for a neighbor credits exactly one household.** A turn at a work day or a patrol,
   or a piece of extra work, lowers the balance of the household that it was done for and of no other.
-  The same worker's name is never on one roll twice. Nothing catches a day that is entered again on
-  another roll, as extra work, or under another name.
+  The same worker's name is never on one roll twice.
 - **A division gains and loses no days.** The resulting households together owe what the original
   did, and nobody else's balance changes.
 - **A division follows the shares that were entered.** Each new household in turn takes its part of what
@@ -235,5 +272,63 @@ allowance. They compare each day's balances and notice, each statement and the r
 with plain models, and copy the printed remedies and amounts left back into the book. Overflow is checked
 at run time.
 
-Thirty years of 2,000 households, all called twice a month, take a second or two, and 330 MB. More calls
-take more of both. Half a million collections take about as long, and up to 360 MB.
+## For programmers
+Everything in src/ but main.stet is the library, and does no input or output. To use it in another
+program, copy those modules into that one and import them by path, since it isn't a package for
+`stet add`. This program is [example/library.stet](example/library.stet).
+
+    import /src/amounts { days_text }
+    import /src/calendar { Date, Period }
+    import /src/notation { read_book }
+    import /src/rights { right_to }
+
+    const text = """
+      2083-04-01 worth work 1
+      2083-04-01 product firewood limit 0
+      2083-04-01 allowance firewood 4 bhari month
+      2083-04-01 join Magar Thapa
+      2083-05-02 call work all
+        present Thapa
+      2083-05-03 collect Magar firewood 1
+      """
+
+    fn main() {
+      book = read_book(text)
+      date = Date.parse("2083-05-03") else panic("that is a date")
+      register = book.register_on(date)
+      right = right_to(register.products["firewood"], register.households["Magar"], date)
+      if right is :suspended(half_days) { Console.print("Magar has to settle {days_text(half_days)}") }
+
+      // A product with no cap has nothing in this map.
+      if book.left_on(date, register).get(("Magar", "firewood")) is some(left) {
+        Console.print("Then it may collect {left.quantity} {left.unit}")
+      }
+
+      for judged in book.collections_in(Period { first: date, last: date }) {
+        if judged.verdict != :allowed { Console.print("{judged.collection.name} broke the rules") }
+      }
+    }
+
+`stet run example/library.stet` prints this.
+
+    Magar has to settle 1 day
+    Then it may collect 3 bhari
+    Magar broke the rules
+
+`report.standing`, `statement.statement` and `collections.collections` return the command's three
+reports. Balances are counted in half days.
+
+`Book.new` makes a book from the values in entries.stet, in which an `ends` entry is
+`:end_exemption(name, last)`. It fails with a `Refused`, which has the entry's `index`, and for a mistake on
+a roll, the `turn`. It takes its values as meant, so only `read_book` looks for a missing share or season,
+a visarga or a rule in a note.
+
+| To change | Look in src/ at |
+|-|-|
+| How the text is read | notation.stet, which uses lines.stet, events.stet, names.stet and slips.stet |
+| What an entry does | register.stet, household.stet and shares.stet |
+| What holds on a given day | book.stet and its `book_*` parts, rights.stet and tally.stet |
+| What is printed | report.stet for the notice, statement.stet, collections.stet, and wording.stet for what they share |
+| What is promised | meaning.stet, which says what the entries mean, and the `*_claims.stet` files. None of it runs. |
+
+Check a change with `stet prove --thorough`, and then `stet test --thorough --scripts`.

@@ -54,3 +54,11 @@ pub fn mistake_in(book: Str) -> Text {
   _ = read_book(book) catch e { return "{e}" }
   "no mistake"
 }
+
+const readme: Str = embed "../README.md"
+
+// README.md has just these lines as one of its indented blocks.
+pub fn readme_shows(text: Str) -> Bool {
+  block = text.lines().map(line => if line.is_empty() { "\n" } else { "    {line}\n" }).join("")
+  readme.contains("\n\n{block}\n")
+}

@@ -1,7 +1,8 @@
 // These tests run the real main on a simulated machine.
 import server/scenarios { CommandResult, run_command, write_file }
-import ./helpers { group }
+import ./helpers { group, readme_shows }
 
+const short_example: Str = embed "../example/short.txt"
 const example: Str = embed "../example/book.txt"
 const example_standing: Str = embed "../example/standing.txt"
 const example_statement: Str = embed "../example/statement.txt"
@@ -26,6 +27,15 @@ fn expect_mistake(command: Str, entries: Str, line: Int, reason: Str = "") {
 }
 
 // Reports and arguments
+
+test "README.md's first book, command and notice go together" with scenarios {
+  command = "standing example/short.txt 2083-05-02"
+  expect readme_shows(short_example) and readme_shows("stet build\ntmp/main {command}")
+  with_book(short_example, () => {
+    ended = run_command(command.replace("example/short.txt", "book"))
+    expect ended.exit_code == 0 and readme_shows(ended.stdout)
+  })
+}
 
 test "the example's standing is printed" with scenarios {
   with_book(example, () => {
